@@ -1,0 +1,37 @@
+// An upload server that confirms each piece of a scan once several disks hold it. README.md has the
+// protocol.
+import cli
+import net
+import system
+import tasks
+import server/listener
+import server/saved_state
+import ./catalog { database }
+import ./talk
+
+data Options is cli.Cli {
+  listen: net.Address,  // where stations connect
+  data: cli.File,       // the folder for the catalog and the simulated disks
+}
+
+fn serve(address: net.Address) {
+  has_listened = listener.serve(
+    address.host,
+    address.port,
+    talk.options,
+    port => Console.line("listening on {address.line_with_port(port)}"),
+    connection => talk.handle_connection(edit connection),
+    talk.send_goodbye,
+  )
+  if not has_listened { tasks.quit(1) }
+}
+
+// The exit code is 2 for a bad option, 3 if the data is in use, 4 if the catalog is damaged, and 1
+// for any other failure.
+fn main() {
+  system.private_file_modes()  // so that this machine's other users can't read what it saves
+  options = cli.read<Options>("three-copies")
+  with saved_state.Store = database.open_in("{options.data.path()}/catalog") {
+    database.upkeep().run(() => serve(options.listen))
+  }
+}

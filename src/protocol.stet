@@ -1,0 +1,13 @@
+// Parses a line into a request. README.md describes the protocol.
+import ./scan { Name }
+
+pub const max_line_size = 256
+
+pub type Request = | status(Name)
+
+pub fn parse(line: [u8]) -> Request? {
+  match (try line.utf8()).words().list() {
+    ["STATUS", name] => :status(try Name.of(name))
+    else => none
+  }
+}

@@ -1,0 +1,4 @@
+// Why a request is refused. The client is sent `ERR` and the case's name.
+pub type Refusal =
+  | bad_request  // The line isn't a request. This one also closes the connection.
+  | missing      // No scan has that name.

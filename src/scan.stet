@@ -1,0 +1,36 @@
+// The words that the rest of the program uses to describe a scan.
+import bytes { Bytes }
+import codec
+import sha256 { Sha256 }
+
+const name_bytes = ascii_set_where(c => c is 'a'..='z' | 'A'..='Z' | '0'..='9' | '.' | '_' | '-')
+
+// A name becomes part of a file's name on each disk, so it can't hold a slash or begin with a dot.
+pub type Name = Text
+  where 1 <= it.size <= 128 and it[0] != '.' and it.bytes.all(byte => name_bytes.has(byte))
+
+pub const max_disks = 32
+pub type DiskId = Int where 1 <= it <= max_disks
+
+// A SHA-256 digest.
+pub type Checksum = [u8; 32]
+
+// Stands for the first `length` bytes of a scan.
+pub data Contents { length: Size, checksum: Checksum }
+
+// The contents that have been added to `hash`.
+pub fn Contents.of(hash: Sha256) -> Contents {
+  Contents { length: hash.size(), checksum: hash.digest() }
+}
+
+pub Contents is Bytes
+
+pub Contents is Shown {
+  fn text(self) -> Text { "{@length} {codec.hex(@checksum)}" }
+}
+
+// One version of a scan. Each disk keeps a label beside its copy, and the catalog keeps the label
+// that was last confirmed.
+pub data Label { generation: Size, contents: Contents, is_finished: Bool = false }
+
+pub Label is Bytes

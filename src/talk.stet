@@ -1,0 +1,47 @@
+// Handles one connection: it reads each request, carries it out and sends the reply.
+import net
+import server/listener
+import ./catalog
+import ./protocol { Request }
+import ./refusal { Refusal }
+import ./scan { Name }
+
+pub const options: listener.Options = listener.Options { shutdown_timeout: 4s }
+
+pub fn handle_connection(edit connection: listener.Connection) {
+  loop {
+    connection.mark_idle()  // A shutdown doesn't wait for a connection that is between requests.
+    line = connection.read_line(protocol.max_line_size)
+
+    // A bad line closes the connection, since there's no telling where the next request begins.
+    request = protocol.parse(line) else return refuse(edit connection, :bad_request)
+    answer(edit connection, request) catch Refusal(reason) { refuse(edit connection, reason) }
+  }
+}
+
+fn answer(edit connection: listener.Connection, request: Request) {
+  match request {
+    :status(name) => connection.send("OK {status(name)}\n")
+  }
+}
+
+fn refuse(edit connection: listener.Connection, reason: Refusal) {
+  connection.send("ERR {reason.name}\n")
+}
+
+fn status(name: Name) -> Text {
+  record = catalog.find(name) else fail Refusal.missing
+  label = record.confirmed
+  state = if label.is_finished { "finished" } else { "unfinished" }
+  disks = record.disks.map(disk => "{disk}").join(",")
+  "{label.contents} {state} generation={label.generation} disks={disks}"
+}
+
+// The listener calls this whenever a connection ends, unless handle_connection returned normally.
+pub fn send_goodbye(socket: net.Conn, reason: listener.EndReason) {
+  match reason {
+    :full => _ = Net.write(socket, "ERR busy\n")
+    :too_long => _ = Net.write(socket, "ERR bad_request\n")
+    :draining | :idle | :stopped(_) | :closed | :aborted => {}
+  }
+}
