@@ -1,0 +1,117 @@
+// Reads and writes one disk's copy of a scan. A copy is two files: NAME.scan has the bytes, and
+// NAME.label says which version they are. A label is saved only after the bytes that it describes
+// are synced, so bytes past its length mean nothing.
+import bytes
+import crc
+import io
+import sha256 { Sha256 }
+import ./disk { SimulatedDisk }
+import ./scan { Contents, DiskId, Label, Name }
+
+const chunk_size = 1 << 20
+
+// Says that a disk has synced this version of a scan. Only this module can make one.
+pub type Receipt { pub readonly disk: DiskId, pub readonly label: Label }
+
+// What was found by reading a disk's copy.
+pub data Finding {
+  disk: DiskId,
+  // The copy's bytes up to the confirmed length, or all of them if it has fewer.
+  start: Contents,
+  // Its label, if that reaches the confirmed length and matches its bytes.
+  label: Label?,
+}
+
+// `hash` holds the bytes of `finding.start`.
+pub data Inspection { finding: Finding, hash: Sha256 }
+
+// ## Labels
+
+fn encode_label(label: Label) -> List<u8> {
+  body = bytes.encode(label)
+  concat([crc.crc32c(0, body).be_bytes(), body])
+}
+
+fn decode_label(file: [u8]) -> Label? {
+  checksum = try file.be32(0)
+  if crc.crc32c(0, file[4..]) != checksum { return none }
+  bytes.try_decode<Label>(file[4..])
+}
+
+// Returns none if the label is missing or damaged.
+pub fn read_label(disk: SimulatedDisk, name: Name) -> Label? {
+  disk.call(folder => {
+    file = io.read("{folder}/{name}.label") catch io.Error { reason: :missing, .. } { return none }
+    decode_label(file)
+  })
+}
+
+fn save_label(disk: SimulatedDisk, name: Name, label: Label) -> Receipt {
+  disk.call(folder => io.save("{folder}/{name}.label", encode_label(label)))
+  Receipt { disk: disk.id, label }
+}
+
+// ## Reading
+
+// Returns the next chunk of the bytes from `at` to `end`. It's empty if the copy has no more.
+fn read_chunk(disk: SimulatedDisk, name: Name, at: Size, end: Size) -> List<u8> {
+  require at < end
+
+  disk.call(folder => {
+    file = io.open("{folder}/{name}.scan") catch io.Error { reason: :missing, .. } { return [] }
+    var chunk = List.filled(min(end - at, chunk_size), u8(0))
+    chunk.truncate(file.read_at(at, edit chunk))
+    chunk
+  })
+}
+
+// Adds the copy's next bytes to `hash`, until that holds `end` bytes or the copy has no more.
+fn hash_up_to(disk: SimulatedDisk, name: Name, edit hash: Sha256, end: Size) {
+  while hash.size() < end {
+    chunk = read_chunk(disk, name, hash.size(), end)
+    if chunk.is_empty() { return }
+    hash.add(chunk)
+  }
+}
+
+// Reads a copy through. A disk that doesn't have one counts as having no bytes.
+pub fn inspect(disk: SimulatedDisk, name: Name, confirmed_length: Size) -> Inspection {
+  var hash = Sha256.new()
+  hash_up_to(disk, name, edit hash, confirmed_length)
+  var finding = Finding { disk: disk.id, start: Contents.of(hash), label: none }
+
+  if read_label(disk, name) is some(label) and label.contents.length >= confirmed_length {
+    var whole = copy hash
+    hash_up_to(disk, name, edit whole, label.contents.length)
+    if Contents.of(whole) == label.contents { finding.label = label }
+  }
+
+  Inspection { finding, hash }
+}
+
+// ## Writing
+
+// Makes `data` the end of the file, starting at `at`. It fails if the file has fewer than `at`
+// bytes, so it never leaves a hole.
+fn write_end(path: Path, at: Size, data: [u8]) {
+  var file = io.open_appender(path)
+  file.cut_to(at)
+  file.add(data)
+  file.sync()
+}
+
+// Adds a piece to a copy that should have the label `before`. That's checked each time, since a
+// disk can return with old contents between two pieces.
+pub fn append(
+  disk: SimulatedDisk,
+  name: Name,
+  before: Label,
+  piece: [u8],
+  after: Label,
+) -> Receipt {
+  require after.contents.length == before.contents.length + piece.size
+
+  if read_label(disk, name) != before { fail disk.fault(:wrong_contents) }
+  disk.call(folder => write_end("{folder}/{name}.scan", before.contents.length, piece))
+  save_label(disk, name, after)
+}

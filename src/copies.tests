@@ -1,0 +1,70 @@
+import sim
+import system { FakeDisk }
+import unix { FileControl, FileInfo }
+import ./disk { Fault }
+
+with Fs, Disk, FileInfo, FileControl = FakeDisk.new()
+
+const scan_file = "data/disks/1/scans/hip.scan"
+const label_file = "data/disks/1/scans/hip.label"
+
+fn contents(text: Str) -> Contents {
+  Contents { length: text.size, checksum: sha256.sha256(text) }
+}
+
+fn label(text: Str) -> Label { Label { generation: 1, contents: contents(text) } }
+
+fn disk_with(text: Str) -> SimulatedDisk {
+  Fs.files[scan_file] = copy text.bytes
+  Fs.files[label_file] = encode_label(label(text))
+  SimulatedDisk("data", 1, 5s)
+}
+
+test "a label reads back, unless any byte of it has changed" (saved: Label, flipped: u8) {
+  var file = encode_label(saved)
+  expect decode_label(file) == saved
+
+  file[Sim.below(file.size)] ^= flipped
+  expect flipped == 0 or decode_label(file) is none
+}
+
+test "a piece that has a receipt survives a power cut" {
+  disk = disk_with("abc")
+  receipt = append(disk, "hip", label("abc"), "de", label("abcde"))
+  expect receipt.disk == 1 and receipt.label == label("abcde")
+
+  Disk.restart(each(0..9))
+  expect inspect(disk, "hip", 3).finding
+    == Finding { disk: 1, start: contents("abc"), label: label("abcde") }
+}
+
+test "a piece replaces what a torn write left behind" {
+  disk = disk_with("abc")
+  Fs.files[scan_file] = copy "abc????".bytes
+  _ = append(disk, "hip", label("abc"), "de", label("abcde"))
+  expect Fs.files[scan_file] == "abcde"
+}
+
+test "a copy that has gone back gets no piece" {
+  disk = disk_with("a")
+  expect append(disk, "hip", label("abc"), "de", label("abcde")) fails Fault {
+    cause: :wrong_contents,
+    ..,
+  }
+
+  // Here only the bytes have gone back.
+  Fs.files[label_file] = encode_label(label("abc"))
+  expect append(disk, "hip", label("abc"), "de", label("abcde")) fails Fault { .. }
+  expect Fs.files[scan_file] == "a"
+}
+
+test "a label isn't believed unless the bytes match it" {
+  disk = disk_with("abcde")
+  Fs.files[scan_file] = copy each("abcd", "abcdX").bytes
+  expect inspect(disk, "hip", 3).finding == Finding { disk: 1, start: contents("abc"), label: none }
+}
+
+test "a disk without a copy has no bytes" {
+  expect inspect(SimulatedDisk("data", 2, 5s), "hip", 3).finding
+    == Finding { disk: 2, start: contents(""), label: none }
+}

@@ -1,0 +1,42 @@
+// A simulated disk is a folder. Every call to one has a time limit, and holds up only its caller.
+import cores
+import io
+import tasks
+import ./scan { DiskId }
+
+pub type SimulatedDisk { pub readonly id: DiskId, folder: Path, timeout: Duration }
+
+pub fn SimulatedDisk.new(data: Path, id: DiskId, timeout: Duration) -> SimulatedDisk {
+  SimulatedDisk { id, folder: "{data}/disks/{id}", timeout }
+}
+
+pub type Cause =
+  | stalled
+  | file_error(io.Error)
+  | wrong_contents  // It doesn't hold what it did before.
+
+// After a fault, the disk may have done all of what it was asked, part of it or none.
+pub data Fault { disk: DiskId, cause: Cause }
+
+pub Fault is Shown {
+  fn text(self) -> LogLine {
+    match @cause {
+      :stalled => "disk {@disk} didn't answer in time"
+      :file_error(e) => "disk {@disk} failed: {e}"
+      :wrong_contents => "disk {@disk} has lost what it held"
+    }
+  }
+}
+
+pub fn SimulatedDisk.fault(self, take cause: Cause) -> Fault { Fault { disk: @id, cause } }
+
+// Runs `work` on the folder that holds this disk's copies. It all has to fit in one time limit, so
+// work on a whole scan takes a call for each chunk.
+pub fn SimulatedDisk.call<R: Owned>(self, work: concurrent fn(Path) -> R fails io.Error) -> R {
+  tasks.limit_waits(@timeout, () => cores.without_blocking(() => work("{@folder}/scans"))) catch e {
+    match e {
+      cores.Interrupted(_) => fail @fault(:stalled)
+      io.Error(cause) => fail @fault(:file_error(cause))
+    }
+  }
+}
