@@ -34,3 +34,10 @@ pub Contents is Shown {
 pub data Label { generation: Size, contents: Contents, is_finished: Bool = false }
 
 pub Label is Bytes
+
+// Whether this version may take the place of `earlier`, as far as their labels can tell.
+pub fn Label.may_follow(self, earlier: Label) -> Bool {
+  if @generation < earlier.generation { return false }
+  if earlier.is_finished { return @is_finished and @contents == earlier.contents }
+  @contents == earlier.contents or @contents.length > earlier.contents.length
+}

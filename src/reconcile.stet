@@ -1,0 +1,103 @@
+// Decides what survives when a scan's copies differ, and what each disk needs to catch up. Nothing
+// here touches a disk.
+import ./copies { Finding }
+import ./scan { DiskId, Label }
+
+// A copy is good if it has all of the confirmed bytes, whatever its label says.
+pub fn is_good(finding: Finding, confirmed: Label) -> Bool { finding.start == confirmed.contents }
+
+// Newer generations come first, and then longer copies.
+fn outranks(label: Label, other: Label) -> Bool {
+  if label.generation != other.generation { return label.generation > other.generation }
+  if label.contents.length != other.contents.length {
+    return label.contents.length > other.contents.length
+  }
+
+  label.is_finished and not other.is_finished
+}
+
+// Returns the version to keep, or none if there's no good copy. That's the confirmed version,
+// unless a good copy got further before a crash or a fault. A good copy from an older generation
+// can supply the confirmed bytes, but has no say in what comes after them.
+pub fn choose_survivor(confirmed: Label, findings: [Finding]) -> Label? {
+  // One good copy is enough, and nothing less will do.
+  claim (result is not none) == findings.any(finding => finding.start == confirmed.contents)
+
+  claim if result is some(survivor) {
+    survivor.contents.length >= confirmed.contents.length
+      and survivor.generation >= confirmed.generation
+  }
+
+  claim if confirmed.is_finished and result is some(survivor) {
+    survivor.is_finished and survivor.contents == confirmed.contents
+  }
+
+  // Anything that goes beyond what's confirmed is on a good copy.
+  claim if result is some(survivor) and survivor != confirmed {
+    findings.any(finding => finding.start == confirmed.contents and finding.label == survivor)
+  }
+
+  // No good copy of an unfinished scan loses to an older one, or to a shorter one of its own
+  // generation.
+  claim if result is some(survivor) and not confirmed.is_finished {
+    every finding in findings {
+      if finding.start == confirmed.contents
+          and finding.label is some(label)
+          and (label.contents == confirmed.contents
+            or label.contents.length > confirmed.contents.length) {
+        label.generation < survivor.generation
+          or (label.generation == survivor.generation
+            and label.contents.length <= survivor.contents.length)
+      }
+    }
+  }
+
+  if not findings.any(finding => is_good(finding, confirmed)) { return none }
+
+  var survivor = confirmed
+  for finding in findings {
+    label = finding.label else continue
+    if is_good(finding, confirmed) and label.may_follow(confirmed) and outranks(label, survivor) {
+      survivor = label
+    }
+  }
+
+  survivor
+}
+
+// Whether a copy has all of the survivor's bytes, so that others can be brought up to date from it.
+pub fn is_source(finding: Finding, confirmed: Label, survivor: Label) -> Bool {
+  is_good(finding, confirmed)
+    and (survivor.contents == confirmed.contents or finding.label?.contents == survivor.contents)
+}
+
+// Returns how many of a copy's bytes can stay when it's brought up to date, or none if it has to be
+// copied afresh. Bytes that no label covers may never have been synced, so they can't stay.
+pub fn bytes_to_keep(finding: Finding, confirmed: Label, survivor: Label) -> Size? {
+  // A copy is never cut to less than what's confirmed.
+  claim if result is some(kept) and survivor.contents.length >= confirmed.contents.length {
+    confirmed.contents.length <= kept <= survivor.contents.length
+  }
+
+  label = try finding.label
+  if not is_good(finding, confirmed) { return none }
+  if label.contents == survivor.contents {
+    survivor.contents.length
+  } else {
+    confirmed.contents.length
+  }
+}
+
+// Returns the findings in the order in which their disks should be tried for a new set. Those that
+// need the least copying come first, and the current `members` win a tie.
+pub fn rank_candidates(
+  findings: [Finding],
+  confirmed: Label,
+  survivor: Label,
+  members: [DiskId],
+) -> List<Finding> {
+  findings.sorted_by(finding => {
+    kept = bytes_to_keep(finding, confirmed, survivor) else 0
+    (survivor.contents.length - kept, not members.has(finding.disk), finding.disk)
+  })
+}
