@@ -1,8 +1,10 @@
 // The catalog has a record for each scan. It's kept apart from the disks, so that it can tell when
 // they return with old contents.
+import server/rules
 import server/saved_state
 import server/store
 import ./record { Record }
+import ./refusal { Refusal }
 import ./scan { Name }
 
 pub type Catalog { scans: store.Table<Text, Record> = store.Table() }
@@ -10,9 +12,32 @@ pub type Catalog { scans: store.Table<Text, Record> = store.Table() }
 pub Catalog is store.Tables
 
 pub Catalog is saved_state.Stored {
-  fn rules(_before: Catalog, _after: Catalog, edit _tx: saved_state.Tx) {}
+  // This runs after every change, and nothing is saved if the rule is broken.
+  fn rules(before: Catalog, after: Catalog, edit tx: saved_state.Tx) {
+    only_advances = after.scans.all_changes(before.scans, (_, earlier, later) => {
+      was = earlier else return true
+      later is some(now) and now.confirmed.may_follow(was.confirmed)
+    })
+
+    tx.guard_rule("what's confirmed is never taken back", only_advances)
+  }
 }
 
 pub const database = saved_state.Database<Catalog>.new()
 
 pub fn find(name: Name) -> Record? { database.state().scans.get(name) }
+
+// Saves `after` in place of `before`. If this fails it may still be saved, even once the caller's
+// turn at the scan is over, which is why the next change has to say what it replaces.
+pub fn replace(name: Name, before: Record, after: Record) {
+  was_replaced = database.change(rules.no_caller(), (catalog, _) => {
+    if (catalog.scans.get(name) else Record.new()) != before { return false }
+    catalog.scans.put(name, after)
+    true
+  }) catch e {
+    Log.line("scan {name}: can't save its record: {e}")
+    fail Refusal.catalog_failed
+  }
+
+  if not was_replaced { fail Refusal.catalog_failed }
+}

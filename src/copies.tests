@@ -68,3 +68,6 @@ test "a disk without a copy has no bytes" {
   expect inspect(SimulatedDisk("data", 2, 5s), "hip", 3).finding
     == Finding { disk: 2, start: contents(""), label: none }
 }
+
+// For other modules' tests.
+pub fn receipt_for(disk: DiskId, label: Label) -> Receipt { Receipt { disk, label } }

@@ -1,16 +1,74 @@
-// What the server has confirmed about one scan. Other modules can't write a record's fields.
+// What the server has confirmed about one scan. Other modules can't write a record's fields, so
+// `confirm` is the only way to confirm anything.
 import sha256 { Sha256 }
 import server/store
+import ./copies { Receipt }
 import ./scan { Contents, DiskId, Label }
 
 pub type Record {
   pub readonly confirmed: Label,
-  pub readonly disks: List<DiskId>,  // The set of disks that pieces are written to.
+  // The set of disks that pieces are written to. It's empty while a generation is being formed.
+  pub readonly disks: List<DiskId> = [],
+  // The last number that was given out. An attempt that's cut short may have left it on a disk, so
+  // it's never given out again.
+  pub readonly last_generation: Size = 0,
 }
+  claim @confirmed.generation <= @last_generation
 
 pub Record is store.Row, Equal
 
 // The record of a scan that nothing has been confirmed for.
 pub fn Record.new() -> Record {
-  Record { confirmed: Label { generation: 0, contents: Contents.of(Sha256.new()) }, disks: [] }
+  Record { confirmed: Label { generation: 0, contents: Contents.of(Sha256.new()) } }
+}
+
+// Ends the current generation, and gives out a number for the next.
+pub fn Record.begin_generation(self, newest_seen: Size) -> Record {
+  claim result.last_generation > max(@last_generation, newest_seen)
+  claim result.confirmed == @confirmed and result.disks.is_empty()
+
+  Record { confirmed: @confirmed, last_generation: max(@last_generation, newest_seen) + 1 }
+}
+
+// Returns the record with `label` confirmed, or none if too few disks hold it. Within a generation,
+// those have to be the same disks as before.
+pub fn Record.confirm(self, label: Label, receipts: [Receipt], required: Size) -> Record? {
+  require label.generation == @last_generation and label.may_follow(@confirmed)
+
+  // The required number of different disks hold exactly this version.
+  claim if result is some(next) {
+    next.confirmed == label and next.disks.size >= required and every i in 0..next.disks.size {
+      every j in 0..i { next.disks[j] != next.disks[i] }
+    }
+  }
+
+  claim if result is some(next) {
+    every disk in next.disks {
+      receipts.any(receipt => receipt.disk == disk and receipt.label == label)
+    }
+  }
+
+  // Nothing that was confirmed is taken back.
+  claim if result is some(next) {
+    next.confirmed.contents.length >= @confirmed.contents.length
+      and next.last_generation == @last_generation
+  }
+
+  claim if result is some(next) and @confirmed.is_finished {
+    next.confirmed.is_finished and next.confirmed.contents == @confirmed.contents
+  }
+
+  // Another set of disks means a newer generation.
+  claim if result is some(next) and next.disks != @disks {
+    next.confirmed.generation > @confirmed.generation
+  }
+
+  var holders = List<DiskId>()
+  for receipt in receipts {
+    if receipt.label == label and not holders.has(receipt.disk) { holders.push(receipt.disk) }
+  }
+
+  if holders.size < required { return none }
+  if label.generation == @confirmed.generation and holders != @disks { return none }
+  Record { confirmed: label, disks: holders, last_generation: @last_generation }
 }

@@ -1,4 +1,5 @@
 // Why a request is refused. The client is sent `ERR` and the case's name.
 pub type Refusal =
-  | bad_request  // The line isn't a request. This one also closes the connection.
-  | missing      // No scan has that name.
+  | bad_request     // The line isn't a request. This one also closes the connection.
+  | missing         // No scan has that name.
+  | catalog_failed  // The scan's record couldn't be saved.
