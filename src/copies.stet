@@ -5,7 +5,8 @@ import bytes
 import crc
 import io
 import sha256 { Sha256 }
-import ./disk { SimulatedDisk }
+import ./disk { Fault, SimulatedDisk }
+import ./reader { Reader }
 import ./scan { Contents, DiskId, Label, Name }
 
 const chunk_size = 1 << 20
@@ -54,7 +55,7 @@ fn save_label(disk: SimulatedDisk, name: Name, label: Label) -> Receipt {
 // ## Reading
 
 // Returns the next chunk of the bytes from `at` to `end`. It's empty if the copy has no more.
-fn read_chunk(disk: SimulatedDisk, name: Name, at: Size, end: Size) -> List<u8> {
+pub fn read_chunk(disk: SimulatedDisk, name: Name, at: Size, end: Size) -> List<u8> {
   require at < end
 
   disk.call(folder => {
@@ -100,8 +101,12 @@ fn write_end(path: Path, at: Size, data: [u8]) {
   file.sync()
 }
 
-// Adds a piece to a copy that should have the label `before`. That's checked each time, since a
-// disk can return with old contents between two pieces.
+// A disk can return with old contents at any time, so its label is checked before each write.
+fn check_label(disk: SimulatedDisk, name: Name, expected: Label) {
+  if read_label(disk, name) != expected { fail disk.fault(:wrong_contents) }
+}
+
+// Adds a piece to a copy that has the label `before`.
 pub fn append(
   disk: SimulatedDisk,
   name: Name,
@@ -111,7 +116,54 @@ pub fn append(
 ) -> Receipt {
   require after.contents.length == before.contents.length + piece.size
 
-  if read_label(disk, name) != before { fail disk.fault(:wrong_contents) }
+  check_label(disk, name, before)
   disk.call(folder => write_end("{folder}/{name}.scan", before.contents.length, piece))
   save_label(disk, name, after)
+}
+
+// Makes what's left in `source` the end of the file, starting at the reader's position.
+fn write_rest(disk: SimulatedDisk, file_name: Str, take source: Reader) {
+  loop {
+    at = source.position()
+    chunk = source.next_chunk()
+    disk.call(folder => write_end("{folder}/{file_name}", at, chunk))
+    if source.is_at_end() { return }
+  }
+}
+
+// Brings a copy that has the label `before` up to date, keeping its bytes up to where `rest` is.
+pub fn catch_up(
+  disk: SimulatedDisk,
+  name: Name,
+  before: Label,
+  take rest: Reader,
+  after: Label,
+) -> Receipt {
+  require rest.expected == after.contents
+
+  check_label(disk, name, before)
+  write_rest(disk, "{name}.scan", rest)
+  save_label(disk, name, after)
+}
+
+// Gives a disk a new copy. Whatever it had stays until the new one is complete and checked, since
+// even a damaged copy is worth something if the sources fail meanwhile.
+pub fn replace(disk: SimulatedDisk, name: Name, take whole: Reader, label: Label) -> Receipt {
+  require whole.position() == 0 and whole.expected == label.contents
+
+  disk.call(folder => io.make_folders(folder))
+  write_rest(disk, "{name}.new", whole) catch e {
+    if e is not Fault(Fault { cause: :stalled, .. }) { discard_new_copy(disk, name) }
+    fail e
+  }
+
+  disk.call(folder => io.rename("{folder}/{name}.new", "{folder}/{name}.scan"))
+  save_label(disk, name, label)
+}
+
+// Frees the room that an incomplete copy takes. If that fails, the next attempt overwrites it.
+fn discard_new_copy(disk: SimulatedDisk, name: Name) {
+  disk.call(folder => io.remove("{folder}/{name}.new")) catch fault {
+    Log.line("scan {name}: can't remove an incomplete copy: {fault}")
+  }
 }

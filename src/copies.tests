@@ -1,7 +1,7 @@
 import sim
 import system { FakeDisk }
 import unix { FileControl, FileInfo }
-import ./disk { Fault }
+import ./refusal { Refusal }
 
 with Fs, Disk, FileInfo, FileControl = FakeDisk.new()
 
@@ -67,6 +67,52 @@ test "a label isn't believed unless the bytes match it" {
 test "a disk without a copy has no bytes" {
   expect inspect(SimulatedDisk("data", 2, 5s), "hip", 3).finding
     == Finding { disk: 2, start: contents(""), label: none }
+}
+
+const other_scan_file = "data/disks/2/scans/hip.scan"
+
+fn other_disk() -> SimulatedDisk { SimulatedDisk("data", 2, 5s) }
+
+// Reads the rest of `text` from the other disk, which holds `stored`.
+fn source(stored: Str, text: Str, from: Size) -> Reader {
+  Fs.files[other_scan_file] = copy stored.bytes
+  var hash = Sha256.new()
+  hash.add(text[..from])
+  Reader([other_disk()], "hip", hash, contents(text))
+}
+
+test "catching up replaces a copy's end" {
+  disk = disk_with(each("abc", "abcX", "abcXXXX"))
+  before = read_label(disk, "hip") else panic("it was just written")
+  _ = catch_up(disk, "hip", before, source("abcde", "abcde", from: 3), label("abcde"))
+  expect Fs.files[scan_file] == "abcde" and read_label(disk, "hip") == label("abcde")
+}
+
+test "a new copy of several chunks survives a power cut" {
+  disk = disk_with("old")
+  text = "0123456789".repeat(chunk_size / 4)
+  _ = replace(disk, "hip", source(text, text, from: 0), label(text))
+
+  Disk.restart(0)
+  expect inspect(disk, "hip", text.size).finding.label == label(text)
+}
+
+test "a source that has changed doesn't replace what a disk had" {
+  disk = disk_with("old")
+  expect replace(
+    disk,
+    "hip",
+    source(each("abX", "ab"), "abc", from: 0),
+    label("abc"),
+  ) fails Refusal.no_good_copy
+  expect Fs.files[scan_file] == "old" and read_label(disk, "hip") == label("old")
+}
+
+test "a reader moves on to the next copy when one runs out" {
+  short = disk_with("ab")
+  Fs.files[other_scan_file] = copy "abcde".bytes
+  var reader = Reader([short, other_disk()], "hip", Sha256.new(), contents("abcde"))
+  expect reader.next_chunk() == "ab" and reader.next_chunk() == "cde" and reader.is_at_end()
 }
 
 // For other modules' tests.

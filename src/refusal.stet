@@ -2,4 +2,5 @@
 pub type Refusal =
   | bad_request     // The line isn't a request. This one also closes the connection.
   | missing         // No scan has that name.
+  | no_good_copy    // No disk that answers has all of the confirmed bytes.
   | catalog_failed  // The scan's record couldn't be saved.

@@ -1,0 +1,62 @@
+// Reads a scan from copies that were found to hold it. They may have changed since, so the bytes
+// are checked again, and a copy that fails gives way to the next.
+import sha256 { Sha256 }
+import ./copies
+import ./disk { SimulatedDisk }
+import ./refusal { Refusal }
+import ./scan { Contents, Name }
+
+pub type Reader {
+  sources: List<SimulatedDisk>,
+  name: Name,
+  hash: Sha256,
+  pub readonly expected: Contents,
+}
+
+// Starts after the bytes that `hash` already holds.
+pub fn Reader.new(
+  sources: [SimulatedDisk],
+  name: Name,
+  take hash: Sha256,
+  expected: Contents,
+) -> Reader {
+  Reader { sources: copy sources, name, hash, expected }
+}
+
+pub fn Reader.position(self) -> Size { @hash.size() }
+
+pub fn Reader.is_at_end(self) -> Bool { @position() >= @expected.length }
+
+// Returns the next chunk, which is empty at the end. The last one is only given out if the checksum
+// is right, so nobody gets a whole scan that's wrong.
+pub fn Reader.next_chunk(edit self) -> List<u8> {
+  chunk: List<u8> = if @is_at_end() { [] } else { @read_from_any_source() }
+  @hash.add(chunk)
+  if @is_at_end() and Contents.of(@hash) != @expected {
+    Log.line("scan {@name}: a copy changed while it was being read")
+    fail Refusal.no_good_copy
+  }
+
+  chunk
+}
+
+fn Reader.read_from_any_source(edit self) -> List<u8> {
+  while @sources.first() is some(source) {
+    chunk = copies.read_chunk(source, @name, @position(), @expected.length) catch fault {
+      Log.line("scan {@name}: {fault}")
+      []
+    }
+
+    if not chunk.is_empty() { return chunk }
+    _ = @sources.remove(0)
+  }
+
+  fail Refusal.no_good_copy
+}
+
+// Reads to the end, and returns the hash of the whole scan.
+pub fn Reader.into_hash(take self) -> Sha256 {
+  while not @is_at_end() { _ = @next_chunk() }
+
+  @hash
+}
