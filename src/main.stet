@@ -7,20 +7,37 @@ import tasks
 import server/listener
 import server/saved_state
 import ./catalog { database }
+import ./storage { DiskCount, Storage }
 import ./talk
 
 data Options is cli.Cli {
-  listen: net.Address,  // where stations connect
-  data: cli.File,       // the folder for the catalog and the simulated disks
+  listen: net.Address,          // where stations connect
+  data: cli.File,               // the folder for the catalog and the simulated disks
+  disks: DiskCount = 5,         // how many simulated disks there are
+  copies: DiskCount = 3,        // how many of them have to hold a piece before it's confirmed
+  disk_timeout: Duration = 5s,  // how long a disk may stall before it counts as failed
 }
 
-fn serve(address: net.Address) {
+fn read_options() -> Options {
+  options = cli.read<Options>("three-copies")
+  if options.copies > options.disks {
+    fail cli.invalid("three-copies", "--copies can't be more than --disks")
+  }
+
+  if options.disk_timeout <= 0s {
+    fail cli.invalid("three-copies", "--disk-timeout can't be 0")
+  }
+
+  options
+}
+
+fn serve(address: net.Address, disks: Storage) {
   has_listened = listener.serve(
     address.host,
     address.port,
     talk.options,
     port => Console.line("listening on {address.line_with_port(port)}"),
-    connection => talk.handle_connection(edit connection),
+    connection => talk.handle_connection(edit connection, disks),
     talk.send_goodbye,
   )
   if not has_listened { tasks.quit(1) }
@@ -30,8 +47,10 @@ fn serve(address: net.Address) {
 // for any other failure.
 fn main() {
   system.private_file_modes()  // so that this machine's other users can't read what it saves
-  options = cli.read<Options>("three-copies")
-  with saved_state.Store = database.open_in("{options.data.path()}/catalog") {
-    database.upkeep().run(() => serve(options.listen))
+  options = read_options()
+  folder = options.data.path()
+  disks = Storage(folder, options.disk_timeout, options.disks, options.copies)
+  with saved_state.Store = database.open_in("{folder}/catalog") {
+    database.upkeep().run(() => serve(options.listen, disks))
   }
 }

@@ -5,28 +5,39 @@ import ./catalog
 import ./protocol { Request }
 import ./refusal { Refusal }
 import ./scan { Name }
+import ./storage { Storage }
+import ./uploads
 
 pub const options: listener.Options = listener.Options { shutdown_timeout: 4s }
 
-pub fn handle_connection(edit connection: listener.Connection) {
+pub fn handle_connection(edit connection: listener.Connection, disks: Storage) {
   loop {
     connection.mark_idle()  // A shutdown doesn't wait for a connection that is between requests.
     line = connection.read_line(protocol.max_line_size)
 
     // A bad line closes the connection, since there's no telling where the next request begins.
     request = protocol.parse(line) else return refuse(edit connection, :bad_request)
-    answer(edit connection, request) catch Refusal(reason) { refuse(edit connection, reason) }
+    answer(edit connection, disks, request) catch Refusal(reason) {
+      refuse(edit connection, reason)
+    }
   }
 }
 
-fn answer(edit connection: listener.Connection, request: Request) {
+fn answer(edit connection: listener.Connection, disks: Storage, request: Request) {
   match request {
-    :status(name) => connection.send("OK {status(name)}\n")
+    :open(name) => reply(edit connection, "OK {uploads.open(disks, name).contents()}")
+    :status(name) => reply(edit connection, "OK {status(name)}")
   }
+}
+
+// The next request may wait a long time for a disk, so a reply isn't held back for it.
+fn reply(edit connection: listener.Connection, line: Str) {
+  connection.send("{line}\n")
+  connection.flush()
 }
 
 fn refuse(edit connection: listener.Connection, reason: Refusal) {
-  connection.send("ERR {reason.name}\n")
+  reply(edit connection, "ERR {reason.name}")
 }
 
 fn status(name: Name) -> Text {

@@ -1,0 +1,97 @@
+// Gets a scan onto a full set of identical copies, whatever state its disks are in. A new scan is
+// the case where nothing has been confirmed, so every disk that answers has a good copy.
+import sha256 { Sha256 }
+import ./catalog
+import ./copies { Finding, Receipt }
+import ./disk { Fault, SimulatedDisk }
+import ./reader { Reader }
+import ./reconcile
+import ./record { Record }
+import ./refusal { Refusal }
+import ./scan { Label, Name }
+import ./storage { Storage }
+
+// What a survey decided, and where the other disks can get it from.
+data Plan {
+  name: Name,
+  confirmed: Label,
+  survivor: Label,
+  sources: List<SimulatedDisk>,
+  confirmed_hash: Sha256,
+  survivor_hash: Sha256,
+}
+
+// Returns the hash of the scan's contents, which are all confirmed by then. The caller must have
+// the scan's turn.
+pub fn recover(disks: Storage, name: Name) -> Sha256 {
+  record = catalog.find(name) else Record.new()
+  confirmed = record.confirmed
+  inspections = storage.survey(disks.all_disks(), name, confirmed)
+  findings = inspections.map(inspection => inspection.finding)
+
+  survivor = reconcile.choose_survivor(confirmed, findings) else fail Refusal.no_good_copy
+  good = inspections.first_where(each => reconcile.is_good(each.finding, confirmed))
+    else panic("a version only survives on a good copy")
+  if survivor == confirmed and has_full_set(record, findings, disks.required_copies) {
+    return good.hash
+  }
+
+  if findings.size < disks.required_copies { fail Refusal.too_few_disks }
+
+  sources = findings
+    .filter(finding => reconcile.is_source(finding, confirmed, survivor))
+    .map(finding => disks.disk(finding.disk))
+  survivor_hash = Reader(sources, name, good.hash, survivor.contents).into_hash()
+  plan = Plan { name, confirmed, survivor, sources, confirmed_hash: good.hash, survivor_hash }
+  candidates = reconcile.rank_candidates(findings, confirmed, survivor, record.disks)
+  start_generation(disks, record, plan, candidates)
+  plan.survivor_hash
+}
+
+// Whether each disk of the current generation holds just what's confirmed.
+fn has_full_set(record: Record, findings: [Finding], required_copies: Size) -> Bool {
+  record.disks.size == required_copies and record.disks.all(disk => {
+    findings.any(finding => finding.disk == disk and finding.label == record.confirmed)
+  })
+}
+
+// Puts the survivor on the first candidates that will take it, and confirms it there.
+fn start_generation(disks: Storage, record: Record, plan: Plan, candidates: [Finding]) {
+  // The number is saved before any disk sees it, so that no two attempts can share one.
+  forming = record.begin_generation(newest_seen: plan.survivor.generation)
+  catalog.replace(plan.name, record, forming)
+
+  label = Label { ..plan.survivor, generation: forming.last_generation }
+  var receipts = List<Receipt>()
+  for finding in candidates {
+    if receipts.size == disks.required_copies { break }
+    receipt = bring_up_to_date(disks.disk(finding.disk), finding, plan, label) catch Fault(fault) {
+      Log.line("scan {plan.name}: {fault}")
+      continue
+    }
+
+    receipts.push(receipt)
+  }
+
+  formed = forming.confirm(label, receipts, disks.required_copies) else fail Refusal.too_few_disks
+  catalog.replace(plan.name, forming, formed)
+  length = label.contents.length
+  Log.line("scan {plan.name}: generation {label.generation} starts at {length} on {formed.disks}")
+}
+
+fn bring_up_to_date(disk: SimulatedDisk, finding: Finding, plan: Plan, label: Label) -> Receipt {
+  kept = reconcile.bytes_to_keep(finding, plan.confirmed, plan.survivor) else {
+    whole = Reader(plan.sources, plan.name, Sha256.new(), label.contents)
+    return copies.replace(disk, plan.name, whole, label)
+  }
+
+  start = if kept == label.contents.length { plan.survivor_hash } else { plan.confirmed_hash }
+  before = finding.label else panic("only a copy with a label is kept")
+  copies.catch_up(
+    disk,
+    plan.name,
+    before,
+    Reader(plan.sources, plan.name, start, label.contents),
+    label,
+  )
+}

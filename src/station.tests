@@ -1,0 +1,33 @@
+// Helpers for scenes, which run the real main on a simulated network, file system and clock.
+import codec
+import sha256
+import server/scenarios { read_file_bytes, write_bytes_until }
+
+pub const usual_settings: List<Text> = ["--listen", "127.0.0.1:8090", "--data", "data"]
+
+// Sends a line on the named connection, which stays open. Returns the reply, which is empty if
+// there wasn't one.
+pub fn send(connection: Str, line: Str) -> Text {
+  reply = write_bytes_until(connection, "{line}\n", 5m, reply => reply.bytes().ends_with("\n"))
+  reply.bytes().utf8_lossy().trim_end()
+}
+
+pub fn checksum(text: Str) -> Text { codec.hex(sha256.sha256(text)) }
+
+// The reply which says that `text` is confirmed.
+pub fn ok(text: Str) -> Text { "OK {text.size} {checksum(text)}" }
+
+// The scenes' scan is called "hip".
+pub fn scan_file(disk: Int) -> Text { "data/disks/{disk}/scans/hip.scan" }
+
+pub fn label_file(disk: Int) -> Text { "data/disks/{disk}/scans/hip.label" }
+
+// The disks whose file is exactly `text`.
+pub fn disks_with(text: Str) -> List<Int> {
+  [1, 2, 3, 4, 5].filter(disk => read_file_bytes(scan_file(disk)) is some(file) and file == text)
+}
+
+// The end of the scan's status, as in "generation=1 disks=1,2,3".
+pub fn placement() -> Text {
+  send("operator", "STATUS hip").words().list().last_items(2).join(" ")
+}
