@@ -9,7 +9,7 @@ import ./disk { Fault, SimulatedDisk }
 import ./reader { Reader }
 import ./scan { Contents, DiskId, Label, Name }
 
-const chunk_size = 1 << 20
+pub const chunk_size = 1 << 20
 
 // Says that a disk has synced this version of a scan. Only this module can make one.
 pub type Receipt { pub readonly disk: DiskId, pub readonly label: Label }

@@ -35,7 +35,7 @@ fn serve(address: net.Address, disks: Storage) {
   has_listened = listener.serve(
     address.host,
     address.port,
-    talk.options,
+    talk.options(disks),
     port => Console.line("listening on {address.line_with_port(port)}"),
     connection => talk.handle_connection(edit connection, disks),
     talk.send_goodbye,

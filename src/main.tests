@@ -1,8 +1,10 @@
 // The protocol and the options, tried on the real main.
+import tasks
 import server/scenarios {
-  checkpoint, run_command, send_sigterm, set_disk_fault, write_bytes, write_file,
+  checkpoint, close, power_loss, run_command, send_sigterm, set_disk_fault, start, write_bytes,
+  write_bytes_until, write_file,
 }
-import ./station { disks_with, ok, placement, send, usual_settings }
+import ./station { checksum, disks_with, ok, placement, put, send, upload, usual_settings }
 
 with scenarios
 
@@ -71,5 +73,66 @@ test "options that could never confirm a piece are refused" {
   scenarios.run(main, autostart: false, () => {
     option = each("--copies 6", "--copies 0", "--disks 2", "--disk-timeout 0s")
     expect run_command("{usual_settings.join(" ")} {option}").exit_code == 2
+  })
+}
+
+test "a confirmed piece is on three disks, even if the power fails at once" {
+  with_server(() => {
+    upload("abc")
+    expect put("station", "abc", "de") == ok("abcde")
+
+    power_loss()
+    expect disks_with("abcde") == [1, 2, 3]
+
+    start([])
+    expect send("later", "OPEN hip") == ok("abcde")
+    expect put("later", "abcde", "f") == ok("abcdef")
+  })
+}
+
+test "a refused piece changes nothing, and the upload can go on" {
+  with_server(() => {
+    upload("abc")
+    expect put("stranger", "abc", "de") == "ERR not_open"
+    expect put("station", "", "abc") == "ERR wrong_offset"
+    expect put("station", "abcd", "e") == "ERR wrong_offset"
+    expect put("station", "xyz", "de") == "ERR wrong_checksum"
+    expect send("station", "PUT 3 2 {checksum("abcde")}", "dX") == "ERR wrong_checksum"
+    expect disks_with("abc") == [1, 2, 3]
+
+    expect put("station", "abc", "de") == ok("abcde")
+  })
+}
+
+test "half a piece isn't written" {
+  with_server(() => {
+    upload("abc")
+    expect write_bytes("station", "PUT 3 2 {checksum("abcde")}\nd", 1s).bytes() == ""
+    close("station")
+    expect send("station", "OPEN hip") == ok("abc")
+  })
+}
+
+test "pieces can be sent without waiting for their replies" {
+  with_server(() => {
+    requests = "OPEN hip\nPUT 0 1 {checksum("a")}\naPUT 1 1 {checksum("ab")}\nb"
+    replies = "{ok("")}\n{ok("a")}\n{ok("ab")}\n"
+    expect write_bytes_until("station", requests, 1m, reply => reply.bytes().size >= replies.size)
+        .bytes()
+      == replies
+  })
+}
+
+test "when two stations add to one scan at once, only one piece is confirmed" {
+  with_server(() => {
+    pieces: List<Text> = ["abc", "xyz"]
+    replies = simulate(only: [], () => {
+      expect tasks.map(pieces, piece => send(piece, "OPEN hip")) == [ok(""), ok("")]
+      tasks.map(pieces, piece => put(piece, "", piece))
+    })
+
+    winner = if replies[0] == "ERR moved" { 1 } else { 0 }
+    expect replies[winner] == ok(pieces[winner]) and replies[1 - winner] == "ERR moved"
+    expect disks_with(pieces[winner]) == [1, 2, 3]
   })
 }

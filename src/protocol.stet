@@ -1,14 +1,35 @@
 // Parses a line into a request. README.md describes the protocol.
-import ./scan { Name }
+import arrays
+import codec
+import ./scan { Checksum, Name }
 
 pub const max_line_size = 256
 
-pub type Request = open(Name) | status(Name)
+pub const max_piece_size = 4 << 20
+
+pub type PieceSize = Int where 1 <= it <= max_piece_size
+
+pub type Request =
+  | open(Name)
+  // The line is followed by `size` bytes. The checksum is of the scan up to the end of those.
+  | put(offset: Size, size: PieceSize, checksum: Checksum)
+  | status(Name)
 
 pub fn parse(line: [u8]) -> Request? {
   match (try line.utf8()).words().list() {
     ["OPEN", name] => :open(try Name.of(name))
+    ["PUT", offset, size, checksum] => :put(
+      try Size.of(try offset.parse_digits(10)),
+      try PieceSize.of(try size.parse_digits(10)),
+      try parse_checksum(checksum),
+    )
     ["STATUS", name] => :status(try Name.of(name))
     else => none
   }
+}
+
+fn parse_checksum(text: Str) -> Checksum? {
+  digest = try codec.from_hex(text)
+  if digest.size != 32 { return none }
+  arrays.filled_by(index => digest[index])
 }

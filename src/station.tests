@@ -5,11 +5,23 @@ import server/scenarios { read_file_bytes, write_bytes_until }
 
 pub const usual_settings: List<Text> = ["--listen", "127.0.0.1:8090", "--data", "data"]
 
-// Sends a line on the named connection, which stays open. Returns the reply, which is empty if
-// there wasn't one.
-pub fn send(connection: Str, line: Str) -> Text {
-  reply = write_bytes_until(connection, "{line}\n", 5m, reply => reply.bytes().ends_with("\n"))
+// Sends a request on the named connection, which stays open. Returns the reply's line, which is
+// empty if there wasn't one.
+pub fn send(connection: Str, line: Str, body: Str = "") -> Text {
+  reply =
+    write_bytes_until(connection, "{line}\n{body}", 5m, reply => reply.bytes().ends_with("\n"))
   reply.bytes().utf8_lossy().trim_end()
+}
+
+// Sends the piece that follows `before`.
+pub fn put(connection: Str, before: Str, piece: Str) -> Text {
+  send(connection, "PUT {before.size} {piece.size} {checksum(before + piece)}", piece)
+}
+
+// Opens a new scan on the connection "station", and has `text` confirmed.
+pub fn upload(text: Str) {
+  expect send("station", "OPEN hip") == ok("")
+  expect put("station", "", text) == ok(text)
 }
 
 pub fn checksum(text: Str) -> Text { codec.hex(sha256.sha256(text)) }

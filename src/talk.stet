@@ -2,30 +2,56 @@
 import net
 import server/listener
 import ./catalog
+import ./copies
 import ./protocol { Request }
 import ./refusal { Refusal }
 import ./scan { Name }
 import ./storage { Storage }
-import ./uploads
+import ./uploads { Upload }
 
-pub const options: listener.Options = listener.Options { shutdown_timeout: 4s }
+// A connection may be using every disk at once, with a file and a chunk for each.
+pub fn options(disks: Storage) -> listener.Options {
+  listener.Options {
+    shutdown_timeout: 4s,
+    files_per_connection: 2 * disks.disk_count,
+    memory_per_connection: 2 * protocol.max_piece_size + disks.disk_count * copies.chunk_size,
+  }
+}
 
 pub fn handle_connection(edit connection: listener.Connection, disks: Storage) {
+  var upload: Upload? = none
   loop {
     connection.mark_idle()  // A shutdown doesn't wait for a connection that is between requests.
     line = connection.read_line(protocol.max_line_size)
 
     // A bad line closes the connection, since there's no telling where the next request begins.
     request = protocol.parse(line) else return refuse(edit connection, :bad_request)
-    answer(edit connection, disks, request) catch Refusal(reason) {
+    answer(edit connection, disks, edit upload, request) catch Refusal(reason) {
       refuse(edit connection, reason)
     }
   }
 }
 
-fn answer(edit connection: listener.Connection, disks: Storage, request: Request) {
+fn answer(
+  edit connection: listener.Connection,
+  disks: Storage,
+  edit upload: Upload?,
+  request: Request,
+) {
   match request {
-    :open(name) => reply(edit connection, "OK {uploads.open(disks, name).contents()}")
+    :open(name) => {
+      // If this is refused, later pieces mustn't go to the scan that was open before.
+      upload = none
+      opened = uploads.open(disks, name)
+      reply(edit connection, "OK {opened.contents()}")
+      upload = opened
+    }
+    :put(offset, size, checksum) => {
+      piece = connection.read_exact(size)  // Even a piece that's refused has to be read past.
+      edit opened = upload else fail Refusal.not_open
+      opened.add(disks, offset, piece, checksum)
+      reply(edit connection, "OK {opened.contents()}")
+    }
     :status(name) => reply(edit connection, "OK {status(name)}")
   }
 }
