@@ -1,10 +1,12 @@
 // The protocol and the options, tried on the real main.
 import tasks
 import server/scenarios {
-  checkpoint, close, power_loss, run_command, send_sigterm, set_disk_fault, start, write_bytes,
-  write_bytes_until, write_file,
+  checkpoint, close, power_loss, run_command, send_sigterm, set_disk_fault, start, wait,
+  write_bytes, write_bytes_until, write_file,
 }
-import ./station { checksum, disks_with, ok, placement, put, send, upload, usual_settings }
+import ./station {
+  checksum, disks_with, download, ok, placement, put, scan_file, send, upload, usual_settings,
+}
 
 with scenarios
 
@@ -14,7 +16,10 @@ pub fn with_server(settings: [Text] = [], scene: fn()) {
 }
 
 test "a scan that was never opened is missing" {
-  with_server(() => { expect send("station", "STATUS hip") == "ERR missing" })
+  with_server(() => {
+    expect send("station", "STATUS hip") == "ERR missing"
+    expect download() == "ERR missing"
+  })
 }
 
 test "a line that isn't a request closes the connection" {
@@ -134,5 +139,71 @@ test "when two stations add to one scan at once, only one piece is confirmed" {
     winner = if replies[0] == "ERR moved" { 1 } else { 0 }
     expect replies[winner] == ok(pieces[winner]) and replies[1 - winner] == "ERR moved"
     expect disks_with(pieces[winner]) == [1, 2, 3]
+  })
+}
+
+test "a finished scan can be read and finished again, but not added to" {
+  with_server(() => {
+    expect send("station", "FINISH") == "ERR not_open"
+    upload("abc")
+    expect download() == "abc"
+    expect send("station", "FINISH") == ok("abc")
+    expect put("station", "abc", "d") == "ERR finished"
+
+    power_loss()
+    start([])
+    expect send("later", "OPEN hip") == ok("abc")
+    expect put("later", "abc", "d") == "ERR finished"
+    expect send("later", "FINISH") == ok("abc")
+    expect send("later", "STATUS hip") == "{ok("abc")} finished generation=1 disks=1,2,3"
+    expect download() == "abc"
+  })
+}
+
+test "a station can't finish a scan that another has added to" {
+  with_server(() => {
+    upload("abc")
+    expect send("other", "OPEN hip") == ok("abc")
+    expect put("other", "abc", "d") == ok("abcd")
+    expect send("station", "FINISH") == "ERR moved"
+  })
+}
+
+test "finishing repairs a copy that was damaged during the upload" {
+  with_server(() => {
+    upload("abc")
+    write_file(scan_file(2), "aXc")
+    expect put("station", "abc", "d") == ok("abcd")
+    expect send("station", "FINISH") == ok("abcd")
+    expect disks_with("abcd") == [1, 2, 3]
+    expect placement() == "generation=2 disks=1,2,3"
+  })
+}
+
+test "a scan is read from its last good copy, and never from a damaged one" {
+  with_server(() => {
+    upload("abc")
+    for disk in [1, 2] { write_file(scan_file(disk), "aXc") }
+
+    expect download() == "abc"
+
+    write_file(scan_file(3), "ab")
+    expect download() == "ERR no_good_copy"
+  })
+}
+
+test "a download is cut short if its copies are damaged after it began" {
+  with_server(() => {
+    text = "x".repeat(3 << 20)
+    upload(text)
+
+    // The server stops after the first chunk, since the reader isn't reading yet.
+    expect write_bytes("reader", "GET hip\n", 0s).bytes() == ""
+    wait(1s)
+    for disk in [1, 2, 3] { write_file(scan_file(disk), "y".repeat(text.size)) }
+
+    rest = write_bytes_until("reader", "", 1m, _ => false)
+    expect rest.bytes().starts_with(ok(text))
+    expect rest.is_closed() and rest.bytes().size < text.size
   })
 }

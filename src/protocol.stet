@@ -13,6 +13,8 @@ pub type Request =
   | open(Name)
   // The line is followed by `size` bytes. The checksum is of the scan up to the end of those.
   | put(offset: Size, size: PieceSize, checksum: Checksum)
+  | finish
+  | get(Name)
   | status(Name)
 
 pub fn parse(line: [u8]) -> Request? {
@@ -23,6 +25,8 @@ pub fn parse(line: [u8]) -> Request? {
       try PieceSize.of(try size.parse_digits(10)),
       try parse_checksum(checksum),
     )
+    ["FINISH"] => :finish
+    ["GET", name] => :get(try Name.of(name))
     ["STATUS", name] => :status(try Name.of(name))
     else => none
   }

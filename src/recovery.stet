@@ -73,6 +73,7 @@ fn start_generation(disks: Storage, record: Record, plan: Plan, candidates: [Fin
     receipts.push(receipt)
   }
 
+  receipts.sort_by(receipt => receipt.disk)
   formed = forming.confirm(label, receipts, disks.required_copies) else fail Refusal.too_few_disks
   catalog.replace(plan.name, forming, formed)
   length = label.contents.length

@@ -1,7 +1,7 @@
 // Helpers for scenes, which run the real main on a simulated network, file system and clock.
 import codec
 import sha256
-import server/scenarios { read_file_bytes, write_bytes_until }
+import server/scenarios { close, read_file_bytes, write_bytes, write_bytes_until }
 
 pub const usual_settings: List<Text> = ["--listen", "127.0.0.1:8090", "--data", "data"]
 
@@ -16,6 +16,15 @@ pub fn send(connection: Str, line: Str, body: Str = "") -> Text {
 // Sends the piece that follows `before`.
 pub fn put(connection: Str, before: Str, piece: Str) -> Text {
   send(connection, "PUT {before.size} {piece.size} {checksum(before + piece)}", piece)
+}
+
+// Returns the scan's bytes, or else the error line.
+pub fn download() -> Text {
+  header = write_bytes_until("reader", "GET hip\n", 5m, reply => reply.bytes().contains("\n"))
+  whole = (header.bytes() + write_bytes("reader", "", 1s).bytes()).utf8_lossy()
+  close("reader")
+  (line, body) = whole.cut('\n')
+  if body is some(text) and line == ok(text) { text } else { line }
 }
 
 // Opens a new scan on the connection "station", and has `text` confirmed.

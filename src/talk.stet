@@ -4,6 +4,7 @@ import server/listener
 import ./catalog
 import ./copies
 import ./protocol { Request }
+import ./reader { Reader }
 import ./refusal { Refusal }
 import ./scan { Name }
 import ./storage { Storage }
@@ -52,8 +53,25 @@ fn answer(
       opened.add(disks, offset, piece, checksum)
       reply(edit connection, "OK {opened.contents()}")
     }
+    :finish => {
+      opened = upload else fail Refusal.not_open
+      opened.finish(disks)
+      reply(edit connection, "OK {opened.contents()}")
+    }
+    :get(name) => send_scan(edit connection, uploads.download(disks, name))
     :status(name) => reply(edit connection, "OK {status(name)}")
   }
+}
+
+fn send_scan(edit connection: listener.Connection, take reader: Reader) {
+  reply(edit connection, "OK {reader.expected}")
+  while not reader.is_at_end() {
+    // It's too late for an error line, which the client would take for part of the scan.
+    chunk = reader.next_chunk() catch _ { fail listener.EndReason.aborted }
+    connection.send(chunk)
+  }
+
+  connection.flush()
 }
 
 // The next request may wait a long time for a disk, so a reply isn't held back for it.

@@ -5,6 +5,8 @@ import server/slots
 import ./catalog
 import ./copies { Receipt }
 import ./disk { SimulatedDisk }
+import ./reader { Reader }
+import ./reconcile
 import ./record { Record }
 import ./recovery
 import ./refusal { Refusal }
@@ -42,6 +44,17 @@ pub fn Upload.add(edit self, disks: Storage, offset: Size, piece: [u8], checksum
   @hash = hash
 }
 
+// Marks the scan as complete. It reads every copy through first, since adding a piece doesn't
+// notice damage to the bytes before it.
+pub fn Upload.finish(self, disks: Storage) {
+  take_turn(@name, () => {
+    _ = recovery.recover(disks, @name)
+    record = @current_record()
+    if record.confirmed.is_finished { return }
+    write_to_set(disks, @name, record, [], Label { ..record.confirmed, is_finished: true })
+  })
+}
+
 fn Upload.current_record(self) -> Record {
   record = catalog.find(@name) else panic("an open scan has a record")
   if record.confirmed.contents != @contents() { fail Refusal.moved }
@@ -71,4 +84,15 @@ fn try_to_append(
     Log.line("scan {name}: {fault}")
     return none
   }
+}
+
+// Returns a reader of the confirmed bytes, for which one good copy is enough. It needs no turn,
+// because those bytes never change on a good copy.
+pub fn download(disks: Storage, name: Name) -> Reader {
+  record = catalog.find(name) else fail Refusal.missing
+  sources = storage.survey(disks.all_disks(), name, record.confirmed)
+    .filter(inspection => reconcile.is_good(inspection.finding, record.confirmed))
+    .map(inspection => disks.disk(inspection.finding.disk))
+  if sources.is_empty() { fail Refusal.no_good_copy }
+  Reader(sources, name, Sha256.new(), record.confirmed.contents)
 }
