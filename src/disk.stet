@@ -4,10 +4,37 @@ import io
 import tasks
 import ./scan { DiskId }
 
-pub type SimulatedDisk { pub readonly id: DiskId, folder: Path, timeout: Duration }
+pub type SimulatedDisk { pub readonly id: DiskId, pub readonly folder: Path, timeout: Duration }
 
 pub fn SimulatedDisk.new(data: Path, id: DiskId, timeout: Duration) -> SimulatedDisk {
   SimulatedDisk { id, folder: "{data}/disks/{id}", timeout }
+}
+
+pub fn SimulatedDisk.scans_folder(self) -> Path { "{@folder}/scans" }
+
+// This is kept in a file in the disk's folder, since a restart doesn't mend a disk.
+pub type Condition = working | stalled | failed
+
+pub fn SimulatedDisk.set_condition(self, condition: Condition) {
+  io.save("{@folder}/condition", condition.name)
+}
+
+fn SimulatedDisk.condition(self) -> Condition {
+  path: Path = "{@folder}/condition"
+  text = io.read_text(path) catch io.Error { reason: :missing, .. } { return :working }
+  Condition.from_name(text.trim()) else fail io.error(path, :invalid)
+}
+
+const stall_poll_interval = 50ms
+
+fn SimulatedDisk.wait_until_working(self) {
+  loop {
+    match @condition() {
+      :working => return
+      :failed => fail io.error(@folder, :other)
+      :stalled => if tasks.sleep(stall_poll_interval) is not :woke { fail io.error(@folder, :busy) }
+    }
+  }
 }
 
 pub type Cause =
@@ -33,7 +60,10 @@ pub fn SimulatedDisk.fault(self, take cause: Cause) -> Fault { Fault { disk: @id
 // Runs `work` on the folder that holds this disk's copies. It all has to fit in one time limit, so
 // work on a whole scan takes a call for each chunk.
 pub fn SimulatedDisk.call<R: Owned>(self, work: concurrent fn(Path) -> R fails io.Error) -> R {
-  tasks.limit_waits(@timeout, () => cores.without_blocking(() => work("{@folder}/scans"))) catch e {
+  tasks.limit_waits(@timeout, () => cores.without_blocking(() => {
+    @wait_until_working()
+    work(@scans_folder())
+  })) catch e {
     match e {
       cores.Interrupted(_) => fail @fault(:stalled)
       io.Error(cause) => fail @fault(:file_error(cause))

@@ -16,6 +16,7 @@ data Options is cli.Cli {
   disks: DiskCount = 5,         // how many simulated disks there are
   copies: DiskCount = 3,        // how many of them have to hold a piece before it's confirmed
   disk_timeout: Duration = 5s,  // how long a disk may stall before it counts as failed
+  drills: Bool,                 // lets any client make a disk stall, fail or lose its contents
 }
 
 fn read_options() -> Options {
@@ -31,13 +32,13 @@ fn read_options() -> Options {
   options
 }
 
-fn serve(address: net.Address, disks: Storage) {
+fn serve(address: net.Address, disks: Storage, allows_drills: Bool) {
   has_listened = listener.serve(
     address.host,
     address.port,
     talk.options(disks),
     port => Console.line("listening on {address.line_with_port(port)}"),
-    connection => talk.handle_connection(edit connection, disks),
+    connection => talk.handle_connection(edit connection, disks, allows_drills),
     talk.send_goodbye,
   )
   if not has_listened { tasks.quit(1) }
@@ -51,6 +52,6 @@ fn main() {
   folder = options.data.path()
   disks = Storage(folder, options.disk_timeout, options.disks, options.copies)
   with saved_state.Store = database.open_in("{folder}/catalog") {
-    database.upkeep().run(() => serve(options.listen, disks))
+    database.upkeep().run(() => serve(options.listen, disks, options.drills))
   }
 }

@@ -1,7 +1,8 @@
 // Parses a line into a request. README.md describes the protocol.
 import arrays
 import codec
-import ./scan { Checksum, Name }
+import ./drills { Drill }
+import ./scan { Checksum, DiskId, Name }
 
 pub const max_line_size = 256
 
@@ -16,6 +17,7 @@ pub type Request =
   | finish
   | get(Name)
   | status(Name)
+  | drill(DiskId, Drill)
 
 pub fn parse(line: [u8]) -> Request? {
   match (try line.utf8()).words().list() {
@@ -28,6 +30,8 @@ pub fn parse(line: [u8]) -> Request? {
     ["FINISH"] => :finish
     ["GET", name] => :get(try Name.of(name))
     ["STATUS", name] => :status(try Name.of(name))
+    ["DISK", id, drill] =>
+      :drill(try DiskId.of(try id.parse_digits(10)), try Drill.from_name(drill))
     else => none
   }
 }

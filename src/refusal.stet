@@ -1,7 +1,7 @@
 // Why a request is refused. The client is sent `ERR` and the case's name.
 pub type Refusal =
   | bad_request     // The line isn't a request. This one also closes the connection.
-  | missing         // No scan has that name.
+  | missing         // There's no such scan, or no such disk.
   | not_open        // The connection has no scan open.
   | wrong_offset    // The piece doesn't start at the confirmed length.
   | wrong_checksum  // The piece was damaged on its way, or belongs to another scan.
@@ -11,3 +11,5 @@ pub type Refusal =
   | too_few_disks   // Fewer than the required number of disks are working.
   | catalog_failed  // The scan's record couldn't be saved.
   | busy            // The server is shutting down, or has no room for another client.
+  | drills_off      // The server wasn't started with --drills.
+  | drill_failed    // The log says why.

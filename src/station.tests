@@ -13,6 +13,13 @@ pub fn send(connection: Str, line: Str, body: Str = "") -> Text {
   reply.bytes().utf8_lossy().trim_end()
 }
 
+// Sends a request on a connection of its own.
+pub fn ask(line: Str) -> Text {
+  reply = send("operator", line)
+  close("operator")
+  reply
+}
+
 // Sends the piece that follows `before`.
 pub fn put(connection: Str, before: Str, piece: Str) -> Text {
   send(connection, "PUT {before.size} {piece.size} {checksum(before + piece)}", piece)
@@ -49,6 +56,8 @@ pub fn disks_with(text: Str) -> List<Int> {
 }
 
 // The end of the scan's status, as in "generation=1 disks=1,2,3".
-pub fn placement() -> Text {
-  send("operator", "STATUS hip").words().list().last_items(2).join(" ")
+pub fn placement() -> Text { ask("STATUS hip").words().list().last_items(2).join(" ") }
+
+pub fn drill(disks: [Int], action: Str) {
+  for disk in disks { expect ask("DISK {disk} {action}") == "OK" }
 }

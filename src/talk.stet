@@ -3,6 +3,7 @@ import net
 import server/listener
 import ./catalog
 import ./copies
+import ./drills
 import ./protocol { Request }
 import ./reader { Reader }
 import ./refusal { Refusal }
@@ -19,7 +20,11 @@ pub fn options(disks: Storage) -> listener.Options {
   }
 }
 
-pub fn handle_connection(edit connection: listener.Connection, disks: Storage) {
+pub fn handle_connection(
+  edit connection: listener.Connection,
+  disks: Storage,
+  allows_drills: Bool,
+) {
   var upload: Upload? = none
   loop {
     connection.mark_idle()  // A shutdown doesn't wait for a connection that is between requests.
@@ -27,7 +32,7 @@ pub fn handle_connection(edit connection: listener.Connection, disks: Storage) {
 
     // A bad line closes the connection, since there's no telling where the next request begins.
     request = protocol.parse(line) else return refuse(edit connection, :bad_request)
-    answer(edit connection, disks, edit upload, request) catch Refusal(reason) {
+    answer(edit connection, disks, allows_drills, edit upload, request) catch Refusal(reason) {
       refuse(edit connection, reason)
     }
   }
@@ -36,6 +41,7 @@ pub fn handle_connection(edit connection: listener.Connection, disks: Storage) {
 fn answer(
   edit connection: listener.Connection,
   disks: Storage,
+  allows_drills: Bool,
   edit upload: Upload?,
   request: Request,
 ) {
@@ -60,6 +66,12 @@ fn answer(
     }
     :get(name) => send_scan(edit connection, uploads.download(disks, name))
     :status(name) => reply(edit connection, "OK {status(name)}")
+    :drill(id, drill) => {
+      if not allows_drills { fail Refusal.drills_off }
+      if id > disks.disk_count { fail Refusal.missing }
+      drills.run(disks.disk(id), drill)
+      reply(edit connection, "OK")
+    }
   }
 }
 
