@@ -89,15 +89,18 @@ pub fn bytes_to_keep(finding: Finding, confirmed: Label, survivor: Label) -> Siz
 }
 
 // Returns the findings in the order in which their disks should be tried for a new set. Those that
-// need the least copying come first, and the current `members` win a tie.
+// need the least copying come first, and the current `members` win a tie. Any that are `failing`
+// come last.
 pub fn rank_candidates(
   findings: [Finding],
   confirmed: Label,
   survivor: Label,
   members: [DiskId],
+  failing: [DiskId],
 ) -> List<Finding> {
   findings.sorted_by(finding => {
     kept = bytes_to_keep(finding, confirmed, survivor) else 0
-    (survivor.contents.length - kept, not members.has(finding.disk), finding.disk)
+    to_copy = survivor.contents.length - kept
+    (failing.has(finding.disk), to_copy, not members.has(finding.disk), finding.disk)
   })
 }

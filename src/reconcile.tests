@@ -59,7 +59,7 @@ test "a finish that reached one disk survives" {
     == finished
 }
 
-test "the disks that need the least copying are tried first" {
+test "the disks that need the least copying are tried first, unless they're failing" {
   findings = [
     found(1, 0, ""),
     found(2, 2, "ab"),
@@ -67,6 +67,11 @@ test "the disks that need the least copying are tried first" {
     found(4, 2, "abc"),
     found(5, 2, "abcd"),
   ]
-  ranked = rank_candidates(findings, confirmed(), version(2, "abcd"), members: [2, 4, 5])
+  ranked =
+    rank_candidates(findings, confirmed(), version(2, "abcd"), members: [2, 4, 5], failing: [])
   expect ranked.map(finding => finding.disk) == [5, 4, 3, 2, 1]
+
+  demoted =
+    rank_candidates(findings, confirmed(), version(2, "abcd"), members: [2, 4, 5], failing: [5])
+  expect demoted.map(finding => finding.disk) == [4, 3, 2, 1, 5]
 }

@@ -8,7 +8,7 @@ import ./reader { Reader }
 import ./reconcile
 import ./record { Record }
 import ./refusal { Refusal }
-import ./scan { Label, Name }
+import ./scan { DiskId, Label, Name }
 import ./storage { Storage }
 
 // What a survey decided, and where the other disks can get it from.
@@ -22,19 +22,25 @@ data Plan {
 }
 
 // Returns the hash of the scan's contents, which are all confirmed by then. The caller must have
-// the scan's turn.
-pub fn recover(disks: Storage, name: Name) -> Sha256 {
+// the scan's turn. `faults` are those that it has just met. A disk that stalled isn't waited for
+// again, and one that's failing is replaced if there's another, though it may still be read.
+pub fn recover(disks: Storage, name: Name, faults: [Fault] = []) -> Sha256 {
+  stalled = faults.filter(fault => fault.cause is :stalled).map(fault => fault.disk)
+  failing = failing_disks(faults)
+
   record = catalog.find(name) else Record.new()
   confirmed = record.confirmed
-  inspections = storage.survey(disks.all_disks(), name, confirmed)
+  asked = disks.all_disks().filter(disk => not stalled.has(disk.id))
+  inspections = storage.survey(asked, name, confirmed)
   findings = inspections.map(inspection => inspection.finding)
 
   survivor = reconcile.choose_survivor(confirmed, findings) else fail Refusal.no_good_copy
   good = inspections.first_where(each => reconcile.is_good(each.finding, confirmed))
     else panic("a version only survives on a good copy")
-  if survivor == confirmed and has_full_set(record, findings, disks.required_copies) {
-    return good.hash
-  }
+  is_healthy = survivor == confirmed
+    and has_full_set(record, findings, disks.required_copies)
+    and not record.disks.any(disk => failing.has(disk))
+  if is_healthy { return good.hash }
 
   if findings.size < disks.required_copies { fail Refusal.too_few_disks }
 
@@ -43,9 +49,19 @@ pub fn recover(disks: Storage, name: Name) -> Sha256 {
     .map(finding => disks.disk(finding.disk))
   survivor_hash = Reader(sources, name, good.hash, survivor.contents).into_hash()
   plan = Plan { name, confirmed, survivor, sources, confirmed_hash: good.hash, survivor_hash }
-  candidates = reconcile.rank_candidates(findings, confirmed, survivor, record.disks)
+  candidates = reconcile.rank_candidates(findings, confirmed, survivor, record.disks, failing)
   start_generation(disks, record, plan, candidates)
   plan.survivor_hash
+}
+
+// A disk that only had the wrong contents gets one chance to be brought up to date.
+pub fn failing_disks(faults: [Fault]) -> List<DiskId> {
+  disks = faults.map(fault => fault.disk)
+  faults
+    .filter(
+      fault => fault.cause is not :wrong_contents or disks.count(disk => disk == fault.disk) > 1
+    )
+    .map(fault => fault.disk)
 }
 
 // Whether each disk of the current generation holds just what's confirmed.

@@ -6,7 +6,7 @@ pub type Refusal =
   | wrong_offset    // The piece doesn't start at the confirmed length.
   | wrong_checksum  // The piece was damaged on its way, or belongs to another scan.
   | finished        // The scan can't be added to.
-  | moved           // Another connection has added to the scan since this one last heard of it.
+  | moved           // The scan has grown since this connection last heard of it.
   | no_good_copy    // No disk that answers has all of the confirmed bytes.
   | too_few_disks   // Fewer than the required number of disks are working.
   | catalog_failed  // The scan's record couldn't be saved.

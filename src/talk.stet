@@ -64,7 +64,7 @@ fn answer(
       opened.finish(disks)
       reply(edit connection, "OK {opened.contents()}")
     }
-    :get(name) => send_scan(edit connection, uploads.download(disks, name))
+    :get(name) => send_scan(edit connection, uploads.read_confirmed(disks, name))
     :status(name) => reply(edit connection, "OK {status(name)}")
     :drill(id, drill) => {
       if not allows_drills { fail Refusal.drills_off }

@@ -4,7 +4,7 @@ import tasks
 import server/slots
 import ./catalog
 import ./copies { Receipt }
-import ./disk { SimulatedDisk }
+import ./disk { Fault }
 import ./reader { Reader }
 import ./reconcile
 import ./record { Record }
@@ -35,12 +35,7 @@ pub fn Upload.add(edit self, disks: Storage, offset: Size, piece: [u8], checksum
   contents = Contents.of(hash)
   if contents.checksum != checksum { fail Refusal.wrong_checksum }
 
-  take_turn(@name, () => {
-    record = @current_record()
-    if record.confirmed.is_finished { fail Refusal.finished }
-    write_to_set(disks, @name, record, piece, Label { ..record.confirmed, contents })
-  })
-
+  take_turn(@name, () => @advance(disks, piece, contents, is_finished: false))
   @hash = hash
 }
 
@@ -49,46 +44,72 @@ pub fn Upload.add(edit self, disks: Storage, offset: Size, piece: [u8], checksum
 pub fn Upload.finish(self, disks: Storage) {
   take_turn(@name, () => {
     _ = recovery.recover(disks, @name)
-    record = @current_record()
-    if record.confirmed.is_finished { return }
-    write_to_set(disks, @name, record, [], Label { ..record.confirmed, is_finished: true })
+    @advance(disks, [], @contents(), is_finished: true)
   })
 }
 
-fn Upload.current_record(self) -> Record {
-  record = catalog.find(@name) else panic("an open scan has a record")
-  if record.confirmed.contents != @contents() { fail Refusal.moved }
-  record
-}
+// Takes the scan from this upload's contents to `contents`, and replaces the disks that fail on the
+// way. A recovery does that, and if any disk got the piece, it confirms the piece too.
+fn Upload.advance(self, disks: Storage, piece: [u8], contents: Contents, is_finished: Bool) {
+  var faults = List<Fault>()
+  loop {
+    record = catalog.find(@name) else panic("an open scan has a record")
+    label = Label { generation: record.confirmed.generation, contents, is_finished }
+    if record.confirmed == label { return }
+    if record.confirmed.contents != @contents() { fail Refusal.moved }
+    if record.confirmed.is_finished { fail Refusal.finished }
 
-// Writes a piece to all of the generation's disks at once, and confirms it.
-fn write_to_set(disks: Storage, name: Name, record: Record, piece: [u8], label: Label) {
-  if record.disks.is_empty() { fail Refusal.too_few_disks }
-  answers = tasks.map(
-    record.disks,
-    id => try_to_append(disks.disk(id), name, record.confirmed, piece, label),
-  )
-  receipts = answers.filter_map(answer => answer)
-  next = record.confirm(label, receipts, disks.required_copies) else fail Refusal.too_few_disks
-  catalog.replace(name, record, next)
-}
+    // If an earlier recovery was cut short, there's no set to write to.
+    if not record.disks.is_empty() {
+      (receipts, new_faults) = write_to_set(disks, @name, record, piece, label)
+      if record.confirm(label, receipts, disks.required_copies) is some(next) {
+        return catalog.replace(@name, record, next)
+      }
 
-fn try_to_append(
-  disk: SimulatedDisk,
-  name: Name,
-  before: Label,
-  piece: [u8],
-  after: Label,
-) -> Receipt? {
-  copies.append(disk, name, before, piece, after) catch fault {
-    Log.line("scan {name}: {fault}")
-    return none
+      // A disk that was already failing is only in the set because there's no other.
+      failing = recovery.failing_disks(faults)
+      if new_faults.all(fault => failing.has(fault.disk)) { fail Refusal.too_few_disks }
+
+      faults.append(new_faults)
+    }
+
+    _ = recovery.recover(disks, @name, faults)
   }
+}
+
+type Answer = synced(Receipt) | failed(Fault)
+
+// Writes a piece to all of the generation's disks at once.
+fn write_to_set(
+  disks: Storage,
+  name: Name,
+  record: Record,
+  piece: [u8],
+  label: Label,
+) -> (List<Receipt>, List<Fault>) {
+  answers = tasks.map(record.disks, id => {
+    receipt = copies.append(disks.disk(id), name, record.confirmed, piece, label) catch fault {
+      Log.line("scan {name}: {fault}")
+      return Answer.failed(fault)
+    }
+
+    Answer.synced(receipt)
+  })
+
+  var receipts = List<Receipt>(), faults = List<Fault>()
+  for answer in take answers {
+    match take answer {
+      :synced(receipt) => receipts.push(receipt)
+      :failed(fault) => faults.push(fault)
+    }
+  }
+
+  (receipts, faults)
 }
 
 // Returns a reader of the confirmed bytes, for which one good copy is enough. It needs no turn,
 // because those bytes never change on a good copy.
-pub fn download(disks: Storage, name: Name) -> Reader {
+pub fn read_confirmed(disks: Storage, name: Name) -> Reader {
   record = catalog.find(name) else fail Refusal.missing
   sources = storage.survey(disks.all_disks(), name, record.confirmed)
     .filter(inspection => reconcile.is_good(inspection.finding, record.confirmed))
