@@ -79,15 +79,30 @@ fn hash_up_to(disk: SimulatedDisk, name: Name, edit hash: Sha256, end: Size) {
 pub fn inspect(disk: SimulatedDisk, name: Name, confirmed_length: Size) -> Inspection {
   var hash = Sha256.new()
   hash_up_to(disk, name, edit hash, confirmed_length)
-  var finding = Finding { disk: disk.id, start: Contents.of(hash), label: none }
 
-  if read_label(disk, name) is some(label) and label.contents.length >= confirmed_length {
-    var whole = copy hash
-    hash_up_to(disk, name, edit whole, label.contents.length)
-    if Contents.of(whole) == label.contents { finding.label = label }
+  // A copy whose confirmed bytes can be read is good, even if the rest of it can't.
+  label = read_checked_label(disk, name, hash, confirmed_length) catch fault {
+    if fault.cause is :stalled { fail fault }
+    Log.line("scan {name}: {fault}")
+    none
   }
 
-  Inspection { finding, hash }
+  Inspection { finding: Finding { disk: disk.id, start: Contents.of(hash), label }, hash }
+}
+
+// Returns the label if it reaches `confirmed_length` and matches the bytes, the first of which are
+// already in `start`.
+fn read_checked_label(
+  disk: SimulatedDisk,
+  name: Name,
+  start: Sha256,
+  confirmed_length: Size,
+) -> Label? {
+  label = try read_label(disk, name)
+  if label.contents.length < confirmed_length { return none }
+  var hash = copy start
+  hash_up_to(disk, name, edit hash, label.contents.length)
+  if Contents.of(hash) == label.contents { label } else { none }
 }
 
 // ## Writing

@@ -1,0 +1,184 @@
+// Crashes, and disks that come back with other contents.
+import server/scenarios { kill, power_loss, remove_file, start, write_file }
+import ./main { with_server }
+import ./station {
+  ask, disks_with, download, drill, label_file, ok, placement, put, scan_file, send, upload,
+}
+
+with scenarios
+
+fn crash() {
+  power_loss()
+  start([])
+}
+
+// Leaves `piece` on one disk alone, as a crash in the middle of a PUT would.
+fn write_to_only(disk: Int, before: Str, piece: Str) {
+  others = [1, 2, 3, 4, 5].filter(other => other != disk)
+  drill(others, "fail")
+  expect put("station", before, piece) == "ERR too_few_disks"
+  drill(others, "heal")
+}
+
+test "after a crash the longest copy is spread to the others, and the station resumes after it" {
+  with_server(["--drills"], () => {
+    upload("abc")
+    write_to_only(each(1, 2, 3), "abc", "de")
+    crash()
+    expect send("resumed", "OPEN hip") == ok("abcde")
+    expect disks_with("abcde") == [1, 2, 3]
+    expect placement() == "generation=2 disks=1,2,3"
+  })
+}
+
+test "a longer copy that fails its checksum doesn't survive" {
+  with_server(["--drills"], () => {
+    upload("abc")
+    write_to_only(1, "abc", "de")
+    write_file(scan_file(1), each("abcd", "abcdX", "Xbcde"))
+    crash()
+    expect send("resumed", "OPEN hip") == ok("abc")
+    expect disks_with("abc") == [1, 2, 3]
+  })
+}
+
+test "one good copy restores the scan, whatever happened to the others" {
+  with_server(["--drills"], () => {
+    upload("abc")
+    drill([1], "snapshot")
+    expect put("station", "abc", "de") == ok("abcde")
+    drill([1], each("rollback", "wipe"))
+    write_file(scan_file(2), each("aXcde", "ab"))
+    if each(true, false) { write_file(label_file(3), "nonsense") }
+    crash()
+    expect send("resumed", "OPEN hip") == ok("abcde")
+    expect disks_with("abcde") == [1, 2, 3]
+  })
+}
+
+test "a copy is still good if its label can't be read" {
+  with_server(["--drills"], () => {
+    upload("abc")
+    drill([1, 2], "wipe")
+    remove_file(label_file(3))
+    write_file("{label_file(3)}/in-the-way", "")
+    expect ask("OPEN hip") == ok("abc")
+    expect placement() == "generation=2 disks=1,2,4"
+  })
+}
+
+test "two old copies that agree don't shorten a scan whose good copy is out of reach" {
+  with_server(["--drills"], () => {
+    upload("abc")
+    drill([1, 2], "snapshot")
+    expect put("station", "abc", "de") == ok("abcde")
+    drill([1, 2], "rollback")
+    drill([3], each("stall", "fail"))
+    crash()
+    expect send("resumed", "OPEN hip") == "ERR no_good_copy"
+    expect disks_with("abc") == [1, 2]
+
+    drill([3], "heal")
+    expect send("resumed", "OPEN hip") == ok("abcde")
+  })
+}
+
+// Disk 1 is left in generation 1 with "abcXXXX", and generation 2 starts at "abc".
+fn leave_disk_1_behind() {
+  upload("abc")
+  write_to_only(1, "abc", "XXXX")
+  drill([1], "fail")
+  expect send("station", "OPEN hip") == ok("abc")
+  expect placement() == "generation=2 disks=2,3,4"
+  drill([1], "heal")
+}
+
+test "a longer copy from an older generation doesn't overrule a newer one" {
+  with_server(["--drills"], () => {
+    leave_disk_1_behind()
+    expect put("station", "abc", "d") == ok("abcd")
+    drill([2, 3], "fail")
+    crash()
+    expect send("resumed", "OPEN hip") == ok("abcd")
+    expect disks_with("abcd") == [1, 2, 3, 4, 5]
+  })
+}
+
+test "an older generation has no say even when it has the only copy" {
+  with_server(["--drills"], () => {
+    leave_disk_1_behind()
+    drill([2, 3, 4], "wipe")
+    crash()
+    expect send("resumed", "OPEN hip") == ok("abc")
+    expect disks_with("abc") == [1, 2, 3]
+  })
+}
+
+test "a piece that's sent to a scan after a refused OPEN doesn't go to the one before" {
+  with_server(["--drills"], () => {
+    upload("abc")
+    drill([1, 2, 3], "fail")
+    expect send("station", "OPEN knee") == "ERR too_few_disks"
+    drill([1, 2, 3], "heal")
+    expect put("station", "abc", "d") == "ERR not_open"
+  })
+}
+
+// Checks that the scan resumes at one of `allowed`, that it's then on three disks for good, and
+// that the upload can be finished.
+fn expect_to_resume(allowed: [Text]) {
+  reply = send("resumed", "OPEN hip")
+  text = allowed.first_where(text => reply == ok(text)) else panic("it resumed at {reply}")
+  expect put("resumed", text, "!") == ok("{text}!")
+
+  power_loss()
+  expect disks_with("{text}!").size == 3
+  start([])
+  expect download() == "{text}!"
+}
+
+// These run many times, each with a different fault inside `simulate`: a crash, a power loss, a
+// full disk or a failed sync, at each write and sync in turn.
+test "whatever fails during a piece, it's kept whole or not at all, and kept if it was confirmed" {
+  with_server(() => {
+    upload("abc")
+    reply = simulate(() => put("station", "abc", "de"))
+    if reply == ok("abcde") { expect disks_with("abcde").size >= 3 }
+    expect_to_resume(if reply == ok("abcde") { ["abcde"] } else { ["abc", "abcde"] })
+  })
+}
+
+test "whatever fails while a disk is being replaced, nothing confirmed is lost" {
+  set_time_limit(120s)
+  with_server(["--drills"], () => {
+    upload("abc")
+    drill([2], "fail")
+    reply = simulate(() => put("station", "abc", "de"))
+    if reply == ok("abcde") { expect disks_with("abcde").size >= 3 }
+    expect_to_resume(if reply == ok("abcde") { ["abcde"] } else { ["abc", "abcde"] })
+  })
+}
+
+test "whatever fails during a recovery, the last good copy isn't harmed" {
+  set_time_limit(120s)
+  with_server(["--drills"], () => {
+    upload("abc")
+    write_to_only(1, "abc", "de")
+    drill([2], "wipe")
+    write_file(scan_file(3), "aXc")
+    reply = simulate(() => send("station", "OPEN hip"))
+    expect_to_resume(if reply == ok("abcde") { ["abcde"] } else { ["abc", "abcde"] })
+  })
+}
+
+test "whatever fails while a scan is being finished, it keeps its bytes" {
+  with_server(() => {
+    upload("abc")
+    reply = simulate(() => send("station", "FINISH"))
+    kill()
+    start([])
+    expect send("resumed", "OPEN hip") == ok("abc")
+    if reply == ok("abc") { expect put("resumed", "abc", "d") == "ERR finished" }
+    expect send("resumed", "FINISH") == ok("abc")
+  })
+}
