@@ -114,6 +114,21 @@ test "an older generation has no say even when it has the only copy" {
   })
 }
 
+test "a member that goes back to a longer, older copy doesn't count for the next piece" {
+  with_server(["--drills"], () => {
+    leave_disk_1_behind()
+    drill([1], "snapshot")
+    expect put("station", "abc", "d") == ok("abcd")
+    drill([4], "fail")
+    expect put("station", "abcd", "e") == ok("abcde")
+    expect placement() == "generation=3 disks=1,2,3"
+
+    drill([1], "rollback")
+    expect put("station", "abcde", "f") == ok("abcdef")
+    expect disks_with("abcdef") == [1, 2, 3]
+  })
+}
+
 test "a piece that's sent to a scan after a refused OPEN doesn't go to the one before" {
   with_server(["--drills"], () => {
     upload("abc")
