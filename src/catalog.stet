@@ -7,7 +7,10 @@ import ./record { Record }
 import ./refusal { Refusal }
 import ./scan { Name }
 
-pub type Catalog { scans: store.Table<Text, Record> = store.Table() }
+pub type Catalog {
+  scans: store.Table<Text, Record> = store.Table(),
+  is_complete: Bool = false,  // Whether it has been given the scans that were already on the disks.
+}
 
 pub Catalog is store.Tables
 
@@ -40,4 +43,20 @@ pub fn replace(name: Name, before: Record, after: Record) {
   }
 
   if not was_replaced { fail Refusal.catalog_failed }
+}
+
+// ## Rebuilding
+
+pub fn is_complete() -> Bool { database.state().is_complete }
+
+pub fn add_missing(records: [(Name, Record)]) {
+  database.change(rules.no_caller(), (catalog, _) => {
+    for (name, record) in records {
+      if not catalog.scans.has(name) { catalog.scans.insert(name, record) }
+    }
+  })
+}
+
+pub fn mark_complete() {
+  database.change(rules.no_caller(), (catalog, _) => { catalog.is_complete = true })
 }

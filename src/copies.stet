@@ -54,6 +54,20 @@ fn save_label(disk: SimulatedDisk, name: Name, label: Label) -> Receipt {
 
 // ## Reading
 
+// The scans that have a file on this disk.
+pub fn list_scans(disk: SimulatedDisk) -> Set<Name> {
+  files = disk.call(folder => io.list_names(folder) catch io.Error { reason: :missing, .. } { [] })
+  Set.of(
+    files.filter_map(
+      file => Name.of(try (file.strip_suffix(".label") else file.strip_suffix(".scan")))
+    )
+  )
+}
+
+pub fn has_bytes(disk: SimulatedDisk, name: Name) -> Bool {
+  not read_chunk(disk, name, 0, 1).is_empty()
+}
+
 // Returns the next chunk of the bytes from `at` to `end`. It's empty if the copy has no more.
 pub fn read_chunk(disk: SimulatedDisk, name: Name, at: Size, end: Size) -> List<u8> {
   require at < end

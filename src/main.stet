@@ -7,6 +7,7 @@ import tasks
 import server/listener
 import server/saved_state
 import ./catalog { database }
+import ./rebuild
 import ./storage { DiskCount, Storage }
 import ./talk
 
@@ -52,6 +53,7 @@ fn main() {
   folder = options.data.path()
   disks = Storage(folder, options.disk_timeout, options.disks, options.copies)
   with saved_state.Store = database.open_in("{folder}/catalog") {
+    rebuild.rebuild_if_needed(disks)
     database.upkeep().run(() => serve(options.listen, disks, options.drills))
   }
 }

@@ -7,7 +7,7 @@ import ./scan { DiskId, Label }
 pub fn is_good(finding: Finding, confirmed: Label) -> Bool { finding.start == confirmed.contents }
 
 // Newer generations come first, and then longer copies.
-fn outranks(label: Label, other: Label) -> Bool {
+pub fn outranks(label: Label, other: Label) -> Bool {
   if label.generation != other.generation { return label.generation > other.generation }
   if label.contents.length != other.contents.length {
     return label.contents.length > other.contents.length

@@ -1,0 +1,86 @@
+import server/scenarios { checkpoint, kill, main_host, remove_file, run_command, start, write_file }
+import ./main { with_server }
+import ./station {
+  ask, disks_with, download, drill, label_file, ok, placement, put, scan_file, send, upload,
+  usual_settings,
+}
+
+with scenarios
+
+fn lose_catalog() {
+  kill()
+  for path in main_host().edit_disk(disk => disk.files.keys()) {
+    if path.starts_with("data/catalog/") { remove_file(path) }
+  }
+}
+
+// Disk 1 is left in generation 1 with "abc", and disks 2 to 4 have "abcd" in generation 2.
+fn upload_in_two_generations() {
+  upload("abc")
+  drill([1], "fail")
+  expect put("station", "abc", "d") == ok("abcd")
+  drill([1], "heal")
+}
+
+test "a lost catalog is rebuilt from the newest labels" {
+  with_server(["--drills"], () => {
+    upload_in_two_generations()
+    expect send("station", "FINISH") == ok("abcd")
+    drill([2, 3], "wipe")
+    lose_catalog()
+    start([])
+    expect ask("STATUS hip") == "{ok("abcd")} finished generation=2 disks="
+    expect download() == "abcd"
+    expect ask("OPEN hip") == ok("abcd")
+    expect placement() == "generation=3 disks=1,2,4"
+  })
+}
+
+test "after a rebuild, an older generation still doesn't overrule a damaged newer one" {
+  with_server(["--drills"], () => {
+    upload_in_two_generations()
+    for disk in [2, 3, 4] { write_file(scan_file(disk), "abcX") }
+
+    lose_catalog()
+    start([])
+    expect ask("OPEN hip") == "ERR no_good_copy"
+    expect disks_with("abcX") == [2, 3, 4]
+  })
+}
+
+fn expect_not_to_start(reason: Str) {
+  outcome = run_command(usual_settings.join(" "))
+  expect outcome.exit_code == 1 and outcome.stderr.contains(reason)
+}
+
+test "the catalog isn't rebuilt without one of the disks" {
+  with_server(["--drills"], () => {
+    upload("abc")
+    drill([5], each("stall", "fail"))
+    lose_catalog()
+    expect_not_to_start("until every disk answers")
+
+    remove_file("data/disks/5/condition")
+    start([])
+    expect ask("OPEN hip") == ok("abc")
+  })
+}
+
+test "a scan that has lost all of its labels isn't forgotten" {
+  with_server(() => {
+    upload("abc")
+    for disk in [1, 2, 3] { remove_file(label_file(disk)) }
+
+    lose_catalog()
+    expect_not_to_start("no label on any disk")
+  })
+}
+
+test "whatever fails during a rebuild, the scan is found" {
+  with_server(["--drills"], () => {
+    upload_in_two_generations()
+    lose_catalog()
+    simulate(() => start([]))
+    expect ask("OPEN hip") == ok("abcd")
+  })
+}
