@@ -30,6 +30,12 @@ pub const database = saved_state.Database<Catalog>.new()
 
 pub fn find(name: Name) -> Record? { database.state().scans.get(name) }
 
+// Returns the name that comes next in order. The first comes after "".
+pub fn name_after(previous: Str) -> Name? {
+  names = database.state().scans.all().after(previous).limit(1).keys()
+  Name.of(try names.first()) else panic("only valid names are saved")
+}
+
 // Saves `after` in place of `before`. If this fails it may still be saved, even once the caller's
 // turn at the scan is over, which is why the next change has to say what it replaces.
 pub fn replace(name: Name, before: Record, after: Record) {

@@ -7,17 +7,19 @@ import tasks
 import server/listener
 import server/saved_state
 import ./catalog { database }
+import ./patrol
 import ./rebuild
 import ./storage { DiskCount, Storage }
 import ./talk
 
 data Options is cli.Cli {
-  listen: net.Address,          // where stations connect
-  data: cli.File,               // the folder for the catalog and the simulated disks
-  disks: DiskCount = 5,         // how many simulated disks there are
-  copies: DiskCount = 3,        // how many of them have to hold a piece before it's confirmed
-  disk_timeout: Duration = 5s,  // how long a disk may stall before it counts as failed
-  drills: Bool,                 // lets any client make a disk stall, fail or lose its contents
+  listen: net.Address,           // where stations connect
+  data: cli.File,                // the folder for the catalog and the simulated disks
+  disks: DiskCount = 5,          // how many simulated disks there are
+  copies: DiskCount = 3,         // how many of them have to hold a piece before it's confirmed
+  disk_timeout: Duration = 5s,   // how long a disk may stall before it counts as failed
+  patrol_every: Duration = 24h,  // the pause between checks of all the scans
+  drills: Bool,                  // lets any client make a disk stall, fail or lose its contents
 }
 
 fn read_options() -> Options {
@@ -30,17 +32,23 @@ fn read_options() -> Options {
     fail cli.invalid("three-copies", "--disk-timeout can't be 0")
   }
 
+  if options.patrol_every <= 0s {
+    fail cli.invalid("three-copies", "--patrol-every can't be 0")
+  }
+
   options
 }
 
-fn serve(address: net.Address, disks: Storage, allows_drills: Bool) {
+fn serve(options: Options, disks: Storage) {
+  address = options.listen
   has_listened = listener.serve(
     address.host,
     address.port,
     talk.options(disks),
     port => Console.line("listening on {address.line_with_port(port)}"),
-    connection => talk.handle_connection(edit connection, disks, allows_drills),
+    connection => talk.handle_connection(edit connection, disks, options.drills),
     talk.send_goodbye,
+    background: () => patrol.run(disks, options.patrol_every),
   )
   if not has_listened { tasks.quit(1) }
 }
@@ -54,6 +62,6 @@ fn main() {
   disks = Storage(folder, options.disk_timeout, options.disks, options.copies)
   with saved_state.Store = database.open_in("{folder}/catalog") {
     rebuild.rebuild_if_needed(disks)
-    database.upkeep().run(() => serve(options.listen, disks, options.drills))
+    database.upkeep().run(() => serve(options, disks))
   }
 }

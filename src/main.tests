@@ -74,9 +74,9 @@ test "a disk whose folder hangs is passed over, and holds up nobody else" {
   })
 }
 
-test "options that could never confirm a piece are refused" {
+test "options that can't work are refused" {
   scenarios.run(main, autostart: false, () => {
-    option = each("--copies 6", "--copies 0", "--disks 2", "--disk-timeout 0s")
+    option = each("--copies 6", "--copies 0", "--disks 2", "--disk-timeout 0s", "--patrol-every 0s")
     expect run_command("{usual_settings.join(" ")} {option}").exit_code == 2
   })
 }
