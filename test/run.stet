@@ -1,23 +1,128 @@
-// A check of the built server, on real sockets and files.
+// Tries the built server on real sockets and files, with the largest pieces and many stations.
+// It's run in an empty folder, with the program's path in PROGRAM and a free port in PORT.
+import codec
 import exec
+import io
 import net
 import settings
+import sha256 { Sha256 }
+import tasks
 import unix
+import server/listener { Connection }
 
-fn main() {
+const piece_size = 4 << 20
+
+fn start_server(port: net.Port) -> exec.Child {
   program = Env.get("PROGRAM") else panic("PROGRAM isn't set")
-  port = settings.port("PORT") else panic("PORT isn't set")
-  command = exec.any_program(program, ["--listen", "127.0.0.1:{port}", "--data", "data"])
+  arguments: List<Text> = ["--listen", "127.0.0.1:{port}", "--data", "data", "--drills"]
+  command = exec.any_program(program, arguments)
   :started(server) = exec.start(command, exec.Start { output: :pipe, error: :inherit })
     else panic("the server didn't start")
   if Exec.stream(server, :output)?.next() is none { panic("the server didn't start") }
+  server
+}
 
-  client = net.connect("127.0.0.1", port)
-  client.add("STATUS hip\n".bytes)
-  if (client.next() else []) != "ERR missing\n" { panic("wrong reply") }
+fn with_connection(port: net.Port, talk: fn(edit Connection) fails listener.EndReason) {
+  socket = net.connect("127.0.0.1", port)
+  var connection = listener.wrap_outgoing(socket.id(), 2m)
+  talk(edit connection)
+}
+
+fn piece(index: Int) -> List<u8> { "{index.zero_pad(7)}\n".repeat(piece_size / 8).into_bytes() }
+
+fn hash_of_pieces(count: Int) -> Sha256 {
+  var hash = Sha256.new()
+  for index in 0..count { hash.add(piece(index)) }
+
+  hash
+}
+
+fn ok(hash: Sha256) -> Text { "OK {hash.size()} {codec.hex(hash.digest())}" }
+
+fn ask(edit connection: Connection, line: Str) -> Text {
+  connection.send("{line}\n")
+  connection.read_line(256).utf8_lossy()
+}
+
+fn check(reply: Str, expected: Str) {
+  if reply != expected { panic("expected {expected}, but got {reply}") }
+}
+
+fn send_piece(edit connection: Connection, edit hash: Sha256) {
+  offset = hash.size()
+  bytes = piece(offset / piece_size)
+  hash.add(bytes)
+  connection.send("PUT {offset} {piece_size} {codec.hex(hash.digest())}\n")
+  connection.send(bytes)
+  connection.flush()
+}
+
+fn put_pieces(edit connection: Connection, edit hash: Sha256, until: Int) {
+  while hash.size() < until * piece_size {
+    send_piece(edit connection, edit hash)
+    check(connection.read_line(256).utf8_lossy(), ok(hash))
+  }
+}
+
+// Has 32 pieces confirmed while one disk stalls and another goes back, and leaves one on its way.
+fn begin_upload(edit connection: Connection) {
+  var hash = Sha256.new()
+  check(ask(edit connection, "OPEN hip"), ok(hash))
+  put_pieces(edit connection, edit hash, until: 8)
+  check(ask(edit connection, "DISK 1 snapshot"), "OK")
+  check(ask(edit connection, "DISK 2 stall"), "OK")
+  put_pieces(edit connection, edit hash, until: 24)
+  check(ask(edit connection, "DISK 2 heal"), "OK")
+  check(ask(edit connection, "DISK 1 rollback"), "OK")
+  put_pieces(edit connection, edit hash, until: 32)
+  send_piece(edit connection, edit hash)
+  _ = tasks.sleep(10ms)
+}
+
+fn resume_upload(edit connection: Connection) {
+  reply = ask(edit connection, "OPEN hip")
+  var hash = hash_of_pieces(if reply == ok(hash_of_pieces(32)) { 32 } else { 33 })
+  check(reply, ok(hash))
+  put_pieces(edit connection, edit hash, until: 48)
+  check(ask(edit connection, "FINISH"), ok(hash))
+
+  check(ask(edit connection, "GET hip"), ok(hash))
+  for index in 0..48 {
+    if connection.read_exact(piece_size) != piece(index) { panic("piece {index} has changed") }
+  }
+}
+
+fn count_whole_copies() -> Int {
+  checksum = hash_of_pieces(48).digest()
+  [1, 2, 3, 4, 5].count(disk => {
+    path: Path = "data/disks/{disk}/scans/hip.scan"
+    io.exists(path) and sha256.sha256(io.read(path)) == checksum
+  })
+}
+
+fn upload_one_piece(edit connection: Connection, name: Str) {
+  var hash = Sha256.new()
+  check(ask(edit connection, "OPEN {name}"), ok(hash))
+  put_pieces(edit connection, edit hash, until: 1)
+  check(ask(edit connection, "FINISH"), ok(hash))
+}
+
+fn main() {
+  port = settings.port("PORT") else panic("PORT isn't set")
+  first = start_server(port)
+  with_connection(port, connection => begin_upload(edit connection))
+  _ = exec.stop(first, :kill, 10s)
+
+  second = start_server(port)
+  with_connection(port, connection => resume_upload(edit connection))
+  if count_whole_copies() < 3 { panic("the scan isn't on three disks") }
+
+  tasks.each_index(20, station => {
+    with_connection(port, connection => upload_one_piece(edit connection, "part-{station}"))
+  })
 
   // On Windows, :term is a kill.
-  stopped = exec.stop(server, :term, 10s)
+  stopped = exec.stop(second, :term, 10s)
   if stopped is not :exited(0) and Process.system() is not :windows {
     panic("the server didn't stop cleanly")
   }
