@@ -124,6 +124,9 @@ fn read_checked_label(
 // Makes `data` the end of the file, starting at `at`. It fails if the file has fewer than `at`
 // bytes, so it never leaves a hole.
 fn write_end(path: Path, at: Size, data: [u8]) {
+  claim if succeeds { io.Appender.sync returned _ }
+  claim before io.Appender.sync(_) { io.Appender.add(data: data) returned _ }
+
   var file = io.open_appender(path)
   file.cut_to(at)
   file.add(data)
@@ -144,6 +147,12 @@ pub fn append(
   after: Label,
 ) -> Receipt {
   require after.contents.length == before.contents.length + piece.size
+
+  // There's no receipt, and no new label, until the piece is synced in its place.
+  claim before save_label(_, _, _) { write_end(_, before.contents.length, piece) returned _ }
+  claim if succeeds {
+    save_label returned _ and result.disk == disk.id and result.label == after
+  }
 
   check_label(disk, name, before)
   disk.call(folder => write_end("{folder}/{name}.scan", before.contents.length, piece))
