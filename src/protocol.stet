@@ -1,5 +1,4 @@
 // Parses a line into a request. README.md describes the protocol.
-import arrays
 import codec
 import ./drills { Drill }
 import ./scan { Checksum, DiskId, Name }
@@ -39,5 +38,8 @@ pub fn parse(line: [u8]) -> Request? {
 fn parse_checksum(text: Str) -> Checksum? {
   digest = try codec.from_hex(text)
   if digest.size != 32 { return none }
-  arrays.filled_by(index => digest[index])
+  var checksum: Checksum = [0; 32]
+  for index, byte in digest { checksum[index] = byte }
+
+  checksum
 }
