@@ -12,3 +12,16 @@
 4. Whenever a scan's set of disks changes, it starts a new generation, and every disk in the new set is up to date first.
 5. What I read back is what I sent: confirmed bytes never change, and a damaged copy is never passed off as the scan.
 6. A finished scan stays as it is.
+
+## Other rules
+- A new scan goes on the lowest-numbered disks that work, so the others are spares. A replacement is the disk that needs the least copying.
+- A disk that has gone back, or has a damaged copy, is repaired in place if it still works. That starts a new generation too. Generation numbers may skip.
+- Nothing is ever deleted, so a disk that was replaced keeps its old copy.
+- With too few working disks, a scan can be read from one good copy, but not opened or added to. While it has no set of disks, `STATUS` ends in `disks=`.
+- Several connections may have a scan open. The first piece to be confirmed at an offset wins, and the same piece sent on another connection gets `OK` if the scan still ends there.
+- Each piece checks its disks' labels, but not their earlier bytes. Damage to those is found by the next `OPEN`, `FINISH` or patrol.
+- The first patrol begins 10 minutes after a start, or after `--patrol-every` if that's sooner.
+- A stalled disk delays each `OPEN`, `FINISH` and `GET` by the disk timeout, since every disk is asked.
+- A disk's stall or failure outlasts a restart. It's kept in the file `disks/N/condition`, and removing that heals the disk.
+- A rebuilt catalog takes each scan's newest, longest label as confirmed, though its last piece may not have been. The server won't start if a scan has bytes but no label on any disk.
+- Names that differ only in case are different scans, so the data folder has to be on a file system that tells them apart.
