@@ -26,6 +26,13 @@ pub data Finding {
 // `hash` holds the bytes of `finding.start`.
 pub data Inspection { finding: Finding, hash: Sha256 }
 
+// The files of a copy. NAME.new takes the place of NAME.scan once it's complete.
+type Part = scan | label | new
+
+fn path_of(disk: SimulatedDisk, name: Name, part: Part) -> Path {
+  "{disk.scans_folder()}/{name}.{part.name}"
+}
+
 // ## Labels
 
 fn encode_label(label: Label) -> List<u8> {
@@ -41,14 +48,17 @@ fn decode_label(file: [u8]) -> Label? {
 
 // Returns none if the label is missing or damaged.
 pub fn read_label(disk: SimulatedDisk, name: Name) -> Label? {
-  disk.call(folder => {
-    file = io.read("{folder}/{name}.label") catch io.Error { reason: :missing, .. } { return none }
+  disk.call(() => {
+    file = io.read(path_of(disk, name, :label)) catch io.Error { reason: :missing, .. } {
+      return none
+    }
+
     decode_label(file)
   })
 }
 
 fn save_label(disk: SimulatedDisk, name: Name, label: Label) -> Receipt {
-  disk.call(folder => io.save("{folder}/{name}.label", encode_label(label)))
+  disk.call(() => io.save(path_of(disk, name, :label), encode_label(label)))
   Receipt { disk: disk.id, label }
 }
 
@@ -56,7 +66,9 @@ fn save_label(disk: SimulatedDisk, name: Name, label: Label) -> Receipt {
 
 // The scans that have a file on this disk.
 pub fn list_scans(disk: SimulatedDisk) -> Set<Name> {
-  files = disk.call(folder => io.list_names(folder) catch io.Error { reason: :missing, .. } { [] })
+  files = disk.call(
+    () => io.list_names(disk.scans_folder()) catch io.Error { reason: :missing, .. } { [] }
+  )
   Set.of(
     files.filter_map(
       file => Name.of(try (file.strip_suffix(".label") else file.strip_suffix(".scan")))
@@ -72,8 +84,8 @@ pub fn has_bytes(disk: SimulatedDisk, name: Name) -> Bool {
 pub fn read_chunk(disk: SimulatedDisk, name: Name, at: Size, end: Size) -> List<u8> {
   require at < end
 
-  disk.call(folder => {
-    file = io.open("{folder}/{name}.scan") catch io.Error { reason: :missing, .. } { return [] }
+  disk.call(() => {
+    file = io.open(path_of(disk, name, :scan)) catch io.Error { reason: :missing, .. } { return [] }
     var chunk = List.filled(min(end - at, chunk_size), u8(0))
     chunk.truncate(file.read_at(at, edit chunk))
     chunk
@@ -155,16 +167,16 @@ pub fn append(
   }
 
   check_label(disk, name, before)
-  disk.call(folder => write_end("{folder}/{name}.scan", before.contents.length, piece))
+  disk.call(() => write_end(path_of(disk, name, :scan), before.contents.length, piece))
   save_label(disk, name, after)
 }
 
 // Makes what's left in `source` the end of the file, starting at the reader's position.
-fn write_rest(disk: SimulatedDisk, file_name: Str, take source: Reader) {
+fn write_rest(disk: SimulatedDisk, name: Name, part: Part, take source: Reader) {
   loop {
     at = source.position()
     chunk = source.next_chunk()
-    disk.call(folder => write_end("{folder}/{file_name}", at, chunk))
+    disk.call(() => write_end(path_of(disk, name, part), at, chunk))
     if source.is_at_end() { return }
   }
 }
@@ -180,7 +192,7 @@ pub fn catch_up(
   require rest.expected == after.contents
 
   check_label(disk, name, before)
-  write_rest(disk, "{name}.scan", rest)
+  write_rest(disk, name, :scan, rest)
   save_label(disk, name, after)
 }
 
@@ -189,19 +201,19 @@ pub fn catch_up(
 pub fn replace(disk: SimulatedDisk, name: Name, take whole: Reader, label: Label) -> Receipt {
   require whole.position() == 0 and whole.expected == label.contents
 
-  disk.call(folder => io.make_folders(folder))
-  write_rest(disk, "{name}.new", whole) catch e {
+  disk.call(() => io.make_folders(disk.scans_folder()))
+  write_rest(disk, name, :new, whole) catch e {
     if e is not Fault(Fault { cause: :stalled, .. }) { discard_new_copy(disk, name) }
     fail e
   }
 
-  disk.call(folder => io.rename("{folder}/{name}.new", "{folder}/{name}.scan"))
+  disk.call(() => io.rename(path_of(disk, name, :new), path_of(disk, name, :scan)))
   save_label(disk, name, label)
 }
 
 // Frees the room that an incomplete copy takes. If that fails, the next attempt overwrites it.
 fn discard_new_copy(disk: SimulatedDisk, name: Name) {
-  disk.call(folder => io.remove("{folder}/{name}.new")) catch fault {
+  disk.call(() => io.remove(path_of(disk, name, :new))) catch fault {
     Log.line("scan {name}: can't remove an incomplete copy: {fault}")
   }
 }

@@ -57,12 +57,12 @@ pub Fault is Shown {
 
 pub fn SimulatedDisk.fault(self, take cause: Cause) -> Fault { Fault { disk: @id, cause } }
 
-// Runs `work` on the folder that holds this disk's copies. It all has to fit in one time limit, so
-// work on a whole scan takes a call for each chunk.
-pub fn SimulatedDisk.call<R: Owned>(self, work: concurrent fn(Path) -> R fails io.Error) -> R {
+// Runs `work` on this disk's files. It all has to fit in one time limit, so work on a whole scan
+// takes a call for each chunk.
+pub fn SimulatedDisk.call<R: Owned>(self, work: concurrent fn() -> R fails io.Error) -> R {
   tasks.limit_waits(@timeout, () => cores.without_blocking(() => {
     @wait_until_working()
-    work(@scans_folder())
+    work()
   })) catch e {
     match e {
       cores.Interrupted(_) => fail @fault(:stalled)
