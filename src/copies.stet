@@ -58,6 +58,12 @@ pub fn read_label(disk: SimulatedDisk, name: Name) -> Label? {
 }
 
 fn save_label(disk: SimulatedDisk, name: Name, label: Label) -> Receipt {
+  claim if succeeds {
+    io.save(path_of(disk, name, :label), encode_label(label), durable: true) returned _
+  }
+
+  claim if succeeds { result.disk == disk.id and result.label == label }
+
   disk.call(() => io.save(path_of(disk, name, :label), encode_label(label)))
   Receipt { disk: disk.id, label }
 }
@@ -138,6 +144,11 @@ fn read_checked_label(
 fn write_end(path: Path, at: Size, data: [u8]) {
   claim if succeeds { io.Appender.sync returned _ }
   claim before io.Appender.sync(_) { io.Appender.add(data: data) returned _ }
+  claim before io.Appender.add(file, _) {
+    file.file.name == path.display() and file.size == at and io.Appender.add never called
+  }
+
+  claim before io.Appender.cut_to(_, size) { size == at and io.Appender.add never called }
 
   var file = io.open_appender(path)
   file.cut_to(at)
@@ -161,10 +172,15 @@ pub fn append(
   require after.contents.length == before.contents.length + piece.size
 
   // There's no receipt, and no new label, until the piece is synced in its place.
-  claim before save_label(_, _, _) { write_end(_, before.contents.length, piece) returned _ }
-  claim if succeeds {
-    save_label returned _ and result.disk == disk.id and result.label == after
+  claim before save_label(_, _, _) {
+    write_end(path_of(disk, name, :scan), before.contents.length, piece) returned _
   }
+
+  claim if succeeds { save_label(disk, name, after) returned result }
+  claim if succeeds { result.disk == disk.id and result.label == after }
+
+  // A copy that has gone back isn't written to.
+  claim before write_end(_, _, _) { read_label(disk, name) returned some(before) }
 
   check_label(disk, name, before)
   disk.call(() => write_end(path_of(disk, name, :scan), before.contents.length, piece))
@@ -173,6 +189,26 @@ pub fn append(
 
 // Makes what's left in `source` the end of the file, starting at the reader's position.
 fn write_rest(disk: SimulatedDisk, name: Name, part: Part, take source: Reader) {
+  // It reads to the end, and each chunk is then synced in its place.
+  claim if succeeds {
+    any Reader.next_chunk(reader) returned _ {
+      reader.is_at_end() and reader.expected == source.expected
+    }
+  }
+
+  claim if succeeds {
+    after Reader.next_chunk(reader) returned chunk {
+      write_end(path_of(disk, name, part), reader.position() - chunk.size, chunk) returned _
+    }
+  }
+
+  // Nothing else is written.
+  claim before write_end(path, at, data) {
+    path == path_of(disk, name, part)
+      and (last Reader.next_chunk returned chunk and data == chunk)
+      and any Reader.next_chunk(reader) returned _ { at + data.size == reader.position() }
+  }
+
   loop {
     at = source.position()
     chunk = source.next_chunk()
@@ -191,6 +227,16 @@ pub fn catch_up(
 ) -> Receipt {
   require rest.expected == after.contents
 
+  // There's no receipt, and no new label, until all of the rest is synced.
+  claim before save_label(_, _, _) { write_rest(disk, name, :scan, rest) returned _ }
+  claim if succeeds { save_label(disk, name, after) returned result }
+  claim if succeeds { result.disk == disk.id and result.label == after }
+
+  // A copy that has gone back isn't written to, and nothing before the reader's position is cut.
+  claim before write_end(_, at, _) {
+    read_label(disk, name) returned some(before) and at >= rest.position()
+  }
+
   check_label(disk, name, before)
   write_rest(disk, name, :scan, rest)
   save_label(disk, name, after)
@@ -200,6 +246,19 @@ pub fn catch_up(
 // even a damaged copy is worth something if the sources fail meanwhile.
 pub fn replace(disk: SimulatedDisk, name: Name, take whole: Reader, label: Label) -> Receipt {
   require whole.position() == 0 and whole.expected == label.contents
+
+  // The old copy isn't touched until all of the new one is synced.
+  claim before write_end(path, _, _) { path == path_of(disk, name, :new) }
+  claim before io.remove(path, _) { path == path_of(disk, name, :new) }
+  claim before io.rename(_, _, _) { write_rest(disk, name, :new, whole) returned _ }
+
+  // There's no receipt, and no new label, until the new copy has taken its place for good.
+  claim before save_label(_, _, _) {
+    io.rename(path_of(disk, name, :new), path_of(disk, name, :scan), durable: true) returned _
+  }
+
+  claim if succeeds { save_label(disk, name, label) returned result }
+  claim if succeeds { result.disk == disk.id and result.label == label }
 
   disk.call(() => io.make_folders(disk.scans_folder()))
   write_rest(disk, name, :new, whole) catch e {

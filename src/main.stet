@@ -7,10 +7,26 @@ import tasks
 import server/listener
 import server/saved_state
 import ./catalog { database }
+import ./copies
+import ./drills
 import ./patrol
 import ./rebuild
 import ./storage { DiskCount, Storage }
 import ./talk
+
+// Apart from the drills and the catalog's store, only the three functions that give receipts can
+// change a file.
+claim never uses files except [
+  files.read,
+  copies.append,
+  copies.catch_up,
+  copies.replace,
+  drills.run,
+  saved_state.Store,
+  saved_state.Database.open_in,
+  saved_state.Database.attend,
+  system.private_file_modes,
+]
 
 data Options is cli.Cli {
   listen: net.Address,           // where stations connect
