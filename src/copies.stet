@@ -70,6 +70,12 @@ fn save_label(disk: SimulatedDisk, name: Name, label: Label) -> Receipt {
 
 // ## Reading
 
+// Whether all that has been read of this copy agrees with `stored`. A proof can't know that a file
+// stays as it is, so claims about a copy's bytes have this as their condition.
+pub spec fn holds(disk: SimulatedDisk, name: Name, stored: [u8]) -> Bool {
+  io.holds(path_of(disk, name, :scan).display(), stored)
+}
+
 // The scans that have a file on this disk.
 pub fn list_scans(disk: SimulatedDisk) -> Set<Name> {
   files = disk.call(
@@ -89,6 +95,12 @@ pub fn has_bytes(disk: SimulatedDisk, name: Name) -> Bool {
 // Returns the next chunk of the bytes from `at` to `end`. It's empty if the copy has no more.
 pub fn read_chunk(disk: SimulatedDisk, name: Name, at: Size, end: Size) -> List<u8> {
   require at < end
+  claim if succeeds { result.size <= end - at }
+  claim every stored: List<u8> {
+    if succeeds and not result.is_empty() and holds(disk, name, stored) {
+      at + result.size <= stored.size and result == stored[at..at + result.size]
+    }
+  }
 
   disk.call(() => {
     file = io.open(path_of(disk, name, :scan)) catch io.Error { reason: :missing, .. } { return [] }
@@ -98,17 +110,49 @@ pub fn read_chunk(disk: SimulatedDisk, name: Name, at: Size, end: Size) -> List<
   })
 }
 
+spec fn has_start_of(hash: Sha256, stored: [u8]) -> Bool {
+  0 <= hash.size() <= stored.size and hash.has_input(stored[..hash.size()])
+}
+
 // Adds the copy's next bytes to `hash`, until that holds `end` bytes or the copy has no more.
 fn hash_up_to(disk: SimulatedDisk, name: Name, edit hash: Sha256, end: Size) {
+  claim hash.size() <= max((old hash).size(), end)
+  claim every stored: List<u8> {
+    if succeeds and holds(disk, name, stored) and has_start_of(old hash, stored) {
+      has_start_of(hash, stored)
+    }
+  }
+
   while hash.size() < end {
+    invariant every stored: List<u8> {
+      if holds(disk, name, stored) and has_start_of(old hash, stored) { has_start_of(hash, stored) }
+    }
+
     chunk = read_chunk(disk, name, hash.size(), end)
     if chunk.is_empty() { return }
+    spec was = hash
     hash.add(chunk)
+    prove every stored: List<u8> {
+      if holds(disk, name, stored) and has_start_of(was, stored) { has_start_of(hash, stored) }
+    } by {
+      hash.add_appends_input(was, stored[..was.size()], chunk)
+    }
   }
 }
 
 // Reads a copy through. A disk that doesn't have one counts as having no bytes.
 pub fn inspect(disk: SimulatedDisk, name: Name, confirmed_length: Size) -> Inspection {
+  claim never uses files except [files.read]
+  claim if succeeds { result.finding.disk == disk.id }
+
+  // It only reports bytes that the file has, and a label only if the file has all that it says.
+  claim every stored: List<u8> {
+    if succeeds and holds(disk, name, stored) {
+      result.finding.start.is_start_of(stored)
+        and if result.finding.label is some(label) { label.contents.is_start_of(stored) }
+    }
+  }
+
   var hash = Sha256.new()
   hash_up_to(disk, name, edit hash, confirmed_length)
 

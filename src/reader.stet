@@ -11,7 +11,14 @@ pub type Reader {
   name: Name,
   hash: Sha256,
   pub readonly expected: Contents,
+  // Only for proofs: the hash that it started with, and all the chunks that it has given out.
+  pub readonly start: ProofOnly<Sha256>,
+  pub readonly given: ProofOnly<List<u8>> = proof_only([]),
 }
+  claim @hash.size() == @start.size() + @given.size
+  claim every skipped: List<u8> {
+    if @start.has_input(skipped) { @hash.has_input(skipped + @given) }
+  }
 
 // Starts after the bytes that `hash` already holds.
 pub fn Reader.new(
@@ -20,7 +27,7 @@ pub fn Reader.new(
   take hash: Sha256,
   expected: Contents,
 ) -> Reader {
-  Reader { sources: copy sources, name, hash, expected }
+  Reader { sources: copy sources, name, start: proof_only(hash), hash, expected }
 }
 
 pub fn Reader.position(self) -> Size { @hash.size() }
@@ -30,8 +37,33 @@ pub fn Reader.is_at_end(self) -> Bool { @position() >= @expected.length }
 // Returns the next chunk, which is empty at the end. The last one is only given out if the checksum
 // is right, so nobody gets a whole scan that's wrong.
 pub fn Reader.next_chunk(edit self) -> List<u8> {
+  claim @expected == old @expected and identical(@start, old @start)
+  claim if succeeds { @given == old @given + result }
+
+  // Whatever the disks returned, the chunks end in the right length and checksum.
+  claim if succeeds and @is_at_end() {
+    every skipped: List<u8> {
+      if @start.has_input(skipped) { @expected.describes(skipped + @given) }
+    }
+  }
+
+  // It makes progress, so it can't be drained by empty chunks.
+  claim if succeeds { result.is_empty() == (old self).is_at_end() }
+
   chunk: List<u8> = if @is_at_end() { [] } else { @read_from_any_source() }
+  spec was = @hash
   @hash.add(chunk)
+  prove every skipped: List<u8> {
+    if @start.has_input(skipped) {
+      @hash.has_input(skipped + @given + chunk)
+        and @hash.digest_spec() == sha256.sha256_of(skipped + @given + chunk)
+    }
+  } by {
+    @hash.add_appends_input(was, skipped + @given, chunk)
+    @hash.digest_matches_spec(skipped + @given + chunk)
+  }
+
+  @given = proof_only(@given + chunk)
   if @is_at_end() and Contents.of(@hash) != @expected {
     Log.line("scan {@name}: a copy changed while it was being read")
     fail Refusal.no_good_copy

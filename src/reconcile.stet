@@ -67,8 +67,21 @@ pub fn choose_survivor(confirmed: Label, findings: [Finding]) -> Label? {
 
 // Whether a copy has all of the survivor's bytes, so that others can be brought up to date from it.
 pub fn is_source(finding: Finding, confirmed: Label, survivor: Label) -> Bool {
+  // A source has the confirmed bytes, and a checked label for any that go beyond them.
+  claim if result { finding.start == confirmed.contents }
+  claim if result and survivor.contents != confirmed.contents {
+    finding.label is some(label) and label.contents == survivor.contents
+  }
+
   is_good(finding, confirmed)
     and (survivor.contents == confirmed.contents or finding.label?.contents == survivor.contents)
+}
+
+// A survivor can always be copied from somewhere.
+pub proof fn survivor_has_a_source(confirmed: Label, findings: [Finding]) {
+  claim if choose_survivor(confirmed, findings) is some(survivor) {
+    findings.any(finding => is_source(finding, confirmed, survivor))
+  }
 }
 
 // Returns how many of a copy's bytes can stay when it's brought up to date, or none if it has to be

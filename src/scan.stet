@@ -23,6 +23,16 @@ pub fn Contents.of(hash: Sha256) -> Contents {
   Contents { length: hash.size(), checksum: hash.digest() }
 }
 
+// Whether these are the bytes that it stands for, by the standard's definition of SHA-256.
+pub spec fn Contents.describes(self, data: [u8]) -> Bool {
+  @length == data.size and @checksum == sha256.sha256_of(data)
+}
+
+// Whether `data` begins with the bytes that it stands for.
+pub spec fn Contents.is_start_of(self, data: [u8]) -> Bool {
+  @length <= data.size and @describes(data[..@length])
+}
+
 pub Contents is Bytes
 
 pub Contents is Shown {

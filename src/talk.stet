@@ -64,7 +64,7 @@ fn answer(
       opened.finish(disks)
       reply(edit connection, "OK {opened.contents()}")
     }
-    :get(name) => send_scan(edit connection, uploads.read_confirmed(disks, name))
+    :get(name) => send_scan(edit connection, disks, name)
     :status(name) => reply(edit connection, "OK {status(name)}")
     :drill(id, drill) => {
       if not allows_drills { fail Refusal.drills_off }
@@ -75,15 +75,41 @@ fn answer(
   }
 }
 
-fn send_scan(edit connection: listener.Connection, take reader: Reader) {
+fn send_scan(edit connection: listener.Connection, disks: Storage, name: Name) {
+  // The bytes are checked against what the catalog has confirmed for this scan.
+  claim before send_chunks(_, reader) {
+    any catalog.find(asked) returned some(record) {
+      asked == name and reader.expected == record.confirmed.contents
+    }
+  }
+
+  var reader = uploads.read_confirmed(disks, name)
   reply(edit connection, "OK {reader.expected}")
-  while not reader.is_at_end() {
+  send_chunks(edit connection, edit reader)
+}
+
+fn send_chunks(edit connection: listener.Connection, edit reader: Reader) fails listener.EndReason {
+  proved require reader.start.has_input([]) and reader.given.is_empty()
+
+  // It sends each of the reader's chunks once, in order, and nothing else.
+  claim before listener.Connection.send(_, bytes) {
+    (last Reader.next_chunk returned chunk and bytes == chunk)
+      and listener.Connection.send.calls.size + 1 == Reader.next_chunk.calls.size
+  }
+
+  claim if succeeds {
+    listener.Connection.send.calls.size == Reader.next_chunk.calls.size
+  }
+
+  // Unless the connection is cut, those add up to the whole scan.
+  claim if succeeds { (old reader).expected.describes(reader.given) }
+
+  loop {
     // It's too late for an error line, which the client would take for part of the scan.
     chunk = reader.next_chunk() catch _ { fail listener.EndReason.aborted }
     connection.send(chunk)
+    if reader.is_at_end() { return connection.flush() }
   }
-
-  connection.flush()
 }
 
 // The next request may wait a long time for a disk, so a reply isn't held back for it.
