@@ -5,25 +5,71 @@ import server/saved_state
 import server/store
 import ./record { Record }
 import ./refusal { Refusal }
-import ./scan { Name }
+import ./scan { DiskCount, Label, Name }
 
 pub type Catalog {
   scans: store.Table<Text, Record> = store.Table(),
   is_complete: Bool = false,  // Whether it has been given the scans that were already on the disks.
+  required_copies: DiskCount = 3,  // From --copies, so that the rules can see it.
 }
 
 pub Catalog is store.Tables
 
 pub Catalog is saved_state.Stored {
-  // This runs after every change, and nothing is saved if the rule is broken.
+  // These run after every change, and nothing is saved if one is broken.
   fn rules(before: Catalog, after: Catalog, edit tx: saved_state.Tx) {
-    only_advances = after.scans.all_changes(before.scans, (_, earlier, later) => {
-      was = earlier else return true
-      later is some(now) and now.confirmed.may_follow(was.confirmed)
-    })
+    only_advances = all_steps(before, after, (was, now) => now.confirmed.may_follow(was.confirmed))
+    kept_confirmed = tx.keeps_rule("what's confirmed is never taken back", only_advances)
+    proved require kept_confirmed
 
-    tx.guard_rule("what's confirmed is never taken back", only_advances)
+    has_copies =
+      all_steps(before, after, (was, now) => has_enough_disks(was, now, before.required_copies))
+    tx.guard_rule("a version is only confirmed on enough different disks", has_copies)
+
+    kept_set = tx.keeps_rule(
+      "another set of disks has a newer generation",
+      all_steps(before, after, keeps_its_set),
+    )
+    proved require kept_set
+
+    kept_numbers = tx.keeps_rule(
+      "a generation's number is only given out once",
+      all_steps(before, after, uses_a_fresh_number),
+    )
+    proved require kept_numbers
+
+    kept_complete =
+      tx.keeps_rule("a catalog is only rebuilt once", after.is_complete or not before.is_complete)
+    proved require kept_complete
   }
+}
+
+// Whether no record was removed, and `rule` holds of each one that changed. A scan that had no
+// record had nothing confirmed, unless a rebuild has just found it, and then it has no disks yet.
+fn all_steps(before: Catalog, after: Catalog, rule: fn(Record, Record) -> Bool) -> Bool {
+  after.scans.all_changes(before.scans, (_, earlier, later) => {
+    now = later else return false
+    if earlier is none and not before.is_complete and now.disks.is_empty() { return true }
+    rule(earlier else Record.new(), now)
+  })
+}
+
+// A record without disks is between generations, and confirms nothing new.
+fn has_enough_disks(was: Record, now: Record, required: Size) -> Bool {
+  if now.disks.is_empty() { return now.confirmed == was.confirmed }
+  now.disks.size >= required and Set.of(now.disks).size == now.disks.size
+}
+
+fn keeps_its_set(was: Record, now: Record) -> Bool {
+  now.disks.is_empty()
+    or now.disks == was.disks
+    or now.confirmed.generation > was.confirmed.generation
+}
+
+// Giving up a set takes a higher number than any before, and a set can only have the latest one.
+fn uses_a_fresh_number(was: Record, now: Record) -> Bool {
+  if now.disks.is_empty() { return now.last_generation > was.last_generation }
+  now.confirmed.generation == was.last_generation and now.last_generation == was.last_generation
 }
 
 pub const database = saved_state.Database<Catalog>.new()
@@ -39,6 +85,9 @@ pub fn name_after(previous: Str) -> Name? {
 // Saves `after` in place of `before`. If this fails it may still be saved, even once the caller's
 // turn at the scan is over, which is why the next change has to say what it replaces.
 pub fn replace(name: Name, before: Record, after: Record) {
+  proved require after.confirmed.may_follow(before.confirmed)
+  proved require keeps_its_set(before, after) and uses_a_fresh_number(before, after)
+
   was_replaced = database.change(rules.no_caller(), (catalog, _) => {
     if (catalog.scans.get(name) else Record.new()) != before { return false }
     catalog.scans.put(name, after)
@@ -51,14 +100,21 @@ pub fn replace(name: Name, before: Record, after: Record) {
   if not was_replaced { fail Refusal.catalog_failed }
 }
 
+// It only writes if the number has changed, so that the server can start on a full disk.
+pub fn set_required_copies(required: DiskCount) {
+  if database.state().required_copies == required { return }
+  database.change(rules.no_caller(), (catalog, _) => { catalog.required_copies = required })
+}
+
 // ## Rebuilding
 
 pub fn is_complete() -> Bool { database.state().is_complete }
 
-pub fn add_missing(records: [(Name, Record)]) {
+pub fn add_missing(labels: [(Name, Label)]) {
   database.change(rules.no_caller(), (catalog, _) => {
-    for (name, record) in records {
-      if not catalog.scans.has(name) { catalog.scans.insert(name, record) }
+    if catalog.is_complete { panic("a catalog is only rebuilt once") }
+    for (name, label) in labels {
+      if not catalog.scans.has(name) { catalog.scans.insert(name, Record.from_label(label)) }
     }
   })
 }

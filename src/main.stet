@@ -11,7 +11,8 @@ import ./copies
 import ./drills
 import ./patrol
 import ./rebuild
-import ./storage { DiskCount, Storage }
+import ./scan { DiskCount }
+import ./storage { Storage }
 import ./talk
 
 // Apart from the drills and the catalog's store, only the three functions that give receipts can
@@ -77,6 +78,7 @@ fn main() {
   folder = options.data.path()
   disks = Storage(folder, options.disk_timeout, options.disks, options.copies)
   with saved_state.Store = database.open_in("{folder}/catalog") {
+    catalog.set_required_copies(options.copies)
     rebuild.rebuild_if_needed(disks)
     database.upkeep().run(() => serve(options, disks))
   }

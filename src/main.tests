@@ -63,6 +63,18 @@ test "the number of copies is an option" {
   })
 }
 
+test "a scan gets the new number of copies after a restart" {
+  with_server(() => {
+    upload("abc")
+    (copies, disks) = each((2, "1,2"), (4, "1,2,3,4"))
+    start(usual_settings + ["--copies", "{copies}"])
+    expect send("later", "OPEN hip") == ok("abc")
+    expect put("later", "abc", "d") == ok("abcd")
+    expect disks_with("abcd").size == copies
+    expect placement() == "generation=2 disks={disks}"
+  })
+}
+
 test "a disk whose folder hangs is passed over, and holds up nobody else" {
   with_server(() => {
     write_file("data/disks/2/scans/other.scan", "")

@@ -3,7 +3,6 @@ import ./catalog
 import ./copies
 import ./disk { Fault }
 import ./reconcile
-import ./record { Record }
 import ./scan { Label, Name }
 import ./storage { Storage }
 
@@ -28,8 +27,8 @@ pub fn rebuild_if_needed(disks: Storage) {
 
   // Any disk might be the only one with a scan's newest version, so none can be left out.
   labels = newest_labels(disks) catch Fault(fault) { fail CannotRebuild.disk_fault(fault) }
-  records = labels.map((name, label) => (name, Record.from_label(label)))
-  for batch in records.chunks(batch_size) { catalog.add_missing(batch) }
+  entries = labels.map((name, label) => (name, label))
+  for batch in entries.chunks(batch_size) { catalog.add_missing(batch) }
 
   catalog.mark_complete()
   if not labels.is_empty() { Log.line("rebuilt the catalog, with {labels.size} scans") }

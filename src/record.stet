@@ -69,8 +69,20 @@ pub fn Record.confirm(self, label: Label, receipts: [Receipt], required: Size) -
     next.confirmed.generation > @confirmed.generation
   }
 
+  // Receipts from a full set are never turned down.
+  spec senders = receipts.map(receipt => receipt.disk)
+  spec is_unanimous = every i in 0..receipts.size {
+    receipts[i].label == label and every j in 0..i { receipts[j].disk != receipts[i].disk }
+  }
+
+  claim if is_unanimous and receipts.size >= required {
+    if label.generation > @confirmed.generation or senders == @disks { result is not none }
+  }
+
   var holders = List<DiskId>()
-  for receipt in receipts {
+  for at, receipt in receipts {
+    invariant if is_unanimous { holders == senders[..at] }
+
     if receipt.label == label and not holders.has(receipt.disk) { holders.push(receipt.disk) }
   }
 

@@ -35,3 +35,8 @@ test "a generation's number isn't used again, even if it was never confirmed" {
   expect on_three_disks().begin_generation(1).begin_generation(1).last_generation == 3
   expect on_three_disks().begin_generation(7).last_generation == 8
 }
+
+// For other modules' tests.
+pub fn record_with(confirmed: Label, disks: [DiskId], last_generation: Size) -> Record {
+  Record { confirmed, disks: copy disks, last_generation }
+}

@@ -11,6 +11,7 @@ pub type Name = Text
 
 pub const max_disks = 32
 pub type DiskId = Int where 1 <= it <= max_disks
+pub type DiskCount = Int where 1 <= it <= max_disks
 
 // A SHA-256 digest.
 pub type Checksum = [u8; 32]
@@ -47,6 +48,14 @@ pub Label is Bytes
 
 // Whether this version may take the place of `earlier`, as far as their labels can tell.
 pub fn Label.may_follow(self, earlier: Label) -> Bool {
+  // The catalog's rules and the code that they check both rely on this, so it has its own claims.
+  claim if result {
+    @generation >= earlier.generation and @contents.length >= earlier.contents.length
+  }
+
+  claim if result and @contents.length == earlier.contents.length { @contents == earlier.contents }
+  claim if result and earlier.is_finished { @is_finished and @contents == earlier.contents }
+
   if @generation < earlier.generation { return false }
   if earlier.is_finished { return @is_finished and @contents == earlier.contents }
   @contents == earlier.contents or @contents.length > earlier.contents.length

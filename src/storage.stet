@@ -2,9 +2,7 @@
 import tasks
 import ./copies { Inspection }
 import ./disk { SimulatedDisk }
-import ./scan { DiskId, Label, Name }
-
-pub type DiskCount = Int where 1 <= it <= scan.max_disks
+import ./scan { DiskCount, DiskId, Label, Name }
 
 pub type Storage {
   folder: Path,
