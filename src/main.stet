@@ -11,6 +11,7 @@ import ./copies
 import ./drills
 import ./patrol
 import ./rebuild
+import ./record { Record }
 import ./scan { DiskCount }
 import ./storage { Storage }
 import ./talk
@@ -28,6 +29,16 @@ claim never uses files except [
   saved_state.Database.attend,
   system.private_file_modes,
 ]
+
+// Only `serve` confirms anything. The number of copies that it asks for, and that the catalog
+// checks for, is the one from --copies.
+claim never uses Record.confirm except [serve]
+claim before Storage.new(_, _, _, required) { is_copies_option(required) }
+claim before catalog.set_required_copies(required) { is_copies_option(required) }
+
+spec fn is_copies_option(count: Int) -> Bool {
+  any cli.read<Options>(_, _, _, _, _) returned options { count == options.copies }
+}
 
 data Options is cli.Cli {
   listen: net.Address,           // where stations connect
@@ -57,6 +68,8 @@ fn read_options() -> Options {
 }
 
 fn serve(options: Options, disks: Storage) {
+  claim before Record.confirm(_, _, _, required) { required == disks.required_copies }
+
   address = options.listen
   has_listened = listener.serve(
     address.host,

@@ -17,6 +17,8 @@ pub fn Storage.new(
   disk_count: DiskCount,
   required_copies: DiskCount,
 ) -> Storage {
+  claim result.required_copies == required_copies
+
   Storage { folder, disk_timeout, disk_count, required_copies }
 }
 
