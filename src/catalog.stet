@@ -74,7 +74,13 @@ fn uses_a_fresh_number(was: Record, now: Record) -> Bool {
 
 pub const database = saved_state.Database<Catalog>.new()
 
+// Only sees what has been synced.
 pub fn find(name: Name) -> Record? { database.state().scans.get(name) }
+
+// Whether this record of the scan has been read from the catalog, or has been saved in it.
+pub spec fn has_saved(name: Name, record: Record) -> Bool {
+  find(name) returned some(record) or replace(name, _, record) returned _
+}
 
 // Returns the name that comes next in order. The first comes after "".
 pub fn name_after(previous: Str) -> Name? {
@@ -88,7 +94,12 @@ pub fn replace(name: Name, before: Record, after: Record) {
   proved require after.confirmed.may_follow(before.confirmed)
   proved require keeps_its_set(before, after) and uses_a_fresh_number(before, after)
 
+  // It only returns once the store has synced a change that put the record there.
+  claim if succeeds { saved_state.Database<Catalog>.change<Bool> returned true }
+
   was_replaced = database.change(rules.no_caller(), (catalog, _) => {
+    claim if result { catalog.scans.row(name) == after }
+
     if (catalog.scans.get(name) else Record.new()) != before { return false }
     catalog.scans.put(name, after)
     true

@@ -23,8 +23,8 @@ pub data Finding {
   label: Label?,
 }
 
-// `hash` holds the bytes of `finding.start`.
-pub data Inspection { finding: Finding, hash: Sha256 }
+pub type Inspection { pub readonly finding: Finding, pub readonly hash: Sha256 }
+  claim @finding.start == Contents.of(@hash)
 
 // The files of a copy. NAME.new takes the place of NAME.scan once it's complete.
 type Part = scan | label | new

@@ -88,6 +88,14 @@ fn Reader.read_from_any_source(edit self) -> List<u8> {
 
 // Reads to the end, and returns the hash of the whole scan.
 pub fn Reader.into_hash(take self) -> Sha256 {
+  claim if succeeds {
+    if (old self).is_at_end() {
+      identical(result, old @hash)
+    } else {
+      Contents.of(result) == old @expected
+    }
+  }
+
   while not @is_at_end() { _ = @next_chunk() }
 
   @hash

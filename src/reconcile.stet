@@ -32,6 +32,10 @@ pub fn choose_survivor(confirmed: Label, findings: [Finding]) -> Label? {
     survivor.is_finished and survivor.contents == confirmed.contents
   }
 
+  claim if result is some(survivor) and survivor.contents.length == confirmed.contents.length {
+    survivor.contents == confirmed.contents
+  }
+
   // Anything that goes beyond what's confirmed is on a good copy.
   claim if result is some(survivor) and survivor != confirmed {
     findings.any(finding => finding.start == confirmed.contents and finding.label == survivor)

@@ -8,7 +8,7 @@ import ./reader { Reader }
 import ./reconcile
 import ./record { Record }
 import ./refusal { Refusal }
-import ./scan { DiskId, Label, Name }
+import ./scan { Contents, DiskId, Label, Name }
 import ./storage { Storage }
 
 // What a survey decided, and where the other disks can get it from.
@@ -25,6 +25,15 @@ data Plan {
 // the scan's turn. `faults` are those that it has just met. A disk that stalled isn't waited for
 // again, and one that's failing is replaced if there's another, though it may still be read.
 pub fn recover(disks: Storage, name: Name, faults: [Fault] = []) -> Sha256 {
+  // The scan's saved record has these contents, on a full set of disks.
+  claim if succeeds {
+    any record: Record {
+      catalog.has_saved(name, record)
+        and record.confirmed.contents == Contents.of(result)
+        and record.disks.size >= disks.required_copies
+    }
+  }
+
   stalled = faults.filter(fault => fault.cause is :stalled).map(fault => fault.disk)
   failing = failing_disks(faults)
 
@@ -48,6 +57,8 @@ pub fn recover(disks: Storage, name: Name, faults: [Fault] = []) -> Sha256 {
     .filter(finding => reconcile.is_source(finding, confirmed, survivor))
     .map(finding => disks.disk(finding.disk))
   survivor_hash = Reader(sources, name, good.hash, survivor.contents).into_hash()
+  prove Contents.of(good.hash) == confirmed.contents
+  prove Contents.of(survivor_hash) == survivor.contents
   plan = Plan { name, confirmed, survivor, sources, confirmed_hash: good.hash, survivor_hash }
   candidates = reconcile.rank_candidates(findings, confirmed, survivor, record.disks, failing)
   start_generation(disks, record, plan, candidates)
@@ -73,6 +84,14 @@ fn has_full_set(record: Record, findings: [Finding], required_copies: Size) -> B
 
 // Puts the survivor on the first candidates that will take it, and confirms it there.
 fn start_generation(disks: Storage, record: Record, plan: Plan, candidates: [Finding]) {
+  claim if succeeds {
+    any catalog.replace(name, _, formed) returned _ {
+      name == plan.name
+        and formed.confirmed.contents == plan.survivor.contents
+        and formed.disks.size >= disks.required_copies
+    }
+  }
+
   // The number is saved before any disk sees it, so that no two attempts can share one.
   forming = record.begin_generation(newest_seen: plan.survivor.generation)
   catalog.replace(plan.name, record, forming)

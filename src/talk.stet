@@ -6,8 +6,9 @@ import ./copies
 import ./drills
 import ./protocol { Request }
 import ./reader { Reader }
+import ./record { Record }
 import ./refusal { Refusal }
-import ./scan { Name }
+import ./scan { Contents, Name }
 import ./storage { Storage }
 import ./uploads { Upload }
 
@@ -45,24 +46,54 @@ fn answer(
   edit upload: Upload?,
   request: Request,
 ) {
+  // A refusal is a failure here, so these replies are all `OK`. Each waits for the scan's record
+  // to be saved, and says what that has confirmed.
+  claim before reply(_, line) {
+    if request is :open(name) {
+      any record: Record {
+        reports(line, name, record) and record.disks.size >= disks.required_copies
+      }
+    }
+  }
+
+  claim before reply(_, line) {
+    if request is :put(offset, size, checksum) {
+      old upload is some(opened) and any record: Record {
+        reports(line, opened.name, record)
+          and record.confirmed.contents.length == offset + size
+          and record.confirmed.contents.checksum == checksum
+      }
+    }
+  }
+
+  claim before reply(_, line) {
+    if request is :finish {
+      old upload is some(opened) and any record: Record {
+        reports(line, opened.name, record) and record.confirmed.is_finished
+      }
+    }
+  }
+
+  claim never uses listener.Connection.send except [reply, send_scan]
+
   match request {
     :open(name) => {
       // If this is refused, later pieces mustn't go to the scan that was open before.
       upload = none
       opened = uploads.open(disks, name)
-      reply(edit connection, "OK {opened.contents()}")
+      reply(edit connection, ok(opened.contents()))
       upload = opened
     }
     :put(offset, size, checksum) => {
       piece = connection.read_exact(size)  // Even a piece that's refused has to be read past.
       edit opened = upload else fail Refusal.not_open
       opened.add(disks, offset, piece, checksum)
-      reply(edit connection, "OK {opened.contents()}")
+      reply(edit connection, ok(opened.contents()))
     }
     :finish => {
       opened = upload else fail Refusal.not_open
       opened.finish(disks)
-      reply(edit connection, "OK {opened.contents()}")
+      reply(edit connection, ok(opened.contents()))
     }
     :get(name) => send_scan(edit connection, disks, name)
     :status(name) => reply(edit connection, "OK {status(name)}")
@@ -75,6 +106,10 @@ fn answer(
   }
 }
 
+spec fn reports(line: Str, name: Name, record: Record) -> Bool {
+  catalog.has_saved(name, record) and line == ok(record.confirmed.contents)
+}
+
 fn send_scan(edit connection: listener.Connection, disks: Storage, name: Name) {
   // The bytes are checked against what the catalog has confirmed for this scan.
   claim before send_chunks(_, reader) {
@@ -84,7 +119,7 @@ fn send_scan(edit connection: listener.Connection, disks: Storage, name: Name) {
   }
 
   var reader = uploads.read_confirmed(disks, name)
-  reply(edit connection, "OK {reader.expected}")
+  reply(edit connection, ok(reader.expected))
   send_chunks(edit connection, edit reader)
 }
 
@@ -111,6 +146,8 @@ fn send_chunks(edit connection: listener.Connection, edit reader: Reader) fails 
     if reader.is_at_end() { return connection.flush() }
   }
 }
+
+fn ok(contents: Contents) -> Text { "OK {contents}" }
 
 // The next request may wait a long time for a disk, so a reply isn't held back for it.
 fn reply(edit connection: listener.Connection, line: Str) {

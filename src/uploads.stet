@@ -14,7 +14,7 @@ import ./scan { Checksum, Contents, Label, Name }
 import ./storage { Storage }
 
 // A connection's place in a scan. `hash` holds the bytes that were last confirmed to it.
-pub type Upload { name: Name, hash: Sha256 }
+pub type Upload { pub readonly name: Name, hash: Sha256 }
 
 pub fn Upload.contents(self) -> Contents { Contents.of(@hash) }
 
@@ -29,10 +29,24 @@ pub fn open(disks: Storage, name: Name) -> Upload {
 
 // Returns once the piece is confirmed. If it fails, the piece may still survive a recovery.
 pub fn Upload.add(edit self, disks: Storage, offset: Size, piece: [u8], checksum: Checksum) {
+  // What's confirmed is the earlier bytes followed by the piece, so those bytes never change.
+  claim before Upload.advance(_, _, written, contents, _) {
+    written == piece and every earlier: List<u8> {
+      if (old @hash).has_input(earlier) { contents.describes(earlier + piece) }
+    }
+  }
+
   if offset != @contents().length { fail Refusal.wrong_offset }
   var hash = copy @hash
   hash.add(piece)
   contents = Contents.of(hash)
+  prove every earlier: List<u8> {
+    if @hash.has_input(earlier) { contents.describes(earlier + piece) }
+  } by {
+    hash.add_appends_input(@hash, earlier, piece)
+    hash.digest_matches_spec(earlier + piece)
+  }
+
   if contents.checksum != checksum { fail Refusal.wrong_checksum }
 
   take_turn(@name, () => @advance(disks, piece, contents, is_finished: false))
@@ -51,6 +65,23 @@ pub fn Upload.finish(self, disks: Storage) {
 // Takes the scan from this upload's contents to `contents`, and replaces the disks that fail on the
 // way. A recovery does that, and if any disk got the piece, it confirms the piece too.
 fn Upload.advance(self, disks: Storage, piece: [u8], contents: Contents, is_finished: Bool) {
+  // The piece is only written at the end of the contents that this upload knows.
+  claim before copies.append(_, name, before, written, after) {
+    name == @name
+      and before.contents == @contents()
+      and not before.is_finished
+      and written == piece
+      and after.contents == contents
+  }
+
+  claim if succeeds {
+    any record: Record {
+      catalog.has_saved(@name, record)
+        and record.confirmed.contents == contents
+        and record.confirmed.is_finished == is_finished
+    }
+  }
+
   var faults = List<Fault>()
   loop {
     record = catalog.find(@name) else panic("an open scan has a record")
