@@ -24,7 +24,7 @@ pub data Finding {
 }
 
 pub type Inspection { pub readonly finding: Finding, pub readonly hash: Sha256 }
-  claim @finding.start == Contents.of(@hash)
+  claim @finding.start.are_in(@hash)
 
 // The files of a copy. NAME.new takes the place of NAME.scan once it's complete.
 type Part = scan | label | new

@@ -92,7 +92,7 @@ pub fn Reader.into_hash(take self) -> Sha256 {
     if (old self).is_at_end() {
       identical(result, old @hash)
     } else {
-      Contents.of(result) == old @expected
+      (old @expected).are_in(result)
     }
   }
 

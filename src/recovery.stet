@@ -8,11 +8,11 @@ import ./reader { Reader }
 import ./reconcile
 import ./record { Record }
 import ./refusal { Refusal }
-import ./scan { Contents, DiskId, Label, Name }
+import ./scan { DiskId, Label, Name }
 import ./storage { Storage }
 
 // What a survey decided, and where the other disks can get it from.
-data Plan {
+type Plan {
   name: Name,
   confirmed: Label,
   survivor: Label,
@@ -20,6 +20,10 @@ data Plan {
   confirmed_hash: Sha256,
   survivor_hash: Sha256,
 }
+  claim @survivor.contents == @confirmed.contents
+    or @survivor.contents.length > @confirmed.contents.length
+  claim @confirmed.contents.are_in(@confirmed_hash)
+  claim @survivor.contents.are_in(@survivor_hash)
 
 // Returns the hash of the scan's contents, which are all confirmed by then. The caller must have
 // the scan's turn. `faults` are those that it has just met. A disk that stalled isn't waited for
@@ -29,9 +33,15 @@ pub fn recover(disks: Storage, name: Name, faults: [Fault] = []) -> Sha256 {
   claim if succeeds {
     any record: Record {
       catalog.has_saved(name, record)
-        and record.confirmed.contents == Contents.of(result)
+        and record.confirmed.contents.are_in(result)
         and record.disks.size >= disks.required_copies
     }
+  }
+
+  // A new generation starts from the survivor that was chosen for the record that it replaces.
+  claim before start_generation(_, record, plan, _) {
+    plan.name == name
+      and reconcile.choose_survivor(record.confirmed, _) returned some(plan.survivor)
   }
 
   stalled = faults.filter(fault => fault.cause is :stalled).map(fault => fault.disk)
@@ -57,8 +67,8 @@ pub fn recover(disks: Storage, name: Name, faults: [Fault] = []) -> Sha256 {
     .filter(finding => reconcile.is_source(finding, confirmed, survivor))
     .map(finding => disks.disk(finding.disk))
   survivor_hash = Reader(sources, name, good.hash, survivor.contents).into_hash()
-  prove Contents.of(good.hash) == confirmed.contents
-  prove Contents.of(survivor_hash) == survivor.contents
+  prove confirmed.contents.are_in(good.hash)
+  prove survivor.contents.are_in(survivor_hash)
   plan = Plan { name, confirmed, survivor, sources, confirmed_hash: good.hash, survivor_hash }
   candidates = reconcile.rank_candidates(findings, confirmed, survivor, record.disks, failing)
   start_generation(disks, record, plan, candidates)
@@ -84,6 +94,20 @@ fn has_full_set(record: Record, findings: [Finding], required_copies: Size) -> B
 
 // Puts the survivor on the first candidates that will take it, and confirms it there.
 fn start_generation(disks: Storage, record: Record, plan: Plan, candidates: [Finding]) {
+  proved require plan.confirmed == record.confirmed
+
+  // A new number is saved before any disk sees it, so that no two attempts can share one.
+  claim before bring_up_to_date(_, _, _, label) {
+    label.generation > record.last_generation and any catalog.replace(name, was, now) returned _ {
+      name == plan.name and was == record and now.last_generation == label.generation
+    }
+  }
+
+  // Every disk of the new set was brought up to date first.
+  claim before Record.confirm(_, label, receipts, _) {
+    every receipt in receipts { bring_up_to_date(_, _, _, label) returned receipt }
+  }
+
   claim if succeeds {
     any catalog.replace(name, _, formed) returned _ {
       name == plan.name
@@ -92,7 +116,6 @@ fn start_generation(disks: Storage, record: Record, plan: Plan, candidates: [Fin
     }
   }
 
-  // The number is saved before any disk sees it, so that no two attempts can share one.
   forming = record.begin_generation(newest_seen: plan.survivor.generation)
   catalog.replace(plan.name, record, forming)
 
@@ -116,6 +139,23 @@ fn start_generation(disks: Storage, record: Record, plan: Plan, candidates: [Fin
 }
 
 fn bring_up_to_date(disk: SimulatedDisk, finding: Finding, plan: Plan, label: Label) -> Receipt {
+  proved require label.contents == plan.survivor.contents
+
+  claim if succeeds {
+    copies.catch_up(disk, plan.name, _, _, label) returned result
+      or copies.replace(disk, plan.name, _, label) returned result
+  }
+
+  // A copy is only kept in place if it has the confirmed bytes, and those are never cut or written.
+  claim before copies.catch_up(_, _, _, rest, _) {
+    finding.start == plan.confirmed.contents and rest.position() >= plan.confirmed.contents.length
+  }
+
+  // The copying starts from bytes that this disk was found to have.
+  claim before copies.catch_up(_, _, before, rest, _) {
+    finding.start.are_in(rest.start) or before.contents.are_in(rest.start)
+  }
+
   kept = reconcile.bytes_to_keep(finding, plan.confirmed, plan.survivor) else {
     whole = Reader(plan.sources, plan.name, Sha256.new(), label.contents)
     return copies.replace(disk, plan.name, whole, label)

@@ -21,7 +21,14 @@ pub data Contents { length: Size, checksum: Checksum }
 
 // The contents that have been added to `hash`.
 pub fn Contents.of(hash: Sha256) -> Contents {
+  claim result.are_in(hash)
+
   Contents { length: hash.size(), checksum: hash.digest() }
+}
+
+// Whether these are the contents that have been added to `hash`.
+pub spec fn Contents.are_in(self, hash: Sha256) -> Bool {
+  @length == hash.size() and @checksum == hash.digest_spec()
 }
 
 // Whether these are the bytes that it stands for, by the standard's definition of SHA-256.
