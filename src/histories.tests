@@ -1,107 +1,170 @@
-// Random histories of uploads, crashes and bad disks. They're judged by a model that knows only
-// what the station was told and what's in the disks' files.
+// Random histories of uploads, crashes and bad disks, in which each scan is judged by a model.
 import random
-import server/scenarios { power_loss, read_file_bytes, start, write_file }
+import server/scenarios { checkpoint, close, power_loss, start, write_file }
 import ./main { with_server }
-import ./station { ask, download, drill, label_file, ok, put, scan_file, send }
+import ./model { Model, Version, all_disks }
+import ./station { ask, download, drill, label_file, ok, put, send }
 
 with scenarios
 
-const all_disks: List<Int> = [1, 2, 3, 4, 5]
+// There are few, and some begin alike, so that different stations' pieces often overlap.
+const pieces: List<Text> = ["a", "ab", "b", "cde"]
 
-type Model {
-  connection: Text = "station",
-  confirmed: Text = "",
-  // What the station has tried since it was last told where it stands. Any of these may survive.
-  unconfirmed: List<Text> = [],
-  failed_disks: Set<Int> = Set(),
-  generation: Int = 0,
-  members: Text = "",
+// A station's connection, and what it was last told of the scan that it has open.
+data Station { connection: Text, scan: Size, known: Text, last_heard: Int }
+
+type Action = open | put(Text) | finish
+
+data Request { station: Station, action: Action }
+
+fn Request.version(self) -> Version? {
+  match @action {
+    :open => none
+    :put(piece) => Version { text: @station.known + piece }
+    :finish => Version { text: @station.known, is_finished: true }
+  }
 }
 
-fn Model.good_disks(self) -> List<Int> {
-  all_disks.filter(disk => {
-    not @failed_disks.has(disk)
-      and (read_file_bytes(scan_file(disk)) else []).starts_with(@confirmed)
-  })
+type History {
+  rng: random.Rng,
+  scans: List<Model>,
+  stations: List<Station> = [],  // Those that have a scan open, and aren't in a request.
+  connections: Int = 0,
+  working: List<Int> = all_disks,
 }
 
-// The reply that a write has to get if it can't go through.
-fn Model.refusal(self) -> Text? {
-  if @good_disks().is_empty() { return "ERR no_good_copy" }
-  if all_disks.size - @failed_disks.size < 3 { "ERR too_few_disks" } else { none }
+// ## Requests
+
+// Picks a station's next request, or has a new station open a scan.
+fn History.draw_request(edit self) -> Request {
+  // The server closes a connection that has been silent for a minute.
+  now = checkpoint().at
+  @stations.retain(station => now - station.last_heard < 30_000)
+
+  if @stations.is_empty() or @rng.below(4) == 0 {
+    @connections += 1
+    scan = @rng.below(@scans.size)
+    station = Station { connection: "station-{@connections}", scan, known: "", last_heard: now }
+    return Request { station, action: :open }
+  }
+
+  station = @stations.remove(@rng.below(@stations.size))
+  action: Action = if @rng.below(12) == 0 { :finish } else { :put(pieces[@rng.below(pieces.size)]) }
+  Request { station, action }
 }
 
-fn Model.accept(edit self, reply: Str) {
-  allowed = @unconfirmed + [@confirmed]
-  @confirmed = allowed.first_where(text => reply == ok(text)) else panic("unexpected: {reply}")
-  @unconfirmed.clear()
-  expect @good_disks().size >= 3
-
-  [.., generation_word, members] = ask("STATUS hip").words().list() else panic("no status")
-  generation = generation_word.trim_prefix("generation=").to_int() else panic("no generation")
-  expect generation > @generation or (generation == @generation and members == @members)
-  @generation = generation
-  @members = members
+fn History.send(self, request: Request) -> Text {
+  station = request.station
+  match request.action {
+    :open => send(station.connection, "OPEN {@scans[station.scan].name}")
+    :put(piece) => put(station.connection, station.known, piece)
+    :finish => send(station.connection, "FINISH")
+  }
 }
 
-// Returns whether the scan is open.
-fn Model.open(edit self) -> Bool {
-  refusal = @refusal()
-  reply = send(@connection, "OPEN hip")
-  if refusal is some(expected) { expect reply == expected } else { @accept(reply) }
-  refusal is none
+fn History.make_request(edit self) {
+  request = @draw_request()
+  station = request.station
+  refusal = @scans[station.scan].refusal(@working)
+  if request.version() is some(version) { @scans[station.scan].propose(station.known, version) }
+
+  reply = @send(request)
+  @observe()
+  scan = @scans[station.scan]
+  match request.action {
+    :open => expect reply == (refusal else ok(scan.confirmed.text))
+    :put(_) => expect reply == (request.verdict(scan) else refusal)
+    :finish => expect reply == (refusal else request.verdict(scan))
+  }
+
+  if refusal is none and request.action is not :put(_) { scan.expect_healthy(@working) }
+  @carry_on(request, reply)
 }
 
-fn Model.put(edit self, piece: Str) {
-  is_possible = @refusal() is none
-  text = @confirmed + piece
-  reply = put(@connection, @confirmed, piece)
-  if is_possible { expect reply == ok(text) }
-  @unconfirmed.push(text)
-  if reply.starts_with("OK") { @accept(reply) }
+fn Request.verdict(self, scan: Model) -> Text? { scan.verdict(@station.known, try @version()) }
+
+// A station whose piece was refused for lack of disks may send that one again, or another.
+fn History.carry_on(edit self, request: Request, reply: Str) {
+  var station = Station { ..request.station, last_heard: checkpoint().at }
+  if reply.starts_with("OK") {
+    station.known = request.version()?.text else @scans[station.scan].confirmed.text
+  } else if request.action is :open or reply is "ERR moved" | "ERR finished" {
+    return close(station.connection)
+  }
+
+  @stations.push(station)
 }
 
-fn Model.misbehave(edit self, edit rng: random.Rng) {
-  disk = 1 + rng.below(5)
-  match rng.below(10) {
+fn History.read_back(edit self) {
+  scan = @scans[@rng.below(@scans.size)]
+  expect download(scan.name)
+    == if not scan.exists() {
+      "ERR missing"
+    } else if scan.has_good_copy(@working) {
+      scan.confirmed.text
+    } else {
+      "ERR no_good_copy"
+    }
+}
+
+fn History.observe(edit self) {
+  for edit scan in @scans { scan.observe(@working) }
+}
+
+// ## Faults
+
+fn History.crash(edit self) {
+  power_loss()
+  start([])
+  @stations.clear()
+  @observe()
+}
+
+fn History.misbehave(edit self) {
+  disk = 1 + @rng.below(5)
+  name = @scans[@rng.below(@scans.size)].name
+  match @rng.below(10) {
     0..=2 => {
       drill([disk], "fail")
-      @failed_disks.add(disk)
+      @working.retain(each => each != disk)
     }
     3..=5 => {
-      for each in @failed_disks.keys().first_items(2) {
-        drill([each], "heal")
-        @failed_disks.swap_remove(each)
-      }
+      healed = all_disks.filter(each => not @working.has(each))
+      drill(healed.first_items(2), "heal")
+      @working.extend(healed.first_items(2))
     }
     6 => drill([disk], "snapshot")
     7 => _ = ask("DISK {disk} rollback")  // It may have no snapshot.
     8 => drill([disk], "wipe")
-    else => write_file(label_file(disk), "nonsense")
+    else => write_file(label_file(disk, name), "nonsense")
   }
 }
 
-fn play_history(seed: u64) {
-  var rng = random.new(seed), model = Model {}, is_open = model.open()
-  for step in 0..25 {
-    for _ in 0..rng.below(4) { model.misbehave(edit rng) }
+// ## Playing
 
-    match rng.below(6) {
-      0 => {
-        power_loss()
-        start([])
-        model.connection = "station-{step}"
-        is_open = false
-      }
-      1 => expect download()
-        == if model.good_disks().is_empty() { "ERR no_good_copy" } else { model.confirmed }
-      else => if is_open and model.unconfirmed.is_empty() {
-        model.put("{step};".repeat(1 + rng.below(3)))
-      } else {
-        is_open = model.open()
-      }
-    }
+// Whatever the server does, a disk that had a scan's confirmed bytes still has them.
+fn History.take_step(edit self) {
+  texts = @scans.map(scan => scan.confirmed.text)
+  holders = @scans.map(scan => scan.holders(all_disks, scan.confirmed.text))
+  match @rng.below(8) {
+    0 => @crash()
+    1 => @read_back()
+    else => @make_request()
+  }
+
+  for at, scan in @scans { expect scan.holders(holders[at], texts[at]) == holders[at] }
+}
+
+fn play_history(seed: u64) {
+  var rng = random.new(seed)
+  scans = ["hip", "knee"].first_items(1 + rng.below(2)).map(name => Model(name))
+
+  // Some histories are calm enough for a scan to grow long, and others are stormy.
+  most_faults = 1 + rng.below(3)
+  var history = History { rng, scans }
+  for _ in 0..30 {
+    history.take_step()
+    for _ in 0..history.rng.below(most_faults + 1) { history.misbehave() }
   }
 }
 

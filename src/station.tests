@@ -26,8 +26,8 @@ pub fn put(connection: Str, before: Str, piece: Str) -> Text {
 }
 
 // Returns the scan's bytes, or else the error line.
-pub fn download() -> Text {
-  header = write_bytes_until("reader", "GET hip\n", 5m, reply => reply.bytes().contains("\n"))
+pub fn download(name: Str = "hip") -> Text {
+  header = write_bytes_until("reader", "GET {name}\n", 5m, reply => reply.bytes().contains("\n"))
   whole = (header.bytes() + write_bytes("reader", "", 1s).bytes()).utf8_lossy()
   close("reader")
   (line, body) = whole.cut('\n')
@@ -45,10 +45,10 @@ pub fn checksum(text: Str) -> Text { codec.hex(sha256.sha256(text)) }
 // The reply which says that `text` is confirmed.
 pub fn ok(text: Str) -> Text { "OK {text.size} {checksum(text)}" }
 
-// The scenes' scan is called "hip".
-pub fn scan_file(disk: Int) -> Text { "data/disks/{disk}/scans/hip.scan" }
+// Most scenes have one scan, which is called "hip".
+pub fn scan_file(disk: Int, name: Str = "hip") -> Text { "data/disks/{disk}/scans/{name}.scan" }
 
-pub fn label_file(disk: Int) -> Text { "data/disks/{disk}/scans/hip.label" }
+pub fn label_file(disk: Int, name: Str = "hip") -> Text { "data/disks/{disk}/scans/{name}.label" }
 
 // The disks whose file is exactly `text`.
 pub fn disks_with(text: Str) -> List<Int> {

@@ -1,0 +1,108 @@
+// Judges what the server says about one scan. It knows only what the stations have sent, what
+// they were told, and what's in the disks' files.
+import server/scenarios { read_file_bytes }
+import ./station { ask, ok, scan_file }
+
+pub const all_disks: List<Int> = [1, 2, 3, 4, 5]
+
+pub data Version { text: Text = "", is_finished: Bool = false }
+
+pub type Model {
+  pub readonly name: Text,
+  pub readonly confirmed: Version = Version {},
+  // What the stations have sent and may yet survive, though it wasn't confirmed.
+  unconfirmed: List<Version> = [],
+  generation: Int = 0,
+  members: List<Int> = [],
+}
+
+pub fn Model.new(name: Str) -> Model { Model { name } }
+
+fn Model.bytes_on(self, disk: Int) -> List<u8> { read_file_bytes(scan_file(disk, @name)) else [] }
+
+// Those of `disks` that have all of `text`.
+pub fn Model.holders(self, disks: [Int], text: Str) -> List<Int> {
+  disks.filter(disk => @bytes_on(disk).starts_with(text))
+}
+
+// An empty scan has no bytes to read, so even a disk that fails at once has all of them.
+pub fn Model.has_good_copy(self, working: [Int]) -> Bool {
+  @confirmed.text.is_empty() or not @holders(working, @confirmed.text).is_empty()
+}
+
+pub fn Model.exists(self) -> Bool { ask("STATUS {@name}") != "ERR missing" }
+
+// The reply that a recovery has to get if it can't go through.
+pub fn Model.refusal(self, working: [Int]) -> Text? {
+  if not @has_good_copy(working) { return "ERR no_good_copy" }
+  if working.size < 3 { "ERR too_few_disks" } else { none }
+}
+
+// Notes that a station which was told `known` is asking for `version`.
+pub fn Model.propose(edit self, known: Str, version: Version) {
+  if @confirmed == (Version { text: known }) { @unconfirmed.push(version) }
+}
+
+// The reply to that request, given what's confirmed once it's over. It's none if the request is
+// still waiting for a full set of disks.
+pub fn Model.verdict(self, known: Str, version: Version) -> Text? {
+  if @confirmed == version { return ok(version.text) }
+  if @confirmed.text != known { return "ERR moved" }
+  if @confirmed.is_finished { "ERR finished" } else { none }
+}
+
+data Status { version: Version, generation: Int, members: List<Int> }
+
+// The scan has to be what was confirmed before, or something that a station has sent since.
+fn Model.read_status(self) -> Status {
+  reply = ask("STATUS {@name}")
+  if reply == "ERR missing" {
+    return Status { version: Version {}, generation: 0, members: [] }
+  }
+
+  [.., generation, members] = reply.words().list() else panic("no status: {reply}")
+  version = (@unconfirmed + [@confirmed]).first_where(each => {
+    reply.starts_with("{ok(each.text)} {if each.is_finished { "finished" } else { "unfinished" }}")
+  }) else panic("{@name} was {@confirmed}, and is now {reply}")
+
+  Status {
+    version,
+    generation: generation.trim_prefix("generation=").to_int() else panic("no status: {reply}"),
+    members: members.trim_prefix("disks=").split(',').filter_map(disk => disk.to_int()),
+  }
+}
+
+// Asks the server where the scan stands, and checks how it got there.
+pub fn Model.observe(edit self, working: [Int]) {
+  Status { version, generation, members } = @read_status()
+  expect generation >= @generation
+  expect version.text.starts_with(@confirmed.text)
+  if @confirmed.is_finished { expect version == @confirmed }
+
+  if generation > @generation {
+    expect_full_set(members, working)
+    expect @holders(members, version.text) == members
+    @unconfirmed.clear()  // Those belong to an older generation now.
+  } else if version != @confirmed {
+    expect members == @members
+    expect_full_set(members, working)
+    expect @holders(members, version.text) == members
+    @unconfirmed.retain(each => each.text.starts_with(version.text))
+  } else {
+    expect members == @members or members.is_empty()
+  }
+
+  @confirmed = version
+  @generation = generation
+  @members = members
+}
+
+fn expect_full_set(members: [Int], working: [Int]) {
+  expect Set.of(members).size == 3 and members.all(disk => working.has(disk))
+}
+
+// After a recovery has gone through, every disk of the set has all of the scan.
+pub fn Model.expect_healthy(self, working: [Int]) {
+  expect_full_set(@members, working)
+  expect @holders(@members, @confirmed.text) == @members
+}
