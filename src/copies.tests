@@ -117,3 +117,5 @@ test "a reader moves on to the next copy when one runs out" {
 
 // For other modules' tests.
 pub fn receipt_for(disk: DiskId, label: Label) -> Receipt { Receipt { disk, label } }
+
+pub fn label_in(file: [u8]) -> Label? { decode_label(file) }

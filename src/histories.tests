@@ -1,9 +1,9 @@
 // Random histories of uploads, crashes and bad disks, in which each scan is judged by a model.
 import random
-import server/scenarios { checkpoint, close, power_loss, start, write_file }
+import server/scenarios { checkpoint, close, power_loss, read_file_bytes, start, wait, write_file }
 import ./main { with_server }
-import ./model { Model, Version, all_disks }
-import ./station { ask, download, drill, label_file, ok, put, send }
+import ./model { Disks, Model, Version, all_disks }
+import ./station { ask, download, drill, label_file, ok, put, scan_file, send }
 
 with scenarios
 
@@ -30,7 +30,7 @@ type History {
   scans: List<Model>,
   stations: List<Station> = [],  // Those that have a scan open, and aren't in a request.
   connections: Int = 0,
-  working: List<Int> = all_disks,
+  disks: Disks = Disks {},
 }
 
 // ## Requests
@@ -65,7 +65,12 @@ fn History.send(self, request: Request) -> Text {
 fn History.make_request(edit self) {
   request = @draw_request()
   station = request.station
-  refusal = @scans[station.scan].refusal(@working)
+  refusal = if request.action is :put(_) {
+    @scans[station.scan].piece_refusal(@disks)
+  } else {
+    @scans[station.scan].refusal(@disks)
+  }
+
   if request.version() is some(version) { @scans[station.scan].propose(station.known, version) }
 
   reply = @send(request)
@@ -77,7 +82,7 @@ fn History.make_request(edit self) {
     :finish => expect reply == (refusal else request.verdict(scan))
   }
 
-  if refusal is none and request.action is not :put(_) { scan.expect_healthy(@working) }
+  if refusal is none and request.action is not :put(_) { scan.expect_healthy(@disks) }
   @carry_on(request, reply)
 }
 
@@ -100,7 +105,7 @@ fn History.read_back(edit self) {
   expect download(scan.name)
     == if not scan.exists() {
       "ERR missing"
-    } else if scan.has_good_copy(@working) {
+    } else if scan.has_good_copy(@disks) {
       scan.confirmed.text
     } else {
       "ERR no_good_copy"
@@ -108,7 +113,18 @@ fn History.read_back(edit self) {
 }
 
 fn History.observe(edit self) {
-  for edit scan in @scans { scan.observe(@working) }
+  for edit scan in @scans { scan.observe(@disks) }
+}
+
+// Lets the patrol come round, which has to restore each scan that it can.
+fn History.await_patrol(edit self) {
+  can_restore = @scans.map(scan => scan.exists() and scan.refusal(@disks) is none)
+  wait(48h, jumps: 2)
+  wait(5s)
+  @observe()
+  for at, scan in @scans {
+    if can_restore[at] { scan.expect_healthy(@disks) }
+  }
 }
 
 // ## Faults
@@ -120,23 +136,39 @@ fn History.crash(edit self) {
   @observe()
 }
 
-fn History.misbehave(edit self) {
+fn History.heal(edit self, disks: [Int]) {
+  drill(disks, "heal")
+  @disks.failed.retain(disk => not disks.has(disk))
+  @disks.stalled.retain(disk => not disks.has(disk))
+}
+
+type Fault = fail | stall | snapshot | rollback | wipe | damage_label | damage_bytes | cut_bytes
+
+fn History.misbehave(edit self, faults: [Fault]) {
+  if @rng.below(3) == 0 {
+    return @heal(all_disks.filter(disk => not @disks.working().has(disk)).first_items(2))
+  }
+
   disk = 1 + @rng.below(5)
   name = @scans[@rng.below(@scans.size)].name
-  match @rng.below(10) {
-    0..=2 => {
-      drill([disk], "fail")
-      @working.retain(each => each != disk)
+  fault = faults[@rng.below(faults.size)]
+  match fault {
+    :fail | :stall => {
+      drill([disk], fault.name)
+      @disks.failed.swap_remove(disk)
+      @disks.stalled.swap_remove(disk)
+      _ = if fault is :fail { @disks.failed.add(disk) } else { @disks.stalled.add(disk) }
     }
-    3..=5 => {
-      healed = all_disks.filter(each => not @working.has(each))
-      drill(healed.first_items(2), "heal")
-      @working.extend(healed.first_items(2))
+    :snapshot | :wipe => drill([disk], fault.name)
+    :rollback => _ = ask("DISK {disk} rollback")  // It may have no snapshot.
+    :damage_label => write_file(label_file(disk, name), "nonsense")
+    :damage_bytes | :cut_bytes => {
+      var bytes = read_file_bytes(scan_file(disk, name)) else return
+      if bytes.is_empty() { return }
+      at = @rng.below(bytes.size)
+      if fault is :cut_bytes { bytes.truncate(at) } else { bytes[at] = '#' }
+      write_file(scan_file(disk, name), bytes)
     }
-    6 => drill([disk], "snapshot")
-    7 => _ = ask("DISK {disk} rollback")  // It may have no snapshot.
-    8 => drill([disk], "wipe")
-    else => write_file(label_file(disk, name), "nonsense")
   }
 }
 
@@ -146,9 +178,10 @@ fn History.misbehave(edit self) {
 fn History.take_step(edit self) {
   texts = @scans.map(scan => scan.confirmed.text)
   holders = @scans.map(scan => scan.holders(all_disks, scan.confirmed.text))
-  match @rng.below(8) {
+  match @rng.below(16) {
     0 => @crash()
-    1 => @read_back()
+    1..=2 => @read_back()
+    3 => @await_patrol()
     else => @make_request()
   }
 
@@ -159,17 +192,19 @@ fn play_history(seed: u64) {
   var rng = random.new(seed)
   scans = ["hip", "knee"].first_items(1 + rng.below(2)).map(name => Model(name))
 
-  // Some histories are calm enough for a scan to grow long, and others are stormy.
+  // Some histories are calm enough for a scan to grow long, and others are stormy. Each has only
+  // some kinds of fault, so that those meet more often.
+  faults = [Fault.fail] + Fault.all.filter(_ => rng.below(3) > 0)
   most_faults = 1 + rng.below(3)
   var history = History { rng, scans }
   for _ in 0..30 {
     history.take_step()
-    for _ in 0..history.rng.below(most_faults + 1) { history.misbehave() }
+    for _ in 0..history.rng.below(most_faults + 1) { history.misbehave(faults) }
   }
 }
 
 test "in any history, a confirmed piece is on three disks and stays while a good copy does" {
   set_time_limit(120s)
   seed = u64(each(0..200))
-  with_server(["--drills"], () => play_history(seed))
+  with_server(["--drills", "--disk-timeout", "200ms"], () => play_history(seed))
 }

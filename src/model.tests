@@ -1,9 +1,17 @@
 // Judges what the server says about one scan. It knows only what the stations have sent, what
 // they were told, and what's in the disks' files.
 import server/scenarios { read_file_bytes }
-import ./station { ask, ok, scan_file }
+import ./copies
+import ./scan { Label }
+import ./station { ask, label_file, ok, scan_file }
 
 pub const all_disks: List<Int> = [1, 2, 3, 4, 5]
+
+pub data Disks { failed: Set<Int> = Set(), stalled: Set<Int> = Set() }
+
+pub fn Disks.working(self) -> List<Int> {
+  all_disks.filter(disk => not @failed.has(disk) and not @stalled.has(disk))
+}
 
 pub data Version { text: Text = "", is_finished: Bool = false }
 
@@ -26,16 +34,36 @@ pub fn Model.holders(self, disks: [Int], text: Str) -> List<Int> {
 }
 
 // An empty scan has no bytes to read, so even a disk that fails at once has all of them.
-pub fn Model.has_good_copy(self, working: [Int]) -> Bool {
-  @confirmed.text.is_empty() or not @holders(working, @confirmed.text).is_empty()
+pub fn Model.has_good_copy(self, disks: Disks) -> Bool {
+  if @confirmed.text.is_empty() { return disks.stalled.size < all_disks.size }
+  not @holders(disks.working(), @confirmed.text).is_empty()
 }
 
 pub fn Model.exists(self) -> Bool { ask("STATUS {@name}") != "ERR missing" }
 
 // The reply that a recovery has to get if it can't go through.
-pub fn Model.refusal(self, working: [Int]) -> Text? {
-  if not @has_good_copy(working) { return "ERR no_good_copy" }
-  if working.size < 3 { "ERR too_few_disks" } else { none }
+pub fn Model.refusal(self, disks: Disks) -> Text? {
+  if not @has_good_copy(disks) { return "ERR no_good_copy" }
+  if disks.working().size < 3 { "ERR too_few_disks" } else { none }
+}
+
+fn Model.label_on(self, disk: Int) -> Label? {
+  copies.label_in(try read_file_bytes(label_file(disk, @name)))
+}
+
+// The same for a piece. That needs no recovery if the set's labels and lengths are right, so it
+// can go through though the earlier bytes are damaged.
+pub fn Model.piece_refusal(self, disks: Disks) -> Text? {
+  looks_right = not @members.is_empty() and @members.all(disk => {
+    disks.working().has(disk)
+      and @bytes_on(disk).size >= @confirmed.text.size
+      and @label_on(disk) is some(label)
+      and label.generation == @generation
+      and "OK {label.contents}" == ok(@confirmed.text)
+      and not label.is_finished
+  })
+
+  if looks_right { none } else { @refusal(disks) }
 }
 
 // Notes that a station which was told `known` is asking for `version`.
@@ -73,20 +101,23 @@ fn Model.read_status(self) -> Status {
 }
 
 // Asks the server where the scan stands, and checks how it got there.
-pub fn Model.observe(edit self, working: [Int]) {
+pub fn Model.observe(edit self, disks: Disks) {
   Status { version, generation, members } = @read_status()
   expect generation >= @generation
   expect version.text.starts_with(@confirmed.text)
   if @confirmed.is_finished { expect version == @confirmed }
 
   if generation > @generation {
-    expect_full_set(members, working)
+    expect_full_set(members, disks)
     expect @holders(members, version.text) == members
     @unconfirmed.clear()  // Those belong to an older generation now.
   } else if version != @confirmed {
     expect members == @members
-    expect_full_set(members, working)
-    expect @holders(members, version.text) == members
+    expect_full_set(members, disks)
+    at = @confirmed.text.size
+    expect members.all(
+      disk => @bytes_on(disk).slice(at, version.text.size) == version.text.bytes[at..]
+    )
     @unconfirmed.retain(each => each.text.starts_with(version.text))
   } else {
     expect members == @members or members.is_empty()
@@ -97,12 +128,12 @@ pub fn Model.observe(edit self, working: [Int]) {
   @members = members
 }
 
-fn expect_full_set(members: [Int], working: [Int]) {
-  expect Set.of(members).size == 3 and members.all(disk => working.has(disk))
+fn expect_full_set(members: [Int], disks: Disks) {
+  expect Set.of(members).size == 3 and members.all(disk => disks.working().has(disk))
 }
 
 // After a recovery has gone through, every disk of the set has all of the scan.
-pub fn Model.expect_healthy(self, working: [Int]) {
-  expect_full_set(@members, working)
+pub fn Model.expect_healthy(self, disks: Disks) {
+  expect_full_set(@members, disks)
   expect @holders(@members, @confirmed.text) == @members
 }
