@@ -1,11 +1,16 @@
 // Random histories of uploads, crashes and bad disks, in which each scan is judged by a model.
 import random
-import server/scenarios { checkpoint, close, power_loss, read_file_bytes, start, wait, write_file }
+import tasks
+import server/scenarios {
+  checkpoint, close, kill, power_loss, read_file_bytes, set_disk_fault, start, wait, write_file,
+}
 import ./main { with_server }
 import ./model { Disks, Model, Version, all_disks }
 import ./station { ask, download, drill, label_file, ok, put, scan_file, send }
 
 with scenarios
+
+const disk_timeout = 200ms
 
 // There are few, and some begin alike, so that different stations' pieces often overlap.
 const pieces: List<Text> = ["a", "ab", "b", "cde"]
@@ -62,37 +67,62 @@ fn History.send(self, request: Request) -> Text {
   }
 }
 
+fn Request.refusal(self, scan: Model, disks: Disks) -> Text? {
+  if @action is :put(_) { scan.piece_refusal(disks) } else { scan.refusal(disks) }
+}
+
+// The reply that's due, given the scan as it is afterward, and any `refusal` for lack of disks.
+fn Request.due_reply(self, scan: Model, refusal: Text?) -> Text? {
+  version = @version() else return refusal else ok(scan.confirmed.text)
+  verdict = scan.verdict(@station.known, version)
+  if @action is :finish { refusal else verdict } else { verdict else refusal }
+}
+
+fn History.propose(edit self, request: Request) {
+  version = request.version() else return
+  @scans[request.station.scan].propose(request.station.known, version)
+}
+
 fn History.make_request(edit self) {
   request = @draw_request()
-  station = request.station
-  refusal = if request.action is :put(_) {
-    @scans[station.scan].piece_refusal(@disks)
-  } else {
-    @scans[station.scan].refusal(@disks)
-  }
-
-  if request.version() is some(version) { @scans[station.scan].propose(station.known, version) }
-
+  refusal = request.refusal(@scans[request.station.scan], @disks)
+  @propose(request)
   reply = @send(request)
   @observe()
-  scan = @scans[station.scan]
-  match request.action {
-    :open => expect reply == (refusal else ok(scan.confirmed.text))
-    :put(_) => expect reply == (request.verdict(scan) else refusal)
-    :finish => expect reply == (refusal else request.verdict(scan))
-  }
 
+  scan = @scans[request.station.scan]
+  expect reply == request.due_reply(scan, refusal)
   if refusal is none and request.action is not :put(_) { scan.expect_healthy(@disks) }
   @carry_on(request, reply)
 }
 
-fn Request.verdict(self, scan: Model) -> Text? { scan.verdict(@station.known, try @version()) }
+// Either request may have the first turn, and the other may then change the scan or its set.
+fn History.make_two_requests(edit self) {
+  requests = [@draw_request(), @draw_request()]
+  before = copy @scans
+  refusals = requests.map(request => request.refusal(@scans[request.station.scan], @disks))
+  for request in requests { @propose(request) }
+
+  replies = tasks.map(requests, request => @send(request))
+  @observe()
+  for at, request in requests {
+    scan = @scans[request.station.scan]
+    allowed = [
+      request.due_reply(before[request.station.scan], refusals[at]),
+      request.due_reply(scan, refusals[at]),
+      request.due_reply(scan, request.refusal(scan, @disks)),
+    ]
+    expect allowed.has(replies[at])
+    @carry_on(request, replies[at])
+  }
+}
 
 // A station whose piece was refused for lack of disks may send that one again, or another.
 fn History.carry_on(edit self, request: Request, reply: Str) {
   var station = Station { ..request.station, last_heard: checkpoint().at }
   if reply.starts_with("OK") {
-    station.known = request.version()?.text else @scans[station.scan].confirmed.text
+    length = reply.words().get(1)?.to_int() else panic("no length: {reply}")
+    station.known = @scans[station.scan].confirmed.text.first_bytes(length)
   } else if request.action is :open or reply is "ERR moved" | "ERR finished" {
     return close(station.connection)
   }
@@ -129,11 +159,38 @@ fn History.await_patrol(edit self) {
 
 // ## Faults
 
-fn History.crash(edit self) {
-  power_loss()
+fn History.restart(edit self) {
   start([])
   @stations.clear()
   @observe()
+}
+
+fn History.crash(edit self) {
+  power_loss()
+  @restart()
+}
+
+// Syncs are slowed down, so that the crash can fall between any two of them.
+fn History.crash_in_request(edit self) {
+  request = @draw_request()
+  @propose(request)
+  stall: Duration = if @disks.stalled.is_empty() { 0s } else { disk_timeout * @rng.below(2) }
+  delay = stall + 1ms * @rng.below(1 + @rng.below(80))
+  loses_power = @rng.below(2) == 0
+
+  set_disk_fault(:slow(2ms), optional: true)
+  (reply, _) = tasks.all(
+    () => @send(request),
+    () => {
+      wait(delay)
+      if loses_power { power_loss() } else { kill() }
+    },
+  )
+  set_disk_fault(:ok)
+  @restart()
+  if reply.starts_with("OK") {
+    expect reply == request.due_reply(@scans[request.station.scan], none)
+  }
 }
 
 fn History.heal(edit self, disks: [Int]) {
@@ -178,10 +235,12 @@ fn History.misbehave(edit self, faults: [Fault]) {
 fn History.take_step(edit self) {
   texts = @scans.map(scan => scan.confirmed.text)
   holders = @scans.map(scan => scan.holders(all_disks, scan.confirmed.text))
-  match @rng.below(16) {
+  match @rng.below(20) {
     0 => @crash()
-    1..=2 => @read_back()
-    3 => @await_patrol()
+    1..=2 => @crash_in_request()
+    3..=4 => @read_back()
+    5 => @await_patrol()
+    6..=9 => @make_two_requests()
     else => @make_request()
   }
 
@@ -206,5 +265,5 @@ fn play_history(seed: u64) {
 test "in any history, a confirmed piece is on three disks and stays while a good copy does" {
   set_time_limit(120s)
   seed = u64(each(0..200))
-  with_server(["--drills", "--disk-timeout", "200ms"], () => play_history(seed))
+  with_server(["--drills", "--disk-timeout", "{disk_timeout}"], () => play_history(seed))
 }
