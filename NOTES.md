@@ -23,5 +23,6 @@
 - The first patrol begins 10 minutes after a start, or after `--patrol-every` if that's sooner.
 - A stalled disk delays each `OPEN`, `FINISH` and `GET` by the disk timeout, since every disk is asked.
 - A disk's stall or failure outlasts a restart. It's kept in the file `disks/N/condition`, and removing that heals the disk.
-- A rebuilt catalog takes each scan's newest, longest label as confirmed, though its last piece may not have been. The server won't start if a scan has bytes but no label on any disk.
+- A rebuilt catalog takes each scan's newest, longest label as confirmed, though its last piece may not have been. A generation number that no disk remembers may then be given out again.
+- A rebuild stops the server from starting if a copy has lost its label, unless the newest label's version begins with all of that copy's bytes. The log names the scan. Whoever runs the server has to move that copy away if it's wrong, or else move all of the scan's files away and upload it again.
 - Names that differ only in case are different scans, so the data folder has to be on a file system that tells them apart.

@@ -1,15 +1,15 @@
 // Fills a new catalog from the labels on the disks, so that losing the catalog loses no scan.
 import ./catalog
 import ./copies
-import ./disk { Fault }
+import ./disk { Fault, SimulatedDisk }
 import ./reconcile
-import ./scan { Label, Name }
+import ./scan { DiskId, Label, Name }
 import ./storage { Storage }
 
 // Keeps each change to the catalog small.
 const batch_size = 1000
 
-pub type CannotRebuild = disk_fault(Fault) | no_label(Name)
+pub type CannotRebuild = disk_fault(Fault) | no_label(Name) | unexplained_copy(Name, DiskId)
 
 pub CannotRebuild is Shown {
   fn text(self) -> LogLine {
@@ -17,6 +17,8 @@ pub CannotRebuild is Shown {
       :disk_fault(fault) => "can't rebuild the catalog until every disk answers: {fault}"
       :no_label(name) =>
         "can't rebuild the catalog: scan {name} has bytes, but no label on any disk"
+      :unexplained_copy(name, disk) =>
+        "can't rebuild the catalog: scan {name} has bytes on disk {disk} that no label accounts for"
     }
   }
 }
@@ -35,11 +37,11 @@ pub fn rebuild_if_needed(disks: Storage) {
 }
 
 fn newest_labels(disks: Storage) -> Map<Name, Label> {
-  var newest = Map<Name, Label>(), with_bytes = Set<Name>()
+  var newest = Map<Name, Label>(), unlabeled = List<(Name, DiskId)>()
   for disk in disks.all_disks() {
     for name in copies.list_scans(disk) {
       label = copies.read_label(disk, name) else {
-        if copies.has_bytes(disk, name) { with_bytes.add(name) }
+        if copies.has_bytes(disk, name) { unlabeled.push((name, disk.id)) }
         continue
       }
 
@@ -48,10 +50,26 @@ fn newest_labels(disks: Storage) -> Map<Name, Label> {
     }
   }
 
-  // Without a record, these would be taken for new scans and overwritten.
-  for name in with_bytes {
-    if not newest.has(name) { fail CannotRebuild.no_label(name) }
+  // A copy that has lost its label may be the newest, and a recovery would overwrite it.
+  for (name, id) in unlabeled {
+    label = newest.get(name) else fail CannotRebuild.no_label(name)
+    if not accounts_for(disks, name, label, disks.disk(id)) {
+      fail CannotRebuild.unexplained_copy(name, id)
+    }
   }
 
   newest
+}
+
+// Whether the version with this label begins with all the bytes of the copy on `disk`.
+fn accounts_for(disks: Storage, name: Name, label: Label, disk: SimulatedDisk) -> Bool {
+  // Reading one more byte shows whether the copy is longer.
+  found = copies.inspect(disk, name, label.contents.length + 1).finding.start
+  if found == label.contents { return true }
+  for other in disks.all_disks() {
+    finding = copies.inspect(other, name, found.length).finding
+    if finding.label == label and finding.start == found { return true }
+  }
+
+  false
 }

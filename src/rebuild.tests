@@ -76,6 +76,48 @@ test "a scan that has lost all of its labels isn't forgotten" {
   })
 }
 
+test "a rebuild doesn't go back to an older label while a copy without one has more" {
+  with_server(["--drills"], () => {
+    upload_in_two_generations()
+    drill([2, 3], "wipe")
+    if each(true, false) {
+      write_file(label_file(4), "nonsense")
+    } else {
+      remove_file(label_file(4))
+    }
+
+    lose_catalog()
+    expect_not_to_start("scan hip has bytes on disk 4 that no label accounts for")
+    expect disks_with("abcd") == [4]
+  })
+}
+
+test "a rebuild doesn't let a longer, older copy overrule one that has lost its label" {
+  with_server(["--drills"], () => {
+    upload("abc")
+    drill([2, 3, 4, 5], "fail")
+    expect put("station", "abc", "XXXX") == "ERR too_few_disks"
+    drill([1], "fail")
+    drill([2, 3, 4, 5], "heal")
+    expect put("station", "abc", "d") == ok("abcd")
+    drill([1], "heal")
+    for disk in [2, 3, 4] { write_file(label_file(disk), "nonsense") }
+
+    lose_catalog()
+    expect_not_to_start("that no label accounts for")
+  })
+}
+
+test "a copy without a label doesn't stop a rebuild, if it agrees with the newest one" {
+  with_server(["--drills"], () => {
+    upload_in_two_generations()
+    write_file(label_file(each(1, 2)), "nonsense")
+    lose_catalog()
+    start([])
+    expect ask("OPEN hip") == ok("abcd")
+  })
+}
+
 test "whatever fails during a rebuild, the scan is found" {
   with_server(["--drills"], () => {
     upload_in_two_generations()
