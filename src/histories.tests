@@ -2,11 +2,13 @@
 import random
 import tasks
 import server/scenarios {
-  checkpoint, close, kill, power_loss, read_file_bytes, set_disk_fault, start, wait, write_file,
+  checkpoint, close, kill, power_loss, read_file_bytes, remove_file, set_disk_fault, start,
+  start_command, wait, write_file,
 }
 import ./main { with_server }
 import ./model { Disks, Model, Version, all_disks }
-import ./station { ask, download, drill, label_file, ok, put, scan_file, send }
+import ./rebuild { lose_catalog }
+import ./station { usual_settings, ask, download, drill, label_file, ok, put, scan_file, send }
 
 with scenarios
 
@@ -199,6 +201,44 @@ fn History.heal(edit self, disks: [Int]) {
   @disks.stalled.retain(disk => not disks.has(disk))
 }
 
+// A rebuild needs every disk to answer, and a copy without a label may have to be moved away.
+fn History.rebuild_catalog(edit self) {
+  if not @scans.all(scan => scan.is_on_a_label()) { return }
+
+  @heal(all_disks)
+  lose_catalog()
+  for scan in @scans {
+    for disk in scan.unlabeled_disks() { remove_file(scan_file(disk, scan.name)) }
+  }
+
+  start([])
+  @stations.clear()
+  for edit scan in @scans { scan.observe_rebuild() }
+}
+
+// Here nobody tidies up. The server may refuse to start, but a good copy that has only lost its
+// label isn't overruled.
+fn History.end_without_catalog(edit self) {
+  @heal(all_disks)
+  lose_catalog()
+  server = start_command(usual_settings.join(" "))
+  wait(1s)
+  if server.stderr().contains("can't rebuild the catalog") {
+    expect @scans.any(scan => not scan.unlabeled_disks().is_empty())
+    expect server.wait_for_exit(1s) == 1
+    return
+  }
+
+  for scan in @scans {
+    text = scan.confirmed.text
+    if scan.is_on_a_label() or not scan.holders(scan.unlabeled_disks(), text).is_empty() {
+      // The newest label may be for a piece that wasn't confirmed, and whose only copy is damaged.
+      read_back = download(scan.name)
+      expect read_back.starts_with(text) or read_back == "ERR no_good_copy"
+    }
+  }
+}
+
 type Fault = fail | stall | snapshot | rollback | wipe | damage_label | damage_bytes | cut_bytes
 
 fn History.misbehave(edit self, faults: [Fault]) {
@@ -259,7 +299,10 @@ fn play_history(seed: u64) {
   for _ in 0..30 {
     history.take_step()
     for _ in 0..history.rng.below(most_faults + 1) { history.misbehave(faults) }
+    if history.rng.below(20) == 0 { history.rebuild_catalog() }
   }
+
+  history.end_without_catalog()
 }
 
 test "in any history, a confirmed piece is on three disks and stays while a good copy does" {

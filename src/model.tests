@@ -103,10 +103,6 @@ fn Model.read_status(self) -> Status {
 // Asks the server where the scan stands, and checks how it got there.
 pub fn Model.observe(edit self, disks: Disks) {
   Status { version, generation, members } = @read_status()
-  expect generation >= @generation
-  expect version.text.starts_with(@confirmed.text)
-  if @confirmed.is_finished { expect version == @confirmed }
-
   if generation > @generation {
     expect_full_set(members, disks)
     expect @holders(members, version.text) == members
@@ -118,14 +114,22 @@ pub fn Model.observe(edit self, disks: Disks) {
     expect members.all(
       disk => @bytes_on(disk).slice(at, version.text.size) == version.text.bytes[at..]
     )
-    @unconfirmed.retain(each => each.text.starts_with(version.text))
   } else {
     expect members == @members or members.is_empty()
   }
 
+  @adopt(version, generation, members)
+}
+
+fn Model.adopt(edit self, version: Version, generation: Int, members: [Int]) {
+  expect generation >= @generation
+  expect version.text.starts_with(@confirmed.text)
+  if @confirmed.is_finished { expect version == @confirmed }
+
+  @unconfirmed.retain(each => each.text.starts_with(version.text))
   @confirmed = version
   @generation = generation
-  @members = members
+  @members = copy members
 }
 
 fn expect_full_set(members: [Int], disks: Disks) {
@@ -136,4 +140,27 @@ fn expect_full_set(members: [Int], disks: Disks) {
 pub fn Model.expect_healthy(self, disks: Disks) {
   expect_full_set(@members, disks)
   expect @holders(@members, @confirmed.text) == @members
+}
+
+// ## Losing the catalog
+
+// Whether some label still reaches what was confirmed. If none does, a rebuild can't know of it.
+pub fn Model.is_on_a_label(self) -> Bool {
+  @generation == 0 or all_disks.any(disk => {
+    @label_on(disk) is some(label)
+      and label.generation >= @generation
+      and label.contents.length >= @confirmed.text.size
+      and (label.is_finished or not @confirmed.is_finished)
+  })
+}
+
+pub fn Model.unlabeled_disks(self) -> List<Int> {
+  all_disks.filter(disk => @label_on(disk) is none and not @bytes_on(disk).is_empty())
+}
+
+// A rebuild may take a piece as confirmed that wasn't, but takes nothing back.
+pub fn Model.observe_rebuild(edit self) {
+  Status { version, generation, members } = @read_status()
+  expect members.is_empty()
+  @adopt(version, generation, members)
 }

@@ -7,7 +7,7 @@ import ./station {
 
 with scenarios
 
-fn lose_catalog() {
+pub fn lose_catalog() {
   kill()
   for path in main_host().edit_disk(disk => disk.files.keys()) {
     if path.starts_with("data/catalog/") { remove_file(path) }
