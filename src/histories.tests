@@ -195,10 +195,30 @@ fn History.crash_in_request(edit self) {
   }
 }
 
-fn History.heal(edit self, disks: [Int]) {
-  drill(disks, "heal")
+fn History.set_condition(edit self, disks: [Int], action: Str) {
+  drill(disks, action)
   @disks.failed.retain(disk => not disks.has(disk))
   @disks.stalled.retain(disk => not disks.has(disk))
+  if action == "fail" { @disks.failed.extend(disks) }
+  if action == "stall" { @disks.stalled.extend(disks) }
+}
+
+fn History.heal(edit self, disks: [Int]) { @set_condition(disks, "heal") }
+
+// A piece may reach just one disk, which then misses a generation and returns. Faults that are
+// drawn one at a time seldom add up to that.
+fn History.strand_disk(edit self) {
+  disk = 1 + @rng.below(5)
+  others = all_disks.filter(other => other != disk)
+  @heal([disk])
+  @set_condition(others, "fail")
+  @make_request()
+
+  @set_condition([disk], "fail")
+  @heal(others)
+  if @rng.below(2) == 0 { @crash() }
+  @make_request()
+  @heal([disk])
 }
 
 // A rebuild needs every disk to answer, and a copy without a label may have to be moved away.
@@ -250,12 +270,7 @@ fn History.misbehave(edit self, faults: [Fault]) {
   name = @scans[@rng.below(@scans.size)].name
   fault = faults[@rng.below(faults.size)]
   match fault {
-    :fail | :stall => {
-      drill([disk], fault.name)
-      @disks.failed.swap_remove(disk)
-      @disks.stalled.swap_remove(disk)
-      _ = if fault is :fail { @disks.failed.add(disk) } else { @disks.stalled.add(disk) }
-    }
+    :fail | :stall => @set_condition([disk], fault.name)
     :snapshot | :wipe => drill([disk], fault.name)
     :rollback => _ = ask("DISK {disk} rollback")  // It may have no snapshot.
     :damage_label => write_file(label_file(disk, name), "nonsense")
@@ -281,6 +296,7 @@ fn History.take_step(edit self) {
     3..=4 => @read_back()
     5 => @await_patrol()
     6..=9 => @make_two_requests()
+    10..=11 => @strand_disk()
     else => @make_request()
   }
 
