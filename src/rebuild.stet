@@ -36,10 +36,29 @@ pub fn rebuild_if_needed(disks: Storage) {
   if not labels.is_empty() { Log.line("rebuilt the catalog, with {labels.size} scans") }
 }
 
-fn newest_labels(disks: Storage) -> Map<Name, Label> {
+// No label that has been read loses to an older one, or to a shorter one of its own generation.
+spec fn has_newest(labels: Map<Name, Label>) -> Bool {
+  every copies.read_label(_, name) returned found {
+    if found is some(label) {
+      labels.get(name) is some(best)
+        and (best.generation > label.generation
+          or (best.generation == label.generation
+            and best.contents.length >= label.contents.length))
+    }
+  }
+}
+
+// Returns each scan's newest label, and the copies that have bytes but no label.
+fn read_labels(disks: Storage) -> (Map<Name, Label>, List<(Name, DiskId)>) {
+  claim if succeeds { has_newest(result.0) }
+
   var newest = Map<Name, Label>(), unlabeled = List<(Name, DiskId)>()
   for disk in disks.all_disks() {
+    invariant has_newest(newest)
+
     for name in copies.list_scans(disk) {
+      invariant has_newest(newest)
+
       label = copies.read_label(disk, name) else {
         if copies.has_bytes(disk, name) { unlabeled.push((name, disk.id)) }
         continue
@@ -49,6 +68,12 @@ fn newest_labels(disks: Storage) -> Map<Name, Label> {
       if reconcile.outranks(label, best) { best = label }
     }
   }
+
+  (newest, unlabeled)
+}
+
+fn newest_labels(disks: Storage) -> Map<Name, Label> {
+  (newest, unlabeled) = read_labels(disks)
 
   // A copy that has lost its label may be the newest, and a recovery would overwrite it.
   for (name, id) in unlabeled {

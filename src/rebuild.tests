@@ -92,15 +92,29 @@ test "a rebuild doesn't go back to an older label while a copy without one has m
   })
 }
 
+// Disk 1 is left in generation 1 with "abcXXXX", and disks 2 to 4 have "abcd" in generation 2.
+fn leave_a_longer_copy_behind() {
+  upload("abc")
+  drill([2, 3, 4, 5], "fail")
+  expect put("station", "abc", "XXXX") == "ERR too_few_disks"
+  drill([1], "fail")
+  drill([2, 3, 4, 5], "heal")
+  expect put("station", "abc", "d") == ok("abcd")
+  drill([1], "heal")
+}
+
+test "a rebuild takes a newer generation over a longer copy" {
+  with_server(["--drills"], () => {
+    leave_a_longer_copy_behind()
+    lose_catalog()
+    start([])
+    expect download() == "abcd"
+  })
+}
+
 test "a rebuild doesn't let a longer, older copy overrule one that has lost its label" {
   with_server(["--drills"], () => {
-    upload("abc")
-    drill([2, 3, 4, 5], "fail")
-    expect put("station", "abc", "XXXX") == "ERR too_few_disks"
-    drill([1], "fail")
-    drill([2, 3, 4, 5], "heal")
-    expect put("station", "abc", "d") == ok("abcd")
-    drill([1], "heal")
+    leave_a_longer_copy_behind()
     for disk in [2, 3, 4] { write_file(label_file(disk), "nonsense") }
 
     lose_catalog()
