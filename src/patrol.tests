@@ -1,6 +1,7 @@
+import tasks
 import server/scenarios { checkpoint, wait, write_file }
 import ./main { with_server }
-import ./station { ask, disks_with, drill, ok, placement, put, scan_file, send, upload }
+import ./station { ask, disks_with, download, drill, ok, placement, put, scan_file, send, upload }
 
 with scenarios
 
@@ -45,5 +46,18 @@ test "an upload goes on in the generation that the patrol started" {
     wait(30s)
     expect put("station", "abc", "d") == ok("abcd")
     expect placement() == "generation=2 disks=1,2,4"
+  })
+}
+
+test "a station, a reader and the patrol can all be at a scan that has lost a disk" {
+  with_server(["--drills", "--patrol-every", "20ms"], () => {
+    upload("abc")
+    (_, reply, read_back) = simulate(
+      only: [],
+      () => tasks.all(() => drill([2], "fail"), () => put("station", "abc", "d"), () => download()),
+    )
+    expect reply == ok("abcd") and read_back is "abc" | "abcd"
+    expect placement() == "generation=2 disks=1,3,4"
+    expect download() == "abcd"
   })
 }

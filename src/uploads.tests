@@ -1,6 +1,6 @@
 // Disks that go wrong in the middle of an upload.
 import tasks
-import server/scenarios { checkpoint, set_disk_fault, wait, write_file }
+import server/scenarios { checkpoint, power_loss, set_disk_fault, wait, write_file }
 import ./main { with_server }
 import ./station { disks_with, download, drill, ok, placement, put, send, upload }
 
@@ -104,5 +104,30 @@ test "a station that reconnects during a replacement waits for it, and resumes a
     )
     expect first == ok("abcd") and second == ok("abcd")
     expect put("again", "abcd", "e") == ok("abcde")
+  })
+}
+
+// Syncs are slowed down, so that the drill can fall between any two steps of the piece.
+test "a disk that goes wrong at any moment of a piece doesn't cost the scan a byte" {
+  with_server(["--drills"], () => {
+    upload("abc")
+    drill([2], "snapshot")
+    expect put("station", "abc", "d") == ok("abcd")
+
+    action = each("rollback", "wipe", "fail")
+    delay = 2ms * each(0..16)
+    set_disk_fault(:slow(2ms))
+    (reply, _) = tasks.all(
+      () => put("station", "abcd", "e"),
+      () => {
+        wait(delay)
+        drill([2], action)
+      },
+    )
+    expect reply == ok("abcde")
+
+    expect send("station", "FINISH") == ok("abcde")
+    power_loss()
+    expect disks_with("abcde").size >= 3
   })
 }
