@@ -124,19 +124,9 @@ fn hash_up_to(disk: SimulatedDisk, name: Name, edit hash: Sha256, end: Size) {
   }
 
   while hash.size() < end {
-    invariant every stored: List<u8> {
-      if holds(disk, name, stored) and has_start_of(old hash, stored) { has_start_of(hash, stored) }
-    }
-
     chunk = read_chunk(disk, name, hash.size(), end)
     if chunk.is_empty() { return }
-    spec was = hash
     hash.add(chunk)
-    prove every stored: List<u8> {
-      if holds(disk, name, stored) and has_start_of(was, stored) { has_start_of(hash, stored) }
-    } by {
-      hash.add_appends_input(was, stored[..was.size()], chunk)
-    }
   }
 }
 

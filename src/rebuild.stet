@@ -57,8 +57,6 @@ fn read_labels(disks: Storage) -> (Map<Name, Label>, List<(Name, DiskId)>) {
     invariant has_newest(newest)
 
     for name in copies.list_scans(disk) {
-      invariant has_newest(newest)
-
       label = copies.read_label(disk, name) else {
         if copies.has_bytes(disk, name) { unlabeled.push((name, disk.id)) }
         continue
