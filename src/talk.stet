@@ -111,10 +111,12 @@ spec fn reports(line: Str, name: Name, record: Record) -> Bool {
 }
 
 fn send_scan(edit connection: listener.Connection, disks: Storage, name: Name) {
-  // The bytes are checked against what the catalog has confirmed for this scan.
+  // The bytes are checked against the reply, which is what the catalog has confirmed for this scan.
   claim before send_chunks(_, reader) {
     any catalog.find(asked) returned some(record) {
-      asked == name and reader.expected == record.confirmed.contents
+      asked == name
+        and reader.expected == record.confirmed.contents
+        and reply(_, ok(reader.expected)) returned _
     }
   }
 
