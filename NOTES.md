@@ -4,6 +4,7 @@
 - **Who may upload and read?** The spec names no users, so there's no sign-in. Anyone who can reach the port can read any scan, or add to one that isn't finished. Nobody can change or delete what's confirmed.
 - **May the server keep anything beside the disks?** It keeps a small catalog of what it has confirmed. Without one, two disks that return with old contents would look like the whole truth while the third is stalled.
 - **What if no good copy can be reached?** The spec only covers the case where one survives. The server refuses the scan and changes nothing, for as long as that lasts. It never settles for a shorter copy.
+- **What if the catalog is lost along with every up-to-date label?** Then nothing says what was confirmed. The server won't start if a copy without a label has bytes that the newest label doesn't account for. Otherwise it goes by that label, which may be short, unfinished or from an older generation.
 
 ## Rules that must always hold
 1. A piece is confirmed only when the required number of different disks hold it.
@@ -24,5 +25,7 @@
 - A stalled disk delays each `OPEN`, `FINISH` and `GET` by the disk timeout, since every disk is asked.
 - A disk's stall or failure outlasts a restart. It's kept in the file `disks/N/condition`, and removing that heals the disk.
 - A rebuilt catalog takes each scan's newest, longest label as confirmed, though its last piece may not have been. A generation number that no disk remembers may then be given out again.
-- A rebuild stops the server from starting if a copy has lost its label, unless the newest label's version begins with all of that copy's bytes. The log names the scan. Whoever runs the server has to move that copy away if it's wrong, or else move all of the scan's files away and upload it again.
+- When a copy without a label stops a rebuild, the log names its scan. Whoever runs the server has to move that copy away if it's wrong, or else move all of the scan's files away and upload it again.
+- An empty scan has no bytes to read, so it can be read back even from a disk that has failed.
+- The catalog keeps the number from `--copies`, so a start that changes it needs room to save that.
 - Names that differ only in case are different scans, so the data folder has to be on a file system that tells them apart.
