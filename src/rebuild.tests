@@ -66,6 +66,20 @@ test "the catalog isn't rebuilt without one of the disks" {
   })
 }
 
+test "a rebuild doesn't overlook the disks that --disks leaves out" {
+  with_server(["--drills"], () => {
+    upload_in_two_generations()
+    drill([2, 3], "wipe")
+    lose_catalog()
+    start(usual_settings + ["--disks", "3"])
+    expect download() == "ERR no_good_copy"
+
+    kill()
+    start(usual_settings)
+    expect download() == "abcd"
+  })
+}
+
 test "a scan that has lost all of its labels isn't forgotten" {
   with_server(() => {
     upload("abc")
