@@ -14,6 +14,8 @@ with scenarios
 
 const disk_timeout = 200ms
 
+fn options() -> List<Text> { ["--drills", "--disk-timeout", "{disk_timeout}"] }
+
 // There are few, and some begin alike, so that different stations' pieces often overlap.
 const pieces: List<Text> = ["a", "ab", "b", "cde"]
 
@@ -231,7 +233,9 @@ fn History.rebuild_catalog(edit self) {
     for disk in scan.unlabeled_disks() { remove_file(scan_file(disk, scan.name)) }
   }
 
-  start([])
+  // What it finds mustn't depend on how many of the disks are in use just then.
+  start(usual_settings + options() + ["--disks", "{1 + @rng.below(5)}", "--copies", "1"])
+  start(usual_settings + options())
   @stations.clear()
   for edit scan in @scans { scan.observe_rebuild() }
 }
@@ -324,5 +328,5 @@ fn play_history(seed: u64) {
 test "in any history, a confirmed piece is on three disks and stays while a good copy does" {
   set_time_limit(120s)
   seed = u64(each(0..200))
-  with_server(["--drills", "--disk-timeout", "{disk_timeout}"], () => play_history(seed))
+  with_server(options(), () => play_history(seed))
 }
