@@ -25,6 +25,7 @@
 - A stalled disk delays each `OPEN`, `FINISH` and `GET` by the disk timeout, since every disk is asked.
 - A disk's stall or failure outlasts a restart. It's kept in the file `disks/N/condition`, and removing that heals the disk.
 - A rebuilt catalog takes each scan's newest, longest label as confirmed, though its last piece may not have been. A generation number that no disk remembers may then be given out again.
+- A rebuild also reads the folders of disks that `--disks` leaves out, so to rebuild without a disk, move its folder away.
 - When a copy without a label stops a rebuild, the log names its scan. Whoever runs the server has to move that copy away if it's wrong, or else move all of the scan's files away and upload it again.
 - An empty scan has no bytes to read, so it can be read back even from a disk that has failed.
 - The catalog keeps the number from `--copies`, so a start that changes it needs room to save that.

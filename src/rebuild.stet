@@ -53,7 +53,7 @@ fn read_labels(disks: Storage) -> (Map<Name, Label>, List<(Name, DiskId)>) {
   claim if succeeds { has_newest(result.0) }
 
   var newest = Map<Name, Label>(), unlabeled = List<(Name, DiskId)>()
-  for disk in disks.all_disks() {
+  for disk in disks.all_possible_disks() {
     invariant has_newest(newest)
 
     for name in copies.list_scans(disk) {
@@ -89,7 +89,7 @@ fn accounts_for(disks: Storage, name: Name, label: Label, disk: SimulatedDisk) -
   // Reading one more byte shows whether the copy is longer.
   found = copies.inspect(disk, name, label.contents.length + 1).finding.start
   if found == label.contents { return true }
-  for other in disks.all_disks() {
+  for other in disks.all_possible_disks() {
     finding = copies.inspect(other, name, found.length).finding
     if finding.label == label and finding.start == found { return true }
   }

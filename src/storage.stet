@@ -2,7 +2,7 @@
 import tasks
 import ./copies { Inspection }
 import ./disk { SimulatedDisk }
-import ./scan { DiskCount, DiskId, Label, Name }
+import ./scan { DiskCount, DiskId, Label, Name, max_disks }
 
 pub type Storage {
   folder: Path,
@@ -26,6 +26,12 @@ pub fn Storage.disk(self, id: DiskId) -> SimulatedDisk { SimulatedDisk(@folder, 
 
 pub fn Storage.all_disks(self) -> List<SimulatedDisk> {
   List.filled_by(@disk_count, index => @disk(index + 1))
+}
+
+// Also has the disks that an earlier run may have used, with a larger --disks. One that was never
+// used looks blank.
+pub fn Storage.all_possible_disks(self) -> List<SimulatedDisk> {
+  List.filled_by(max_disks, index => @disk(index + 1))
 }
 
 // Inspects a scan on all of `disks` at once, and leaves out those that fail.
