@@ -5,7 +5,8 @@ import server/scenarios {
   write_bytes, write_bytes_until, write_file,
 }
 import ./station {
-  checksum, disks_with, download, ok, placement, put, scan_file, send, upload, usual_settings,
+  checksum, disks_with, download, drill, ok, placement, put, scan_file, send, upload,
+  usual_settings,
 }
 
 with scenarios
@@ -37,6 +38,23 @@ test "a shutdown doesn't wait for an idle station" {
     send_sigterm()
     expect since.exit_codes() == [0]
     expect checkpoint().at - since.at < 1000
+  })
+}
+
+test "a shutdown doesn't tell a station that its scan has no good copy" {
+  with_server(["--drills", "--disk-timeout", "1m"], () => {
+    upload("abc")
+
+    // This stands for a large scan, whose disks are still being read and are within their limit.
+    drill([1, 2, 3], "stall")
+    (reply, _) = tasks.all(
+      () => send("station", "OPEN hip"),
+      () => {
+        wait(100ms)
+        send_sigterm()
+      },
+    )
+    expect reply == "ERR busy"
   })
 }
 
