@@ -58,6 +58,39 @@ test "a shutdown doesn't tell a station that its scan has no good copy" {
   })
 }
 
+test "whenever a shutdown cuts a request short, no disk is blamed and nothing is lost" {
+  with_server(["--drills", "--disk-timeout", "1m"], () => {
+    upload("abc")
+    if each(true, false) { drill([2], "wipe") }
+    (line, body, text) = each(
+      ("OPEN hip", "", "abc"),
+      ("OPEN knee", "", ""),
+      ("PUT 3 1 {checksum("abcd")}", "d", "abcd"),
+      ("FINISH", "", "abc"),
+    )
+    delay = 500ms + 2s * each(0..8)
+
+    since = checkpoint()
+    set_disk_fault(:slow(2s), optional: true)
+    (reply, _) = tasks.all(
+      () => send("station", line, body),
+      () => {
+        wait(delay)
+        send_sigterm()
+      },
+    )
+
+    // The last of these is for a shutdown that comes while the record is being saved.
+    expect [ok(text), "ERR busy", "ERR catalog_failed"].has(reply)
+    expect not since.was_logged("didn't answer in time")
+
+    set_disk_fault(:ok)
+    start([])
+    resumed = send("later", "OPEN hip")
+    expect resumed == ok("abcd") or (resumed == ok("abc") and reply != ok("abcd"))
+  })
+}
+
 test "a new scan starts its first generation on three disks" {
   with_server(() => {
     expect send("station", "OPEN hip") == ok("")
