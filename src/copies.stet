@@ -147,7 +147,7 @@ pub fn inspect(disk: SimulatedDisk, name: Name, confirmed_length: Size) -> Inspe
   hash_up_to(disk, name, edit hash, confirmed_length)
 
   // A copy whose confirmed bytes can be read is good, even if the rest of it can't.
-  label = read_checked_label(disk, name, hash, confirmed_length) catch fault {
+  label = read_checked_label(disk, name, hash, confirmed_length) catch Fault(fault) {
     if fault.cause is :stalled { fail fault }
     Log.line("scan {name}: {fault}")
     none
@@ -306,7 +306,7 @@ pub fn replace(disk: SimulatedDisk, name: Name, take whole: Reader, label: Label
 
 // Frees the room that an incomplete copy takes. If that fails, the next attempt overwrites it.
 fn discard_new_copy(disk: SimulatedDisk, name: Name) {
-  disk.call(() => io.remove(path_of(disk, name, :new))) catch fault {
+  disk.call(() => io.remove(path_of(disk, name, :new))) catch Fault(fault) {
     Log.line("scan {name}: can't remove an incomplete copy: {fault}")
   }
 }

@@ -2,6 +2,7 @@
 import cores
 import io
 import tasks
+import ./refusal { Refusal }
 import ./scan { DiskId }
 
 pub type SimulatedDisk { pub readonly id: DiskId, pub readonly folder: Path, timeout: Duration }
@@ -58,13 +59,14 @@ pub Fault is Shown {
 pub fn SimulatedDisk.fault(self, take cause: Cause) -> Fault { Fault { disk: @id, cause } }
 
 // Runs `work` on this disk's files. It all has to fit in one time limit, so work on a whole scan
-// takes a call for each chunk.
+// takes a call for each chunk. A shutdown isn't the disk's fault, so that fails with `busy`.
 pub fn SimulatedDisk.call<R: Owned>(self, work: concurrent fn() -> R fails io.Error) -> R {
   tasks.limit_waits(@timeout, () => cores.without_blocking(() => {
     @wait_until_working()
     work()
   })) catch e {
     match e {
+      cores.Interrupted(_) if tasks.is_canceled() => fail Refusal.busy
       cores.Interrupted(_) => fail @fault(:stalled)
       io.Error(cause) => fail @fault(:file_error(cause))
     }

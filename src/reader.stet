@@ -2,7 +2,7 @@
 // are checked again, and a copy that fails gives way to the next.
 import sha256 { Sha256 }
 import ./copies
-import ./disk { SimulatedDisk }
+import ./disk { Fault, SimulatedDisk }
 import ./refusal { Refusal }
 import ./scan { Contents, Name }
 
@@ -74,7 +74,7 @@ pub fn Reader.next_chunk(edit self) -> List<u8> {
 
 fn Reader.read_from_any_source(edit self) -> List<u8> {
   while @sources.first() is some(source) {
-    chunk = copies.read_chunk(source, @name, @position(), @expected.length) catch fault {
+    chunk = copies.read_chunk(source, @name, @position(), @expected.length) catch Fault(fault) {
       Log.line("scan {@name}: {fault}")
       []
     }

@@ -1,7 +1,7 @@
 // All of the server's disks, and how many of them have to hold a piece.
 import tasks
 import ./copies { Inspection }
-import ./disk { SimulatedDisk }
+import ./disk { Fault, SimulatedDisk }
 import ./scan { DiskCount, DiskId, Label, Name, max_disks }
 
 pub type Storage {
@@ -41,7 +41,7 @@ pub fn survey(disks: [SimulatedDisk], name: Name, confirmed: Label) -> List<Insp
 }
 
 fn try_to_inspect(disk: SimulatedDisk, name: Name, confirmed: Label) -> Inspection? {
-  copies.inspect(disk, name, confirmed.contents.length) catch fault {
+  copies.inspect(disk, name, confirmed.contents.length) catch Fault(fault) {
     Log.line("scan {name}: {fault}")
     return none
   }

@@ -118,10 +118,18 @@ fn write_to_set(
   piece: [u8],
   label: Label,
 ) -> (List<Receipt>, List<Fault>) {
-  claim every receipt in result.0 { copies.append(_, name, _, piece, label) returned receipt }
+  claim if succeeds {
+    every receipt in result.0 { copies.append(_, name, _, piece, label) returned receipt }
+  }
 
   answers = tasks.map(record.disks, id => {
-    receipt = copies.append(disks.disk(id), name, record.confirmed, piece, label) catch fault {
+    receipt = copies.append(
+      disks.disk(id),
+      name,
+      record.confirmed,
+      piece,
+      label,
+    ) catch Fault(fault) {
       Log.line("scan {name}: {fault}")
       return Answer.failed(fault)
     }
