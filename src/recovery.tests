@@ -1,5 +1,6 @@
 // Crashes, and disks that come back with other contents.
-import server/scenarios { kill, power_loss, remove_file, start, write_file }
+import tasks
+import server/scenarios { kill, power_loss, remove_file, set_disk_fault, start, wait, write_file }
 import ./main { with_server }
 import ./station {
   ask, disks_with, download, drill, label_file, ok, placement, put, scan_file, send, upload,
@@ -28,6 +29,30 @@ test "after a crash the longest copy is spread to the others, and the station re
     expect send("resumed", "OPEN hip") == ok("abcde")
     expect disks_with("abcde") == [1, 2, 3]
     expect placement() == "generation=2 disks=1,2,3"
+  })
+}
+
+// Opens the scan while each sync takes a second, and calls `mishap` after `delay`.
+fn open_during(delay: Duration, mishap: concurrent fn()) -> Text {
+  set_disk_fault(:slow(1s))
+  (reply, _) = tasks.all(
+    () => send("resumed", "OPEN hip"),
+    () => {
+      wait(delay)
+      mishap()
+    },
+  )
+  set_disk_fault(:ok)
+  reply
+}
+
+test "if the longest copy is lost while it's being spread, the confirmed bytes are kept" {
+  with_server(["--drills"], () => {
+    upload("abc")
+    write_to_only(1, "abc", "de")
+    crash()
+    expect open_during(500ms, () => write_file("data/disks/1/condition", "failed")) == ok("abc")
+    expect placement().ends_with("disks=2,3,4")
   })
 }
 
