@@ -56,6 +56,26 @@ test "if the longest copy is lost while it's being spread, the confirmed bytes a
   })
 }
 
+test "whichever disk goes wrong at any step of a recovery, a good copy on another is enough" {
+  set_time_limit(120s)
+  with_server(["--drills"], () => {
+    upload("abc")
+    if each(true, false) { write_to_only(1, "abc", "de") }
+    drill([2], "wipe")
+
+    disk = each(1, 2, 3)
+    (file, text) = each(
+      ("data/disks/{disk}/condition", "failed"),
+      ("data/disks/{disk}/condition", "stalled"),
+      (scan_file(disk), "ab"),
+      (scan_file(disk), "aXcde"),
+    )
+    reply = open_during(500ms + 2s * each(0..8), () => write_file(file, text))
+    expect reply == ok("abc") or reply == ok("abcde")
+    expect ok(download()) == reply
+  })
+}
+
 test "a longer copy that fails its checksum doesn't survive" {
   with_server(["--drills"], () => {
     upload("abc")
