@@ -17,6 +17,7 @@
 ## Other rules
 - A new scan goes on the lowest-numbered disks that work, so the others are spares. A replacement is the disk that needs the least copying.
 - A disk that has gone back, or has a damaged copy, is repaired in place if it still works. That starts a new generation too. Generation numbers may skip.
+- A recovery starts over if it loses the copies that it's reading from, up to once for each disk. After that it answers `ERR unsteady_disks`.
 - Nothing is ever deleted, so a disk that was replaced keeps its old copy.
 - With too few working disks, a scan can be read from one good copy, but not opened or added to. While it has no set of disks, `STATUS` ends in `disks=`.
 - Several connections may have a scan open. The first piece to be confirmed at an offset wins, and the same piece sent on another connection gets `OK` if the scan still ends there.

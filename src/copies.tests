@@ -1,7 +1,7 @@
 import sim
 import system { FakeDisk }
 import unix { FileControl, FileInfo }
-import ./refusal { Refusal }
+import ./reader { SourcesLost }
 
 with Fs, Disk, FileInfo, FileControl = FakeDisk.new()
 
@@ -104,7 +104,7 @@ test "a source that has changed doesn't replace what a disk had" {
     "hip",
     source(each("abX", "ab"), "abc", from: 0),
     label("abc"),
-  ) fails Refusal.no_good_copy
+  ) fails SourcesLost {}
   expect Fs.files[scan_file] == "old" and read_label(disk, "hip") == label("old")
 }
 

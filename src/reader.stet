@@ -3,8 +3,10 @@
 import sha256 { Sha256 }
 import ./copies
 import ./disk { Fault, SimulatedDisk }
-import ./refusal { Refusal }
 import ./scan { Contents, Name }
+
+// The reader's copies have failed or changed. That says nothing of the other disks.
+pub data SourcesLost {}
 
 pub type Reader {
   sources: List<SimulatedDisk>,
@@ -66,7 +68,7 @@ pub fn Reader.next_chunk(edit self) -> List<u8> {
   @given = proof_only(@given + chunk)
   if @is_at_end() and Contents.of(@hash) != @expected {
     Log.line("scan {@name}: a copy changed while it was being read")
-    fail Refusal.no_good_copy
+    fail SourcesLost {}
   }
 
   chunk
@@ -83,7 +85,7 @@ fn Reader.read_from_any_source(edit self) -> List<u8> {
     _ = @sources.remove(0)
   }
 
-  fail Refusal.no_good_copy
+  fail SourcesLost {}
 }
 
 // Reads to the end, and returns the hash of the whole scan.

@@ -4,7 +4,7 @@ import sha256 { Sha256 }
 import ./catalog
 import ./copies { Finding, Receipt }
 import ./disk { Fault, SimulatedDisk }
-import ./reader { Reader }
+import ./reader { Reader, SourcesLost }
 import ./reconcile
 import ./record { Record }
 import ./refusal { Refusal }
@@ -30,13 +30,29 @@ type Plan {
 // again, and one that's failing is replaced if there's another, though it may still be read.
 pub fn recover(disks: Storage, name: Name, faults: [Fault] = []) -> Sha256 {
   // The scan's saved record has these contents, on a full set of disks.
-  claim if succeeds {
-    any record: Record {
-      catalog.has_saved(name, record)
-        and record.confirmed.contents.are_in(result)
-        and record.disks.size >= disks.required_copies
+  claim if succeeds { is_on_a_full_set(disks, name, result) }
+
+  // Each disk may be lost once as a source. Any more would keep the scan's turn for too long.
+  for _ in 0..=disks.disk_count {
+    return survey_and_repair(disks, name, faults) catch SourcesLost(_) {
+      Log.line("scan {name}: lost the copies that it was being restored from")
+      continue
     }
   }
+
+  fail Refusal.unsteady_disks
+}
+
+spec fn is_on_a_full_set(disks: Storage, name: Name, hash: Sha256) -> Bool {
+  any record: Record {
+    catalog.has_saved(name, record)
+      and record.confirmed.contents.are_in(hash)
+      and record.disks.size >= disks.required_copies
+  }
+}
+
+fn survey_and_repair(disks: Storage, name: Name, faults: [Fault]) -> Sha256 {
+  claim if succeeds { is_on_a_full_set(disks, name, result) }
 
   // A new generation starts from the survivor that was chosen for the record that it replaces.
   claim before start_generation(_, record, plan, _) {

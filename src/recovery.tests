@@ -1,6 +1,8 @@
 // Crashes, and disks that come back with other contents.
 import tasks
-import server/scenarios { kill, power_loss, remove_file, set_disk_fault, start, wait, write_file }
+import server/scenarios {
+  becomes_true, checkpoint, kill, power_loss, remove_file, set_disk_fault, start, wait, write_file,
+}
 import ./main { with_server }
 import ./station {
   ask, disks_with, download, drill, label_file, ok, placement, put, scan_file, send, upload,
@@ -73,6 +75,27 @@ test "whichever disk goes wrong at any step of a recovery, a good copy on anothe
     reply = open_during(500ms + 2s * each(0..8), () => write_file(file, text))
     expect reply == ok("abc") or reply == ok("abcde")
     expect ok(download()) == reply
+  })
+}
+
+test "a recovery gives up on a source that goes wrong each time it's copied from" {
+  with_server(["--drills"], () => {
+    upload("abc")
+    drill([2, 3], "wipe")
+
+    // Disk 1 stalls just after each survey, and is back in time for the next.
+    reply = open_during(500ms, () => {
+      for _ in 0..6 {
+        since = checkpoint()
+        write_file("data/disks/1/condition", "stalled")
+        expect becomes_true(1m, () => since.was_logged("lost the copies"))
+        write_file("data/disks/1/condition", "working")
+        wait(500ms)
+      }
+    })
+
+    expect reply == "ERR unsteady_disks"
+    expect send("resumed", "OPEN hip") == ok("abc")
   })
 }
 

@@ -9,6 +9,7 @@ pub type Refusal =
   | moved           // The scan has grown since this connection last heard of it.
   | no_good_copy    // No disk that answers has all of the confirmed bytes.
   | too_few_disks   // Fewer than the required number of disks are working.
+  | unsteady_disks  // Copies kept failing or changing while they were being copied.
   | catalog_failed  // The scan's record couldn't be saved.
   | busy            // The server is shutting down, or has no room for another client.
   | drills_off      // The server wasn't started with --drills.
