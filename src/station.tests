@@ -26,10 +26,10 @@ pub fn put(connection: Str, before: Str, piece: Str) -> Text {
 }
 
 // Returns the scan's bytes, or else the error line.
-pub fn download(name: Str = "hip") -> Text {
-  header = write_bytes_until("reader", "GET {name}\n", 5m, reply => reply.bytes().contains("\n"))
-  whole = (header.bytes() + write_bytes("reader", "", 1s).bytes()).utf8_lossy()
-  close("reader")
+pub fn download(name: Str = "hip", connection: Str = "reader") -> Text {
+  header = write_bytes_until(connection, "GET {name}\n", 5m, reply => reply.bytes().contains("\n"))
+  whole = (header.bytes() + write_bytes(connection, "", 1s).bytes()).utf8_lossy()
+  close(connection)
   (line, body) = whole.cut('\n')
   if body is some(text) and line == ok(text) { text } else { line }
 }
