@@ -19,7 +19,8 @@
 - A disk that has gone back, or has a damaged copy, is repaired in place if it still works. That starts a new generation too. Generation numbers may skip.
 - A recovery starts over if it loses the copies that it's reading from, up to once for each disk. After that it answers `ERR unsteady_disks`.
 - Nothing is ever deleted, so a disk that was replaced keeps its old copy.
-- With too few working disks, a scan can be read from one good copy, but not opened or added to. While it has no set of disks, `STATUS` ends in `disks=`.
+- With too few working disks, a scan can be read from one good copy, unless that shows the catalog to be out of date. It can't be opened or added to. While it has no set of disks, `STATUS` ends in `disks=`.
+- `GET`, like `OPEN` and the patrol, may confirm a piece that was refused but survived.
 - Several connections may have a scan open. The first piece to be confirmed at an offset wins, and the same piece sent on another connection gets `OK` if the scan still ends there.
 - Each piece checks its disks' labels, but not their earlier bytes. Damage to those is found by the next `OPEN`, `FINISH` or patrol.
 - The first patrol begins 10 minutes after a start, or after `--patrol-every` if that's sooner.

@@ -134,9 +134,13 @@ fn History.carry_on(edit self, request: Request, reply: Str) {
   @stations.push(station)
 }
 
+// A download may confirm a piece that has survived, as any recovery does.
 fn History.read_back(edit self) {
-  scan = @scans[@rng.below(@scans.size)]
-  expect download(scan.name)
+  at = @rng.below(@scans.size)
+  text = download(@scans[at].name)
+  @observe()
+  scan = @scans[at]
+  expect text
     == if not scan.exists() {
       "ERR missing"
     } else if scan.has_good_copy(@disks) {

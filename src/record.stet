@@ -28,6 +28,16 @@ pub fn Record.from_label(label: Label) -> Record {
   Record { confirmed: label, last_generation: label.generation }
 }
 
+// Whether a longer label shows that this record is out of date. Otherwise the label may just be for
+// a piece that wasn't confirmed.
+pub fn Record.has_forgotten(self, longer: Label) -> Bool {
+  require longer.contents.length > @confirmed.contents.length
+
+  longer.is_finished  // Only confirmed bytes are ever finished.
+    or longer.generation > @last_generation  // A number is saved before any disk sees it.
+    or @confirmed.generation == 0            // No piece is written before the first generation.
+}
+
 // Ends the current generation, and gives out a number for the next.
 pub fn Record.begin_generation(self, newest_seen: Size) -> Record {
   claim result.last_generation > max(@last_generation, newest_seen)

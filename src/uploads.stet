@@ -3,7 +3,7 @@ import sha256 { Sha256 }
 import tasks
 import server/slots
 import ./catalog
-import ./copies { Receipt }
+import ./copies { Finding, Receipt }
 import ./disk { Fault }
 import ./reader { Reader }
 import ./reconcile
@@ -148,13 +148,41 @@ fn write_to_set(
   (receipts, faults)
 }
 
-// Returns a reader of the confirmed bytes, for which one good copy is enough. It needs no turn,
-// because those bytes never change on a good copy.
+// Returns a reader of the confirmed bytes, for which one good copy is enough. Reading needs no
+// turn, because those bytes never change on a good copy.
 pub fn read_confirmed(disks: Storage, name: Name) -> Reader {
-  record = catalog.find(name) else fail Refusal.missing
-  sources = storage.survey(disks.all_disks(), name, record.confirmed)
-    .filter(inspection => reconcile.is_good(inspection.finding, record.confirmed))
-    .map(inspection => disks.disk(inspection.finding.disk))
+  var (known, findings) = look_up(disks, name)
+
+  // If a good copy has more than the record, the catalog may have lost its latest changes.
+  before = (known else Record.new()).confirmed
+  if reconcile.choose_survivor(before, findings) is some(survivor)
+      and survivor.contents != before.contents {
+    take_turn(name, () => update_record(disks, name, survivor))
+    (known, findings) = look_up(disks, name)
+  }
+
+  record = known else fail Refusal.missing
+  sources = findings
+    .filter(finding => reconcile.is_good(finding, record.confirmed))
+    .map(finding => disks.disk(finding.disk))
   if sources.is_empty() { fail Refusal.no_good_copy }
   Reader(sources, name, Sha256.new(), record.confirmed.contents)
+}
+
+// Returns the scan's record, and how each disk's copy compares with that.
+fn look_up(disks: Storage, name: Name) -> (Record?, List<Finding>) {
+  record = catalog.find(name)
+  inspections = storage.survey(disks.all_disks(), name, (record else Record.new()).confirmed)
+  (record, inspections.map(inspection => inspection.finding))
+}
+
+// Recovers a scan that has the label `found` on some disk, unless its record has got that far.
+fn update_record(disks: Storage, name: Name, found: Label) {
+  record = catalog.find(name) else Record.new()
+  if record.confirmed.contents.length >= found.contents.length { return }
+
+  // A piece that was never confirmed mustn't keep a reader from the bytes that were.
+  _ = recovery.recover(disks, name) catch Refusal(reason) {
+    if record.has_forgotten(found) { fail reason }
+  }
 }
