@@ -4,7 +4,11 @@
 - **Who may upload and read?** The spec names no users, so there's no sign-in. Anyone who can reach the port can read any scan, or add to one that isn't finished. Nobody can change or delete what's confirmed.
 - **May the server keep anything beside the disks?** It keeps a small catalog of what it has confirmed. Without one, two disks that return with old contents would look like the whole truth while the third is stalled.
 - **What if no good copy can be reached?** The spec only covers the case where one survives. The server refuses the scan and changes nothing, for as long as that lasts. It never settles for a shorter copy.
-- **What if the catalog is lost along with every up-to-date label?** Then nothing says what was confirmed. The server won't start if a copy without a label has bytes that the newest label doesn't account for. Otherwise it goes by that label, which may be short, unfinished or from an older generation.
+- **What if the catalog is lost along with every up-to-date label?** Then nothing says what was confirmed. The server won't start if a copy without a label has bytes that the newest label doesn't account for. Otherwise it goes by that label, which may be short, unfinished or from an older generation. So it can even add an unconfirmed piece to a finished scan whose copies have all lost their labels. The alternative is to keep the catalog on several disks too.
+- **What if the catalog goes back while the up-to-date disks are away?** The server goes by what it can see, so it sends a shorter scan, and lets a station add other bytes to it, which then win. With too few disks for a recovery, an unfinished scan may also be read short. A scan that the catalog has forgotten altogether isn't patrolled until it's opened or read. Removing the catalog and rebuilding it avoids all of that, if someone notices. The alternative is the same as above.
+- **Should a rebuild count a piece that's on too few disks as confirmed?** It does, since the other disks may have gone back. If that piece's only copy is then lost, the scan is refused, though good copies of all that was really confirmed survive. The alternative is to drop such a piece, and risk shortening the scan.
+- **Should each piece check the bytes before it?** It checks its disks' labels and lengths only. If all three copies are silently damaged, even in different places, pieces still get `OK` until the next `OPEN`, `FINISH` or patrol, which refuses the scan. A checksum for each chunk would let the copies mend one another, but finding the damage sooner means rereading them.
+- **How soon must the scans on a stalled disk get another copy?** The patrol waits out the disk timeout for every scan, so with 100,000 scans a round takes nearly six days. A disk that fails outright costs no wait. The alternative is to skip a stalled disk for a while, and then overlook any good copy on it.
 
 ## Rules that must always hold
 1. A piece is confirmed only when the required number of different disks hold it.
@@ -16,13 +20,12 @@
 
 ## Other rules
 - A new scan goes on the lowest-numbered disks that work, so the others are spares. A replacement is the disk that needs the least copying.
-- A disk that has gone back, or has a damaged copy, is repaired in place if it still works. That starts a new generation too. Generation numbers may skip.
+- A disk that has gone back, or has a damaged copy, is repaired in place if it still works. That starts a new generation too. But if a piece finds a copy shorter than its label, a spare is preferred. Generation numbers may skip.
 - A recovery starts over if it loses the copies that it's reading from, up to once for each disk. After that it answers `ERR unsteady_disks`.
 - Nothing is ever deleted, so a disk that was replaced keeps its old copy.
 - With too few working disks, a scan can be read from one good copy, unless that shows the catalog to be out of date. It can't be opened or added to. While it has no set of disks, `STATUS` ends in `disks=`.
 - `GET`, like `OPEN` and the patrol, may confirm a piece that was refused but survived.
-- Several connections may have a scan open. The first piece to be confirmed at an offset wins, and the same piece sent on another connection gets `OK` if the scan still ends there.
-- Each piece checks its disks' labels, but not their earlier bytes. Damage to those is found by the next `OPEN`, `FINISH` or patrol.
+- Several connections may have a scan open. The first piece to be confirmed at an offset wins, and the same piece sent on another connection gets `OK` if the scan still ends there and isn't finished.
 - The first patrol begins 10 minutes after a start, or after `--patrol-every` if that's sooner.
 - A stalled disk delays each `OPEN`, `FINISH` and `GET` by the disk timeout, since every disk is asked.
 - A disk's stall or failure outlasts a restart. It's kept in the file `disks/N/condition`, and removing that heals the disk.
@@ -31,4 +34,5 @@
 - When a copy without a label stops a rebuild, the log names its scan. Whoever runs the server has to move that copy away if it's wrong, or else move all of the scan's files away and upload it again.
 - An empty scan has no bytes to read, so it can be read back even from a disk that has failed.
 - The catalog keeps the number from `--copies`, so a start that changes it needs room to save that.
+- A disk's folder can't be a link to a place outside the data folder, or the disk counts as failed. Two that are linked to the same folder aren't noticed, and count as two copies.
 - Names that differ only in case are different scans, so the data folder has to be on a file system that tells them apart.
