@@ -35,9 +35,14 @@ pub fn download(name: Str = "hip", connection: Str = "reader") -> Text {
 }
 
 // Opens a new scan on the connection "station", and has `text` confirmed.
-pub fn upload(text: Str) {
-  expect send("station", "OPEN hip") == ok("")
+pub fn upload(text: Str, name: Str = "hip") {
+  expect send("station", "OPEN {name}") == ok("")
   expect put("station", "", text) == ok(text)
+}
+
+pub fn upload_and_finish(text: Str, name: Str = "hip") {
+  upload(text, name)
+  expect send("station", "FINISH") == ok(text)
 }
 
 pub fn checksum(text: Str) -> Text { codec.hex(sha256.sha256(text)) }
@@ -56,7 +61,7 @@ pub fn disks_with(text: Str) -> List<Int> {
 }
 
 // The end of the scan's status, as in "generation=1 disks=1,2,3".
-pub fn placement() -> Text { ask("STATUS hip").words().list().last_items(2).join(" ") }
+pub fn placement(name: Str = "hip") -> Text { ask("STATUS {name}").words().list().last_items(2).join(" ") }
 
 pub fn drill(disks: [Int], action: Str) {
   for disk in disks { expect ask("DISK {disk} {action}") == "OK" }
