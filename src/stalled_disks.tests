@@ -1,7 +1,10 @@
 // A disk that has run out its timeout, and what it costs the requests and scans that come after.
-import server/scenarios { checkpoint, wait, write_bytes_until }
+import tasks
+import server/scenarios { checkpoint, set_disk_fault, wait, write_bytes_until, write_file }
 import ./main { with_server }
-import ./station { ask, download, drill, ok, placement, upload_and_finish }
+import ./station {
+  ask, download, drill, ok, placement, put, scan_file, send, upload, upload_and_finish,
+}
 
 with scenarios
 
@@ -86,5 +89,190 @@ test "a disk that answers again gets new scans" {
     wait(2s)
     upload_and_finish("defg", "b")
     expect placement("b").ends_with("disks=1,2,3")
+  })
+}
+
+// ## Any stall
+
+// A disk can be stalled by a drill, or its files can really hang.
+type Stall = by_drill | hung_disk | hung_scans
+
+fn Stall.begin(self, disk: Int) {
+  match self {
+    :by_drill => drill([disk], "stall")
+    :hung_disk => set_disk_fault(:stalled("data/disks/{disk}"))
+    :hung_scans => set_disk_fault(:stalled("data/disks/{disk}/scans"))
+  }
+}
+
+fn Stall.end(self, disk: Int) {
+  if self is :by_drill { drill([disk], "heal") } else { set_disk_fault(:ok) }
+}
+
+type Request = open_new | open_old | put | finish | get
+
+// Sends the request about "hip", which the station has open with "abc". Returns the reply's line.
+fn Request.send(self) -> Text {
+  match self {
+    :open_new => ask("OPEN knee")
+    :open_old => ask("OPEN hip")
+    :put => put("station", "abc", "d")
+    :finish => send("station", "FINISH")
+    :get => {
+      reply = write_bytes_until("reader", "GET hip\n", 1m, reply => reply.bytes().contains("\n"))
+      reply.bytes().utf8_lossy().cut('\n').0
+    }
+  }
+}
+
+fn Request.due_reply(self) -> Text {
+  match self {
+    :open_new => ok("")
+    :put => ok("abcd")
+    :open_old | :finish | :get => ok("abc")
+  }
+}
+
+// Has each disk that's stalled run out its timeout, without changing any scan.
+fn notice_stalls() { expect ask("GET nothing") == "ERR missing" }
+
+test "once a disk has run out its timeout, no request waits for it, however long the stall lasts" {
+  set_time_limit(120s)
+  with_drills(() => {
+    upload("abc")
+    each(Stall.all).begin(each(1, 3, 5))
+    notice_stalls()
+    wait(each(0s, 1500ms, 40s))
+
+    request = each(Request.all)
+    expect ms_taken(() => { expect request.send() == request.due_reply() }) < timeout_ms / 2
+    expect ms_taken(notice_stalls) < timeout_ms / 2
+  })
+}
+
+test "a disk that stalls at any step of a recovery is only waited for once" {
+  with_server(["--drills", "--disk-timeout", "30s"], () => {
+    upload("abc")
+    drill([2, 3], "wipe")
+    write_file(scan_file(4), "abc")
+
+    disk = each(1, 2, 3)
+    delay = 50ms + 200ms * each(0..8)
+    set_disk_fault(:slow(100ms))
+    _ = tasks.all(
+      () => {
+        expect ms_taken(() => { expect ask("OPEN hip") == ok("abc") }) < 40_000
+      },
+      () => {
+        wait(delay)
+        write_file("data/disks/{disk}/condition", "stalled")
+      },
+    )
+  })
+}
+
+test "a disk that answers again is back in use within one timeout, however long it was stalled" {
+  with_drills(() => {
+    upload("abc")
+    stall = each(Stall.all)
+    stall.begin(1)
+    notice_stalls()
+    wait(each(0s, 300ms, 1700ms, 2m))
+    stall.end(1)
+
+    wait(1ms * timeout_ms)
+    expect ask("OPEN knee") == ok("")
+    expect placement("knee") == "generation=1 disks=1,2,3"
+  })
+}
+
+// What a request can't do without: the only good copy, a third member, or the last spare.
+type Need = good_copy | member | spare
+
+// Stalls the disk that's needed, and returns it. Disk 5 is stalled too, and never comes back.
+fn Need.withhold(self) -> Int {
+  drill([5], "stall")
+  needed = match self {
+    :good_copy => {
+      drill([2, 3], "wipe")
+      1
+    }
+    :member => {
+      drill([4], "fail")
+      3
+    }
+    :spare => {
+      drill([3], "fail")
+      4
+    }
+  }
+
+  drill([needed], "stall")
+  notice_stalls()
+  needed
+}
+
+test "before any request is refused, a stalled disk gets its full timeout, and is used if it answers" {
+  set_time_limit(120s)
+  with_drills(() => {
+    upload("abc")
+    need = each(Need.all)
+    disk = need.withhold()
+    request = each(Request.all)
+    heals_after = each(0ms, 500ms, 900ms)
+    (reply, _) = tasks.all(
+      () => request.send(),
+      () => {
+        wait(heals_after)
+        write_file("data/disks/{disk}/condition", "working")
+      },
+    )
+    expect reply == request.due_reply()
+  })
+}
+
+test "stations that all need a stalled disk are all served when it answers" {
+  with_drills(["--disks", "3"], () => {
+    drill([3], "stall")
+    notice_stalls()
+    (replies, _) = simulate(
+      only: [],
+      () => tasks.all(
+        () => tasks.map(names("hip", 3), name => send(name, "OPEN {name}")),
+        () => drill([3], "heal"),
+      ),
+    )
+    expect replies.all(reply => reply == ok(""))
+  })
+}
+
+test "scans that can't do without a stalled disk don't hold the patrol up either" {
+  with_drills(["--patrol-every", "1s"], () => {
+    drill([4, 5], "fail")
+    for name in names("ankle", 20) { upload_and_finish("abc", name) }
+
+    drill([1], "stall")
+    drill([2, 3], "wipe")
+    drill([4, 5], "heal")
+    upload_and_finish("defg")
+    drill([2], "fail")
+    wait(5s)
+    expect placement().ends_with("disks=3,4,5")
+  })
+}
+
+test "a round doesn't give up on a scan until its stalled disk has had its full timeout" {
+  with_drills(["--patrol-every", "1m"], () => {
+    started = checkpoint().at
+    upload_and_finish("abc")
+    drill([1], "stall")
+    drill([2, 3], "wipe")
+    notice_stalls()
+
+    // This is half a timeout into the first round.
+    wait(1m + 500ms - 1ms * (checkpoint().at - started))
+    drill([1], "heal")
+    wait(2s)
+    expect placement() == "generation=2 disks=1,2,3"
   })
 }
