@@ -8,7 +8,6 @@
 - **What if the catalog goes back while the up-to-date disks are away?** The server goes by what it can see, so it sends a shorter scan, and lets a station add other bytes to it, which then win. With too few disks for a recovery, an unfinished scan may also be read short. A scan that the catalog has forgotten altogether isn't patrolled until it's opened or read. Removing the catalog and rebuilding it avoids all of that, if someone notices. The alternative is the same as above.
 - **Should a rebuild count a piece that's on too few disks as confirmed?** It does, since the other disks may have gone back. If that piece's only copy is then lost, the scan is refused, though good copies of all that was really confirmed survive. The alternative is to drop such a piece, and risk shortening the scan.
 - **Should each piece check the bytes before it?** It checks its disks' labels and lengths only. If all three copies are silently damaged, even in different places, pieces still get `OK` until the next `OPEN`, `FINISH` or patrol, which refuses the scan. A checksum for each chunk would let the copies mend one another, but finding the damage sooner means rereading them.
-- **How soon must the scans on a stalled disk get another copy?** The patrol waits out the disk timeout for every scan, so with 100,000 scans a round takes nearly six days. A disk that fails outright costs no wait. The alternative is to skip a stalled disk for a while, and then overlook any good copy on it.
 
 ## Rules that must always hold
 1. A piece is confirmed only when the required number of different disks hold it.
@@ -17,6 +16,7 @@
 4. Whenever a scan's set of disks changes, it starts a new generation, and every disk in the new set is up to date first.
 5. What I read back is what I sent: confirmed bytes never change, and a damaged copy is never passed off as the scan.
 6. A finished scan stays as it is.
+7. A request is never refused for want of a good copy or of working disks unless every disk was asked.
 
 ## Other rules
 - A new scan goes on the lowest-numbered disks that work, so the others are spares. A replacement is the disk that needs the least copying.
@@ -27,7 +27,9 @@
 - `GET`, like `OPEN` and the patrol, may confirm a piece that was refused but survived.
 - Several connections may have a scan open. The first piece to be confirmed at an offset wins, and the same piece sent on another connection gets `OK` if the scan still ends there and isn't finished.
 - The first patrol begins 10 minutes after a start, or after `--patrol-every` if that's sooner.
-- A stalled disk delays each `OPEN`, `FINISH` and `GET` by the disk timeout, since every disk is asked.
+- Once a disk has run out its timeout, requests and the patrol go on without it, and a piece replaces it at once. A restart forgets which disks had stalled.
+- Before a request gets `no_good_copy` or `too_few_disks`, the stalled disks get their full timeout again, and it's tried once more if any has come back. So the request that first meets a stall waits twice before it's refused. The patrol does that once at the end of a round, for all the scans that needed it.
+- A stalled disk is back in use as soon as its `scans` folder can be looked up. So one that only hangs on writes, or on one file, is waited for each time that happens. If a hung folder is swapped for another and never answers, noticing that takes a timeout, or a twentieth of the stall if that's longer.
 - A disk's stall or failure outlasts a restart. It's kept in the file `disks/N/condition`, and removing that heals the disk.
 - A rebuilt catalog takes each scan's newest, longest label as confirmed, though its last piece may not have been. A generation number that no disk remembers may then be given out again.
 - A rebuild also reads the folders of disks that `--disks` leaves out, so to rebuild without a disk, move its folder away.

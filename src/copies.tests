@@ -2,8 +2,9 @@ import sim
 import system { FakeDisk }
 import unix { FileControl, FileInfo }
 import ./reader { SourcesLost }
+import ./stalls { StalledDisks, Stalls }
 
-with Fs, Disk, FileInfo, FileControl = FakeDisk.new()
+with Fs, Disk, FileInfo, FileControl = FakeDisk.new(), Stalls = StalledDisks()
 
 const scan_file = "data/disks/1/scans/hip.scan"
 const label_file = "data/disks/1/scans/hip.label"

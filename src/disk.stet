@@ -4,12 +4,21 @@ import io
 import tasks
 import ./refusal { Refusal }
 import ./scan { DiskId }
+import ./stalls { Stalls }
 
-pub type SimulatedDisk { pub readonly id: DiskId, pub readonly folder: Path, timeout: Duration }
+pub type SimulatedDisk {
+  pub readonly id: DiskId,
+  pub readonly folder: Path,
+  timeout: Duration,
+  is_awaited: Bool = false,
+}
 
 pub fn SimulatedDisk.new(data: Path, id: DiskId, timeout: Duration) -> SimulatedDisk {
   SimulatedDisk { id, folder: "{data}/disks/{id}", timeout }
 }
+
+// The same disk, but its calls get their full timeout even if it's known to have stalled.
+pub fn SimulatedDisk.awaited(self) -> SimulatedDisk { SimulatedDisk { ..self, is_awaited: true } }
 
 pub fn SimulatedDisk.scans_folder(self) -> Path { "{@folder}/scans" }
 
@@ -61,14 +70,52 @@ pub fn SimulatedDisk.fault(self, take cause: Cause) -> Fault { Fault { disk: @id
 // Runs `work` on this disk's files. It all has to fit in one time limit, so work on a whole scan
 // takes a call for each chunk. A shutdown isn't the disk's fault, so that fails with `busy`.
 pub fn SimulatedDisk.call<R: Owned>(self, work: concurrent fn() -> R fails io.Error) -> R {
+  if @has_stalled() and not @is_awaited { fail @fault(:stalled) }
+
   tasks.limit_waits(@timeout, () => cores.without_blocking(() => {
     @wait_until_working()
     work()
   })) catch e {
     match e {
       cores.Interrupted(_) if tasks.is_canceled() => fail Refusal.busy
-      cores.Interrupted(_) => fail @fault(:stalled)
+      cores.Interrupted(_) => {
+        Stalls.add(@id)
+        stall_noticed.wake_all()
+        fail @fault(:stalled)
+      }
       io.Error(cause) => fail @fault(:file_error(cause))
+    }
+  }
+}
+
+// ## Disks that have stalled
+
+const stall_noticed = tasks.Notify.new()
+
+// Whether it has run out its timeout, and hasn't answered a probe since.
+pub fn SimulatedDisk.has_stalled(self) -> Bool { Stalls.has(@id) }
+
+// Gives the disk its full timeout, and puts it back in use if it answers. An error is an answer
+// too, since a disk that fails at once holds nobody up.
+pub fn SimulatedDisk.probe(self) -> Bool {
+  @awaited().call(() => { _ = io.exists(@scans_folder()) }) catch Fault(fault) {
+    if fault.cause is :stalled { return false }
+  }
+
+  Stalls.remove(@id)
+  true
+}
+
+// Keeps a probe waiting whenever the disk has stalled, so that no request has to find out when it's
+// back. Runs until it's canceled.
+pub fn SimulatedDisk.watch(self) {
+  while stall_noticed.wait_until(forever, () => @has_stalled()) {
+    began = Clock.monotonic()
+    while @has_stalled() {
+      // A probe that times out on a hung folder keeps a thread until the folder answers. So in a
+      // long stall each waits for longer, or they'd use up the machine's threads within days.
+      timeout = max(@timeout, (Clock.monotonic() - began) / 20)
+      _ = SimulatedDisk { ..self, timeout }.probe() catch Refusal(_) { return }
     }
   }
 }

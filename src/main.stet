@@ -13,6 +13,7 @@ import ./patrol
 import ./rebuild
 import ./record { Record }
 import ./scan { DiskCount }
+import ./stalls { StalledDisks, Stalls }
 import ./storage { Storage }
 import ./talk
 
@@ -78,7 +79,10 @@ fn serve(options: Options, disks: Storage) {
     port => Console.line("listening on {address.line_with_port(port)}"),
     connection => talk.handle_connection(edit connection, disks, options.drills),
     talk.send_goodbye,
-    background: () => patrol.run(disks, options.patrol_every),
+    background: () => tasks.cancel_when(
+      () => patrol.run(disks, options.patrol_every),
+      () => disks.watch(),
+    ),
   )
   if not has_listened { tasks.quit(1) }
 }
@@ -90,7 +94,7 @@ fn main() {
   options = read_options()
   folder = options.data.path()
   disks = Storage(folder, options.disk_timeout, options.disks, options.copies)
-  with saved_state.Store = database.open_in("{folder}/catalog") {
+  with saved_state.Store = database.open_in("{folder}/catalog"), Stalls = StalledDisks() {
     catalog.set_required_copies(options.copies)
     rebuild.rebuild_if_needed(disks)
     database.upkeep().run(() => serve(options, disks))

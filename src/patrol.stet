@@ -2,7 +2,10 @@
 // lost one by one without anyone noticing.
 import tasks
 import ./catalog
+import ./recovery
+import ./refusal { Refusal }
 import ./scan { Name }
+import ./stalls { Stalls }
 import ./storage { Storage }
 import ./uploads
 
@@ -13,18 +16,40 @@ const first_pause = 10m
 pub fn run(disks: Storage, interval: Duration) {
   var pause = min(first_pause, interval)
   while tasks.sleep(pause) is :woke {
-    var previous: Text = ""
-    while not tasks.is_canceled() and catalog.name_after(previous) is some(name) {
-      check(disks, name)
-      previous = name
-    }
-
+    run_round(disks) catch Refusal(_) { return }  // The server is shutting down.
     pause = interval
   }
 }
 
-fn check(disks: Storage, name: Name) {
-  tasks.isolated(() => { _ = uploads.open(disks, name) }) catch e {
-    Log.line("scan {name}: the patrol couldn't restore its copies: {e}")
+fn run_round(disks: Storage) {
+  returns = Stalls.return_count()
+  var short_of_disks = List<Name>(), previous: Text = ""
+  while catalog.name_after(previous) is some(name) {
+    if check(disks, name) is :short_of_disks { short_of_disks.push(name) }
+    previous = name
   }
+
+  // These scans share one wait for the stalled disks, since a wait for each could take days.
+  if short_of_disks.is_empty() { return }
+  _ = disks.wait_for_stalled()
+  if Stalls.return_count() == returns { return }
+  for name in short_of_disks { _ = check(disks, name) }
+}
+
+type Outcome = restored | short_of_disks | failed
+
+fn check(disks: Storage, name: Name) -> Outcome {
+  if tasks.is_canceled() { fail Refusal.busy }
+  tasks.isolated(() => uploads.take_turn(name, () => {
+    _ = recovery.recover(disks, name)
+  })) catch e {
+    Log.line("scan {name}: the patrol couldn't restore its copies: {e}")
+    return if e is Refusal(reason) and reason.is_for_want_of_disks() {
+      :short_of_disks
+    } else {
+      :failed
+    }
+  }
+
+  :restored
 }

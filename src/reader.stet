@@ -75,14 +75,16 @@ pub fn Reader.next_chunk(edit self) -> List<u8> {
 }
 
 fn Reader.read_from_any_source(edit self) -> List<u8> {
-  while @sources.first() is some(source) {
+  while not @sources.is_empty() {
+    at = @sources.find_where(source => not source.has_stalled()) else 0
+    source = @sources[at]
     chunk = copies.read_chunk(source, @name, @position(), @expected.length) catch Fault(fault) {
       Log.line("scan {@name}: {fault}")
       []
     }
 
     if not chunk.is_empty() { return chunk }
-    _ = @sources.remove(0)
+    _ = @sources.remove(at)
   }
 
   fail SourcesLost {}

@@ -83,9 +83,10 @@ test "a recovery gives up on a source that goes wrong each time it's copied from
     upload("abc")
     drill([2, 3], "wipe")
 
-    // Disk 1 stalls just after each survey, and is back in time for the next.
+    // Disk 1 stalls just after each survey, and is back in time for the next. Its first stall
+    // leaves no good copy, so the six tries are those of the request's second chance.
     reply = open_during(500ms, () => {
-      for _ in 0..6 {
+      for _ in 0..7 {
         since = checkpoint()
         write_file("data/disks/1/condition", "stalled")
         expect becomes_true(1m, () => since.was_logged("lost the copies"))

@@ -14,3 +14,6 @@ pub type Refusal =
   | busy            // The server is shutting down, or has no room for another client.
   | drills_off      // The server wasn't started with --drills.
   | drill_failed    // The log says why.
+
+// Whether one more disk might have made the difference.
+pub fn Refusal.is_for_want_of_disks(self) -> Bool { self is :no_good_copy | :too_few_disks }

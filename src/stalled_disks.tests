@@ -1,6 +1,8 @@
 // A disk that has run out its timeout, and what it costs the requests and scans that come after.
 import tasks
-import server/scenarios { checkpoint, set_disk_fault, wait, write_bytes_until, write_file }
+import server/scenarios {
+  checkpoint, set_disk_fault, wait, write_bytes, write_bytes_until, write_file,
+}
 import ./main { with_server }
 import ./station {
   ask, download, drill, ok, placement, put, scan_file, send, upload, upload_and_finish,
@@ -98,6 +100,7 @@ test "a disk that answers again gets new scans" {
 type Stall = by_drill | hung_disk | hung_scans
 
 fn Stall.begin(self, disk: Int) {
+  write_file("data/disks/{disk}/scans/README", "")  // Only a folder that exists can hang.
   match self {
     :by_drill => drill([disk], "stall")
     :hung_disk => set_disk_fault(:stalled("data/disks/{disk}"))
@@ -228,6 +231,35 @@ test "before any request is refused, a stalled disk gets its full timeout, and i
       },
     )
     expect reply == request.due_reply()
+  })
+}
+
+test "a download only waits for a source that has stalled if it has no other" {
+  with_drills(() => {
+    text = "x".repeat(3 << 20)
+    upload(text)
+    has_others = each(true, false)
+    if not has_others { drill([2, 3], "wipe") }
+
+    // The server stops after the first chunk, since the reader isn't reading yet.
+    expect write_bytes("reader", "GET hip\n", 0s).bytes() == ""
+    wait(1s)
+    drill([1], "stall")
+    notice_stalls()
+
+    due = "{ok(text)}\n{text}"
+    _ = tasks.all(
+      () => {
+        since = checkpoint()
+        reply = write_bytes_until("reader", "", 1m, reply => reply.bytes().size >= due.size)
+        expect reply.bytes() == due
+        expect (checkpoint().at - since.at < 800) == has_others
+      },
+      () => {
+        wait(800ms)
+        drill([1], "heal")
+      },
+    )
   })
 }
 

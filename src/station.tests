@@ -61,7 +61,9 @@ pub fn disks_with(text: Str) -> List<Int> {
 }
 
 // The end of the scan's status, as in "generation=1 disks=1,2,3".
-pub fn placement(name: Str = "hip") -> Text { ask("STATUS {name}").words().list().last_items(2).join(" ") }
+pub fn placement(name: Str = "hip") -> Text {
+  ask("STATUS {name}").words().list().last_items(2).join(" ")
+}
 
 pub fn drill(disks: [Int], action: Str) {
   for disk in disks { expect ask("DISK {disk} {action}") == "OK" }

@@ -2,13 +2,17 @@
 import tasks
 import ./copies { Inspection }
 import ./disk { Fault, SimulatedDisk }
+import ./refusal { Refusal }
 import ./scan { DiskCount, DiskId, Label, Name, max_disks }
+import ./stalls { Stalls }
 
 pub type Storage {
   folder: Path,
   disk_timeout: Duration,
   pub readonly disk_count: DiskCount,
   pub readonly required_copies: DiskCount,
+  // These disks are waited for even if they're known to have stalled.
+  awaited: List<DiskId> = [],
 }
 
 pub fn Storage.new(
@@ -22,7 +26,10 @@ pub fn Storage.new(
   Storage { folder, disk_timeout, disk_count, required_copies }
 }
 
-pub fn Storage.disk(self, id: DiskId) -> SimulatedDisk { SimulatedDisk(@folder, id, @disk_timeout) }
+pub fn Storage.disk(self, id: DiskId) -> SimulatedDisk {
+  disk = SimulatedDisk(@folder, id, @disk_timeout)
+  if @awaited.has(id) { disk.awaited() } else { disk }
+}
 
 pub fn Storage.all_disks(self) -> List<SimulatedDisk> {
   List.filled_by(@disk_count, index => @disk(index + 1))
@@ -32,6 +39,33 @@ pub fn Storage.all_disks(self) -> List<SimulatedDisk> {
 // used looks blank.
 pub fn Storage.all_possible_disks(self) -> List<SimulatedDisk> {
   List.filled_by(max_disks, index => @disk(index + 1))
+}
+
+// Puts each stalled disk back in use as soon as it answers. Runs until it's canceled.
+pub fn Storage.watch(self) { _ = tasks.map(@all_possible_disks(), disk => disk.watch()) }
+
+// Gives the disks that have stalled their full timeout, all at once. Returns those that are in use
+// afterward.
+pub fn Storage.wait_for_stalled(self) -> List<DiskId> {
+  answers = tasks.map(@all_disks(), disk => (disk.id, not disk.has_stalled() or disk.probe()))
+  answers.filter_map(((id, has_answered)) => if has_answered { id } else { none })
+}
+
+// Runs `request` without the disks that have stalled. Before it's refused for want of disks, they
+// get their full timeout, and it's run again if any has come back since it began.
+pub fn Storage.with_second_chance<R: Owned, E>(
+  self,
+  request: fn(Storage) -> R fails E | Refusal,
+) -> R {
+  returns = Stalls.return_count()
+  request(self) catch Refusal(reason) {
+    if not reason.is_for_want_of_disks() { fail reason }
+    awaited = @wait_for_stalled()
+    if Stalls.return_count() == returns { fail reason }
+
+    // These are asked even if another request has given up on them again meanwhile.
+    request(Storage { ..self, awaited })
+  }
 }
 
 // Inspects a scan on all of `disks` at once, and leaves out those that fail.

@@ -18,13 +18,14 @@ pub type Upload { pub readonly name: Name, hash: Sha256 }
 
 pub fn Upload.contents(self) -> Contents { Contents.of(@hash) }
 
-fn take_turn<R, E>(name: Name, work: fn() -> R fails E | Refusal) -> R {
+pub fn take_turn<R, E>(name: Name, work: fn() -> R fails E | Refusal) -> R {
   slots.run_when_free("scan {name}", () => 1, forever, work) else fail Refusal.busy
 }
 
 // Creates the scan if it's new, and otherwise reconciles its copies.
 pub fn open(disks: Storage, name: Name) -> Upload {
-  take_turn(name, () => Upload { name, hash: recovery.recover(disks, name) })
+  hash = take_turn(name, () => disks.with_second_chance(asked => recovery.recover(asked, name)))
+  Upload { name, hash }
 }
 
 // Returns once the piece is confirmed. If it fails, the piece may still survive a recovery.
@@ -49,17 +50,20 @@ pub fn Upload.add(edit self, disks: Storage, offset: Size, piece: [u8], checksum
 
   if contents.checksum != checksum { fail Refusal.wrong_checksum }
 
-  take_turn(@name, () => @advance(disks, piece, contents, is_finished: false))
+  take_turn(@name, () => disks.with_second_chance(asked => {
+    @advance(asked, piece, contents, is_finished: false)
+  }))
+
   @hash = hash
 }
 
 // Marks the scan as complete. It reads every copy through first, since adding a piece doesn't
 // notice damage to the bytes before it.
 pub fn Upload.finish(self, disks: Storage) {
-  take_turn(@name, () => {
-    _ = recovery.recover(disks, @name)
-    @advance(disks, [], @contents(), is_finished: true)
-  })
+  take_turn(@name, () => disks.with_second_chance(asked => {
+    _ = recovery.recover(asked, @name)
+    @advance(asked, [], @contents(), is_finished: true)
+  }))
 }
 
 // Takes the scan from this upload's contents to `contents`, and replaces the disks that fail on the
@@ -151,6 +155,10 @@ fn write_to_set(
 // Returns a reader of the confirmed bytes, for which one good copy is enough. Reading needs no
 // turn, because those bytes never change on a good copy.
 pub fn read_confirmed(disks: Storage, name: Name) -> Reader {
+  disks.with_second_chance(asked => find_reader(asked, name))
+}
+
+fn find_reader(disks: Storage, name: Name) -> Reader {
   var (known, findings) = look_up(disks, name)
 
   // If a good copy has more than the record, the catalog may have lost its latest changes.
@@ -162,9 +170,11 @@ pub fn read_confirmed(disks: Storage, name: Name) -> Reader {
   }
 
   record = known else fail Refusal.missing
+
+  // A download can't start over, so it waits for a source that has stalled if it has no other.
   sources = findings
     .filter(finding => reconcile.is_good(finding, record.confirmed))
-    .map(finding => disks.disk(finding.disk))
+    .map(finding => disks.disk(finding.disk).awaited())
   if sources.is_empty() { fail Refusal.no_good_copy }
   Reader(sources, name, Sha256.new(), record.confirmed.contents)
 }
