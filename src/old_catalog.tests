@@ -9,16 +9,20 @@ with scenarios
 const journal_file = "data/catalog/state.1"
 
 // The store keeps zeros after its changes, as room for more.
-fn read_journal() -> List<u8> {
+pub fn read_journal() -> List<u8> {
   file = read_file_bytes(journal_file) else panic("the catalog has no journal")
   copy file[..(file.find_last_where(byte => byte != 0) else panic("it's blank")) + 1]
 }
 
 // After a crash, the store can't tell a journal that has lost its end from one that ended there.
+pub fn start_with(journal: [u8], settings: [Text] = []) {
+  write_file(journal_file, journal)
+  start(settings)
+}
+
 fn restart_with(journal: [u8]) {
   kill()
-  write_file(journal_file, journal)
-  start([])
+  start_with(journal)
 }
 
 test "a finished scan isn't read back short from a catalog that has lost its end" {
