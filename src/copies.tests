@@ -120,3 +120,5 @@ test "a reader moves on to the next copy when one runs out" {
 pub fn receipt_for(disk: DiskId, label: Label) -> Receipt { Receipt { disk, label } }
 
 pub fn label_in(file: [u8]) -> Label? { decode_label(file) }
+
+pub fn file_for(label: Label) -> List<u8> { encode_label(label) }
