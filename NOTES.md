@@ -5,7 +5,7 @@
 - **May the server keep anything beside the disks?** It keeps a small catalog of what it has confirmed. Without one, two disks that return with old contents would look like the whole truth while the third is stalled.
 - **What if no good copy can be reached?** The spec only covers the case where one survives. The server refuses the scan and changes nothing, for as long as that lasts. It never settles for a shorter copy.
 - **What if the catalog is lost along with every up-to-date label?** Then nothing says what was confirmed. The server won't start if a copy without a label has bytes that the newest label doesn't account for. Otherwise it goes by that label, which may be short, unfinished or from an older generation. So it can even add an unconfirmed piece to a finished scan whose copies have all lost their labels. The alternative is to keep the catalog on several disks too.
-- **What if the catalog goes back while the up-to-date disks are away?** The server goes by what it can see, so it sends a shorter scan, and lets a station add other bytes to it, which then win. With too few disks for a recovery, an unfinished scan may also be read short. A scan that the catalog has forgotten altogether isn't patrolled until it's opened or read. Removing the catalog and rebuilding it avoids all of that, if someone notices. The alternative is the same as above.
+- **What if the catalog goes back while the up-to-date disks are away?** The server goes by what it can see, so it sends a shorter scan, and lets a station add other bytes to it, which then win. With too few disks for a recovery, an unfinished scan may also be read short. Removing the catalog and rebuilding it avoids all of that, if someone notices. The alternative is the same as above.
 - **Should a rebuild count a piece that's on too few disks as confirmed?** It does, since the other disks may have gone back. If that piece's only copy is then lost, the scan is refused, though good copies of all that was really confirmed survive. The alternative is to drop such a piece, and risk shortening the scan.
 - **Should each piece check the bytes before it?** It checks its disks' labels and lengths only. If all three copies are silently damaged, even in different places, pieces still get `OK` until the next `OPEN`, `FINISH` or patrol, which refuses the scan. A checksum for each chunk would let the copies mend one another, but finding the damage sooner means rereading them.
 
@@ -17,6 +17,7 @@
 5. What I read back is what I sent: confirmed bytes never change, and a damaged copy is never passed off as the scan.
 6. A finished scan stays as it is.
 7. A request is never refused for want of a good copy or of working disks unless every disk was asked.
+8. The patrol never shortens or overwrites a forgotten scan on the word of an older or damaged copy while a newer label can be read.
 
 ## Other rules
 - A new scan goes on the lowest-numbered disks that work, so the others are spares. A replacement is the disk that needs the least copying.
@@ -27,6 +28,9 @@
 - `GET`, like `OPEN` and the patrol, may confirm a piece that was refused but survived.
 - Several connections may have a scan open. The first piece to be confirmed at an offset wins, and the same piece sent on another connection gets `OK` if the scan still ends there and isn't finished.
 - The first patrol begins 10 minutes after a start, or after `--patrol-every` if that's sooner.
+- Each round of the patrol ends by taking up the scans that are on a disk that answers, but not in the catalog. Such a scan gets its newest, longest label's version on a full set of disks, and stays finished if it was. That needs fewer than `--copies` disks to be failed or stalled, and a copy with all that the label says. Otherwise the patrol logs the scan's name, leaves its files alone, and tries again next round.
+- For that, the patrol also reads the labels of disks that `--disks` leaves out, and counts those that don't answer, but it doesn't copy from them. And it leaves an unfinished scan alone if a copy without a label would stop a rebuild.
+- A forgotten scan that's finished gets its record before its copies. An unfinished one is only confirmed once it's on a full set, so if that's cut short, `STATUS` shows no bytes and `generation=0` until the next round.
 - Once a disk has run out its timeout, requests and the patrol go on without it, and a piece replaces it at once. A restart forgets which disks had stalled.
 - Before a request gets `no_good_copy` or `too_few_disks`, the stalled disks get their full timeout again, and it's tried once more if any has come back. So the request that first meets a stall waits twice before it's refused. The patrol does that once at the end of a round, for all the scans that needed it.
 - A stalled disk is back in use as soon as its `scans` folder can be looked up. So one that only hangs on writes, or on one file, is waited for each time that happens. If a hung folder is swapped for another and never answers, noticing that takes a timeout, or a twentieth of the stall if that's longer.

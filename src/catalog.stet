@@ -45,11 +45,14 @@ pub Catalog is saved_state.Stored {
 }
 
 // Whether no record was removed, and `rule` holds of each one that changed. A scan that had no
-// record had nothing confirmed, unless a rebuild has just found it, and then it has no disks yet.
+// record had nothing confirmed, unless it has just been found on the disks, and then it has no set
+// yet. Outside a rebuild, that takes a finished label, since only confirmed bytes are ever
+// finished.
 fn all_steps(before: Catalog, after: Catalog, rule: fn(Record, Record) -> Bool) -> Bool {
   after.scans.all_changes(before.scans, (_, earlier, later) => {
     now = later else return false
-    if earlier is none and not before.is_complete and now.disks.is_empty() { return true }
+    may_be_found = not before.is_complete or now.confirmed.is_finished
+    if earlier is none and may_be_found and now.disks.is_empty() { return true }
     rule(earlier else Record.new(), now)
   })
 }
@@ -109,6 +112,15 @@ pub fn replace(name: Name, before: Record, after: Record) {
   }
 
   if not was_replaced { fail Refusal.catalog_failed }
+}
+
+// Gives a finished scan that has been forgotten its record back, unless it has one.
+pub fn add_finished(name: Name, label: Label) {
+  proved require label.is_finished
+
+  database.change(rules.no_caller(), (catalog, _) => {
+    if not catalog.scans.has(name) { catalog.scans.insert(name, Record.from_label(label)) }
+  })
 }
 
 // It only writes if the number has changed, so that the server can start on a full disk.

@@ -79,7 +79,14 @@ test "a generation's number is saved before it's used, and is never given out ag
   expect judge(forming(4), formed(3, "abc")) == reused_number
 }
 
-test "only a rebuild can add a scan that already has bytes" {
+test "a finished scan that was forgotten can be added at any time, but not with a set of disks" {
+  found = Record.from_label(version(2, "abc", is_finished: true))
+  expect judge(none, found) == ""
+  expect judge(Record.new(), found) == too_few_disks
+  expect judge(none, formed(2, "abc", is_finished: true)) == reused_number
+}
+
+test "only a rebuild can add an unfinished scan that already has bytes" {
   found = Record.from_label(version(2, "abc"))
   expect judge(none, Record.new().begin_generation(0)) == ""
   expect judge(none, found) == too_few_disks

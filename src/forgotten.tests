@@ -218,7 +218,7 @@ test "a forgotten scan doesn't go back to an older copy if its good one is lost 
   with_patrol(["--disks", "6"], () => {
     newest = each(3, 4)
     leave_one_good_copy(newest)
-    set_disk_fault(:slow(50ms))
+    set_disk_fault(:slow(50ms), optional: true)  // The first step comes before any sync.
     wait(1s + 25ms + 100ms * each(0..8))
     write_file("data/disks/4/condition", "failed")
     wait(10s)

@@ -2,6 +2,7 @@
 // lost one by one without anyone noticing.
 import tasks
 import ./catalog
+import ./forgotten
 import ./recovery
 import ./refusal { Refusal }
 import ./scan { Name }
@@ -29,6 +30,10 @@ fn run_round(disks: Storage) {
     previous = name
   }
 
+  for name in forgotten.list(disks) {
+    if check(disks, name) is :short_of_disks { short_of_disks.push(name) }
+  }
+
   // These scans share one wait for the stalled disks, since a wait for each could take days.
   if short_of_disks.is_empty() { return }
   _ = disks.wait_for_stalled()
@@ -40,16 +45,19 @@ type Outcome = restored | short_of_disks | failed
 
 fn check(disks: Storage, name: Name) -> Outcome {
   if tasks.is_canceled() { fail Refusal.busy }
-  tasks.isolated(() => uploads.take_turn(name, () => {
-    _ = recovery.recover(disks, name)
-  })) catch e {
+  tasks.isolated(() => uploads.take_turn(name, () => restore(disks, name))) catch e {
     Log.line("scan {name}: the patrol couldn't restore its copies: {e}")
-    return if e is Refusal(reason) and reason.is_for_want_of_disks() {
-      :short_of_disks
-    } else {
-      :failed
-    }
+    if e is Refusal(reason) and reason.is_for_want_of_disks() { return :short_of_disks }
+    return :failed
   }
 
   :restored
+}
+
+fn restore(disks: Storage, name: Name) {
+  if forgotten.is_forgotten(name) {
+    forgotten.take_up(disks, name)
+  } else {
+    _ = recovery.recover(disks, name)
+  }
 }

@@ -76,7 +76,7 @@ fn newest_labels(disks: Storage) -> Map<Name, Label> {
   // A copy that has lost its label may be the newest, and a recovery would overwrite it.
   for (name, id) in unlabeled {
     label = newest.get(name) else fail CannotRebuild.no_label(name)
-    if not accounts_for(disks, name, label, disks.disk(id)) {
+    if not accounts_for(disks.all_possible_disks(), name, label, disks.disk(id)) {
       fail CannotRebuild.unexplained_copy(name, id)
     }
   }
@@ -85,11 +85,11 @@ fn newest_labels(disks: Storage) -> Map<Name, Label> {
 }
 
 // Whether the version with this label begins with all the bytes of the copy on `disk`.
-fn accounts_for(disks: Storage, name: Name, label: Label, disk: SimulatedDisk) -> Bool {
+pub fn accounts_for(disks: [SimulatedDisk], name: Name, label: Label, disk: SimulatedDisk) -> Bool {
   // Reading one more byte shows whether the copy is longer.
   found = copies.inspect(disk, name, label.contents.length + 1).finding.start
   if found == label.contents { return true }
-  for other in disks.all_possible_disks() {
+  for other in disks {
     finding = copies.inspect(other, name, found.length).finding
     if finding.label == label and finding.start == found { return true }
   }

@@ -1,5 +1,5 @@
 // What the server has confirmed about one scan. Other modules can't write a record's fields, so
-// while the server is serving, `confirm` is the only way to confirm anything.
+// while the server is serving, `confirm` is the only way to confirm anything new.
 import sha256 { Sha256 }
 import server/store
 import ./copies { Receipt }
@@ -22,8 +22,8 @@ pub fn Record.new() -> Record {
   Record { confirmed: Label { generation: 0, contents: Contents.of(Sha256.new()) } }
 }
 
-// For a catalog that's being rebuilt. A label doesn't say whether it was confirmed, so it's safest
-// to suppose that it was. There's no set of disks until the scan has been recovered.
+// For a scan that the catalog has lost. An unfinished label doesn't say whether it was confirmed,
+// so a rebuild supposes that it was. There's no set of disks until the scan has been recovered.
 pub fn Record.from_label(label: Label) -> Record {
   Record { confirmed: label, last_generation: label.generation }
 }

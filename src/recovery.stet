@@ -28,13 +28,14 @@ type Plan {
 // Returns the hash of the scan's contents, which are all confirmed by then. The caller must have
 // the scan's turn. `faults` are those that it has just met. A disk that stalled isn't waited for
 // again, and one that's failing is replaced if there's another, though it may still be read.
-pub fn recover(disks: Storage, name: Name, faults: [Fault] = []) -> Sha256 {
+// `found` is a forgotten scan's newest label, which is kept as if the record had confirmed it.
+pub fn recover(disks: Storage, name: Name, faults: [Fault] = [], found: Label? = none) -> Sha256 {
   // The scan's saved record has these contents, on a full set of disks.
   claim if succeeds { is_on_a_full_set(disks, name, result) }
 
   // Each disk may be lost once as a source. Any more would keep the scan's turn for too long.
   for _ in 0..=disks.disk_count {
-    return survey_and_repair(disks, name, faults) catch SourcesLost(_) {
+    return survey_and_repair(disks, name, faults, found) catch SourcesLost(_) {
       Log.line("scan {name}: lost the copies that it was being restored from")
       continue
     }
@@ -51,20 +52,31 @@ spec fn is_on_a_full_set(disks: Storage, name: Name, hash: Sha256) -> Bool {
   }
 }
 
-fn survey_and_repair(disks: Storage, name: Name, faults: [Fault]) -> Sha256 {
+fn survey_and_repair(disks: Storage, name: Name, faults: [Fault], found: Label?) -> Sha256 {
   claim if succeeds { is_on_a_full_set(disks, name, result) }
 
-  // A new generation starts from the survivor that was chosen for the record that it replaces.
+  // A new generation starts from the survivor that was chosen for the record that it replaces, or
+  // for the label that was found if that goes further.
   claim before start_generation(_, record, plan, _) {
     plan.name == name
-      and reconcile.choose_survivor(record.confirmed, _) returned some(plan.survivor)
+      and reconcile.choose_survivor(plan.confirmed, _) returned some(plan.survivor)
+      and if found is some(label) and label.may_follow(record.confirmed) {
+        plan.confirmed == label
+      } else {
+        plan.confirmed == record.confirmed
+      }
   }
 
   stalled = faults.filter(fault => fault.cause is :stalled).map(fault => fault.disk)
   failing = failing_disks(faults)
 
   record = catalog.find(name) else Record.new()
-  confirmed = record.confirmed
+  confirmed = if found is some(label) and label.may_follow(record.confirmed) {
+    label
+  } else {
+    record.confirmed
+  }
+
   asked = disks.all_disks().filter(disk => not stalled.has(disk.id))
   inspections = storage.survey(asked, name, confirmed)
   findings = inspections.map(inspection => inspection.finding)
@@ -72,7 +84,7 @@ fn survey_and_repair(disks: Storage, name: Name, faults: [Fault]) -> Sha256 {
   survivor = reconcile.choose_survivor(confirmed, findings) else fail Refusal.no_good_copy
   good = inspections.first_where(each => reconcile.is_good(each.finding, confirmed))
     else panic("a version only survives on a good copy")
-  is_healthy = survivor == confirmed
+  is_healthy = survivor == record.confirmed
     and has_full_set(record, findings, disks.required_copies)
     and not record.disks.any(disk => failing.has(disk))
   if is_healthy { return good.hash }
@@ -110,7 +122,7 @@ fn has_full_set(record: Record, findings: [Finding], required_copies: Size) -> B
 
 // Puts the survivor on the first candidates that will take it, and confirms it there.
 fn start_generation(disks: Storage, record: Record, plan: Plan, candidates: [Finding]) {
-  proved require plan.confirmed == record.confirmed
+  proved require plan.confirmed.may_follow(record.confirmed)
 
   // A new number is saved before any disk sees it, so that no two attempts can share one.
   claim before bring_up_to_date(_, _, _, label) {
