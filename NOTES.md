@@ -1,13 +1,7 @@
 # Notes
 
 ## Open questions about the spec
-- **Who may upload and read?** The spec names no users, so there's no sign-in. Anyone who can reach the port can read any scan, or add to one that isn't finished. Nobody can change or delete what's confirmed.
-- **May the server keep anything beside the disks?** It keeps a small catalog of what it has confirmed. Without one, two disks that return with old contents would look like the whole truth while the third is stalled.
-- **What if no good copy can be reached?** The spec only covers the case where one survives. The server refuses the scan and changes nothing, for as long as that lasts. It never settles for a shorter copy.
-- **What if the catalog is lost along with every up-to-date label?** Then nothing says what was confirmed. The server won't start if a copy without a label has bytes that the newest label doesn't account for. Otherwise it goes by that label, which may be short, unfinished or from an older generation. So it can even add an unconfirmed piece to a finished scan whose copies have all lost their labels. The alternative is to keep the catalog on several disks too.
-- **What if the catalog goes back while the up-to-date disks are away?** The server goes by what it can see, so it sends a shorter scan, and lets a station add other bytes to it, which then win. With too few disks for a recovery, an unfinished scan may also be read short. Removing the catalog and rebuilding it avoids all of that, if someone notices. The alternative is the same as above.
-- **Should a rebuild count a piece that's on too few disks as confirmed?** It does, since the other disks may have gone back. If that piece's only copy is then lost, the scan is refused, though good copies of all that was really confirmed survive. The alternative is to drop such a piece, and risk shortening the scan.
-- **Should each piece check the bytes before it?** It checks its disks' labels and lengths only. If all three copies are silently damaged, even in different places, pieces still get `OK` until the next `OPEN`, `FINISH` or patrol, which refuses the scan. A checksum for each chunk would let the copies mend one another, but finding the damage sooner means rereading them.
+- **Should every recovery heed a newer label on a damaged copy?** Only the patrol does, and only for a scan that the catalog has forgotten altogether. If all of such a scan's copies are damaged, `OPEN` starts it again from nothing, and overwrites them. If the catalog has an out-of-date record of it, any recovery goes back to that record, and so does the patrol. The alternative is to refuse the scan, but then an unconfirmed piece that's damaged could block an upload.
 
 ## Rules that must always hold
 1. A piece is confirmed only when the required number of different disks hold it.
@@ -20,6 +14,9 @@
 8. The patrol never shortens or overwrites a forgotten scan on the word of an older or damaged copy while a newer label can be read.
 
 ## Other rules
+- Anyone who can reach the port can read any scan, or add to one that isn't finished. Nobody can change or delete what's confirmed.
+- A scan with no good copy is refused, and nothing is changed, for as long as that lasts. The server never settles for a shorter copy.
+- A piece checks its disks' labels and lengths, and doesn't reread the bytes before it. So if all three copies are silently damaged, pieces still get `OK` until the next `OPEN`, `FINISH` or patrol, which refuses the scan.
 - A new scan goes on the lowest-numbered disks that work, so the others are spares. A replacement is the disk that needs the least copying.
 - A disk that has gone back, or has a damaged copy, is repaired in place if it still works. That starts a new generation too. But if a piece finds a copy shorter than its label, a spare is preferred. Generation numbers may skip.
 - A recovery starts over if it loses the copies that it's reading from, up to once for each disk. After that it answers `ERR unsteady_disks`.
@@ -30,14 +27,15 @@
 - The first patrol begins 10 minutes after a start, or after `--patrol-every` if that's sooner.
 - Each round of the patrol ends by taking up the scans that are on a disk that answers, but not in the catalog. Such a scan gets its newest, longest label's version on a full set of disks, and stays finished if it was. That needs fewer than `--copies` disks to be failed or stalled, and a copy with all that the label says. Otherwise the patrol logs the scan's name, leaves its files alone, and tries again next round.
 - For that, the patrol also reads the labels of disks that `--disks` leaves out, and counts those that don't answer, but it doesn't copy from them. And it leaves an unfinished scan alone if a copy without a label would stop a rebuild.
-- A forgotten scan that's finished gets its record before its copies. An unfinished one is only confirmed once it's on a full set, so if that's cut short, `STATUS` shows no bytes and `generation=0` until the next round.
+- A forgotten scan that's finished gets its record before its copies. An unfinished one is only confirmed once it's on a full set, so if that's cut short, `STATUS` shows no bytes and `generation=0` until a later round. The patrol treats any record like that as a forgotten scan's.
 - Once a disk has run out its timeout, requests and the patrol go on without it, and a piece replaces it at once. A restart forgets which disks had stalled.
 - Before a request gets `no_good_copy` or `too_few_disks`, the stalled disks get their full timeout again, and it's tried once more if any has come back. So the request that first meets a stall waits twice before it's refused. The patrol does that once at the end of a round, for all the scans that needed it.
 - A stalled disk is back in use as soon as its `scans` folder can be looked up. So one that only hangs on writes, or on one file, is waited for each time that happens. If a hung folder is swapped for another and never answers, noticing that takes a timeout, or a twentieth of the stall if that's longer.
 - A disk's stall or failure outlasts a restart. It's kept in the file `disks/N/condition`, and removing that heals the disk.
-- A rebuilt catalog takes each scan's newest, longest label as confirmed, though its last piece may not have been. A generation number that no disk remembers may then be given out again.
+- If the catalog goes back while the up-to-date disks are away, the server goes by what it can see. So it sends a shorter scan, and lets a station add other bytes to it, which then win. With too few disks for a recovery, an unfinished scan may also be read short.
+- A rebuilt catalog takes each scan's newest, longest label that's left as confirmed, though that may be short, unfinished or from an older generation. Its last piece may not have been confirmed, and if that piece's only copy is then lost, the scan is refused. A generation number that no disk remembers may then be given out again.
 - A rebuild also reads the folders of disks that `--disks` leaves out, so to rebuild without a disk, move its folder away.
-- When a copy without a label stops a rebuild, the log names its scan. Whoever runs the server has to move that copy away if it's wrong, or else move all of the scan's files away and upload it again.
+- The server won't rebuild the catalog if a copy without a label has bytes that the newest label doesn't account for, and the log names its scan. Whoever runs the server has to move that copy away if it's wrong, or else move all of the scan's files away and upload it again.
 - An empty scan has no bytes to read, so it can be read back even from a disk that has failed.
 - The catalog keeps the number from `--copies`, so a start that changes it needs room to save that.
 - A disk's folder can't be a link to a place outside the data folder, or the disk counts as failed. Two that are linked to the same folder aren't noticed, and count as two copies.
