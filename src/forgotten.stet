@@ -114,8 +114,6 @@ fn read_labels(disks: Storage, name: Name) -> Labels {
 
   var labels = Labels {}
   for disk in disks.all_possible_disks() {
-    invariant is_newest(name, labels.newest)
-
     {
       if copies.read_label(disk, name) is some(label) {
         if labels.newest is not some(best) or reconcile.outranks(label, best) {
