@@ -1,7 +1,8 @@
 # Notes
 
 ## Open questions about the spec
-- **Should every recovery heed a newer label on a damaged copy?** Only the patrol does, and only for a scan that the catalog has forgotten altogether. If all of such a scan's copies are damaged, `OPEN` starts it again from nothing, and overwrites them. If the catalog has an out-of-date record of it, any recovery goes back to that record, and so does the patrol. The alternative is to refuse the scan, but then an unconfirmed piece that's damaged could block an upload.
+- **Should a disk that hangs on writes, or on one file, show as stalled?** It still answers its probe, so it counts as a stall the first time, and after that as a disk that stays as it is. `HEALTH` then says `working`, though it's waited for each time. Otherwise each round that met it would cause another.
+- **Is three timeouts too strict for a hung folder that's swapped for another?** If the old one never answers, noticing the new one takes a twentieth of the stall, which is more than three timeouts after a stall of sixty. Each probe that's given up keeps a thread, so asking more often would use up the machine's threads.
 
 ## Rules that must always hold
 1. A piece is confirmed only when the required number of different disks hold it.
@@ -12,25 +13,34 @@
 6. A finished scan stays as it is.
 7. A request is never refused for want of a good copy or of working disks unless every disk was asked.
 8. The patrol never shortens or overwrites a forgotten scan on the word of an older or damaged copy while a newer label can be read.
+9. A disk is never called `retired` while, by all that the server has seen, a scan still needs it.
+10. Retiring or returning a disk never loses or changes confirmed bytes, even if the server crashes midway.
 
 ## Other rules
 - Anyone who can reach the port can read any scan, or add to one that isn't finished. Nobody can change or delete what's confirmed.
 - A scan with no good copy is refused, and nothing is changed, for as long as that lasts. The server never settles for a shorter copy.
 - A piece checks its disks' labels and lengths, and doesn't reread the bytes before it. So if all three copies are silently damaged, pieces still get `OK` until the next `OPEN`, `FINISH` or patrol, which refuses the scan.
-- A new scan goes on the lowest-numbered disks that work, so the others are spares. A replacement is the disk that needs the least copying.
+- A new scan goes on the lowest-numbered disks that work and are in service, so the others are spares. A replacement is the disk that needs the least copying.
 - A disk that has gone back, or has a damaged copy, is repaired in place if it still works. That starts a new generation too. But if a piece finds a copy shorter than its label, a spare is preferred. Generation numbers may skip.
 - A recovery starts over if it loses the copies that it's reading from, up to once for each disk. After that it answers `ERR unsteady_disks`.
 - Nothing is ever deleted, so a disk that was replaced keeps its old copy.
-- With too few working disks, a scan can be read from one good copy, unless that shows the catalog to be out of date. It can't be opened or added to. While it has no set of disks, `STATUS` ends in `disks=`.
+- With too few working disks in service, a scan can be read from one good copy, unless that shows the catalog to be out of date. It can't be opened or added to. While it has no set of disks, `STATUS` ends in `disks=`.
 - `GET`, like `OPEN` and the patrol, may confirm a piece that was refused but survived.
 - Several connections may have a scan open. The first piece to be confirmed at an offset wins, and the same piece sent on another connection gets `OK` if the scan still ends there and isn't finished.
-- The first patrol begins 10 minutes after a start, or after `--patrol-every` if that's sooner.
-- Each round of the patrol ends by taking up the scans that are on a disk that answers, but not in the catalog. Such a scan gets its newest, longest label's version on a full set of disks, and stays finished if it was. That needs fewer than `--copies` disks to be failed or stalled, and a copy with all that the label says. Otherwise the patrol logs the scan's name, leaves its files alone, and tries again next round.
+- A round of the patrol is due at once when a disk fails, stalls or answers again, at a start with a disk failed, stalled or out of service, and at `REPAIR`, `RETIRE` and `RETURN`. Whatever asks for one during a round gets one more afterward.
+- Otherwise the first round begins 10 minutes after a start, or after `--patrol-every` if that's sooner. The pause starts again after every round, whatever caused it.
+- Each disk is probed every half timeout, and after any error. An error on one file, or a full disk, doesn't make it `failed`. Just after a start, a stalled disk shows as `working` until its first probe runs out.
+- `SHORT` stays as the last complete round left it, even if a request has repaired a scan since. It gives `busy` for a scan whose repair broke down for a reason that has no word of its own.
+- `RETIRE` of a disk that's already out is refused too if a restart's options have left too few in service. The server still starts then, so that `RETURN` can be sent. A disk that `--disks` leaves out stays out of service if it was.
+- A `retired` disk also goes back to `retiring` as soon as a request or a round sees that a scan which it may hold has too few good copies on the disks in service. Then a round is due, unless one is running that can settle it. A disk that fails or stalls has the same effect, unless it has been out of service since before the last round began.
+- A disk that doesn't answer can be retired, if `SHORT` is empty. One that answers, but whose files the round couldn't list, can't.
+- Each round of the patrol ends by taking up the scans that were on a disk when it began, but not in the catalog. For a disk that doesn't answer, it goes by the last list since the start. Such a scan gets its newest, longest label's version on a full set of disks, and stays finished if it was. That needs fewer than `--copies` disks to be failed or stalled, and a copy with all that the label says. Otherwise the patrol logs the scan's name, leaves its files alone, and tries again next round.
 - For that, the patrol also reads the labels of disks that `--disks` leaves out, and counts those that don't answer, but it doesn't copy from them. And it leaves an unfinished scan alone if a copy without a label would stop a rebuild.
+- Only the patrol heeds a newer label on a damaged copy, and only for a scan that the catalog has forgotten altogether. If all of such a scan's copies are damaged, `OPEN` starts it again from nothing, and overwrites them. If the catalog has an out-of-date record of it, any recovery goes back to that record, and so does the patrol.
 - A forgotten scan that's finished gets its record before its copies. An unfinished one is only confirmed once it's on a full set, so if that's cut short, `STATUS` shows no bytes and `generation=0` until a later round. The patrol treats any record like that as a forgotten scan's.
 - Once a disk has run out its timeout, requests and the patrol go on without it, and a piece replaces it at once. A restart forgets which disks had stalled.
 - Before a request gets `no_good_copy` or `too_few_disks`, the stalled disks get their full timeout again, and it's tried once more if any has come back. So the request that first meets a stall waits twice before it's refused. The patrol does that once at the end of a round, for all the scans that needed it.
-- A stalled disk is back in use as soon as its `scans` folder can be looked up. So one that only hangs on writes, or on one file, is waited for each time that happens. If a hung folder is swapped for another and never answers, noticing that takes a timeout, or a twentieth of the stall if that's longer.
+- A stalled disk is back in use as soon as its `scans` folder can be looked up. So one that only hangs on writes, or on one file, is waited for each time that happens.
 - A disk's stall or failure outlasts a restart. It's kept in the file `disks/N/condition`, and removing that heals the disk.
 - If the catalog goes back while the up-to-date disks are away, the server goes by what it can see. So it sends a shorter scan, and lets a station add other bytes to it, which then win. With too few disks for a recovery, an unfinished scan may also be read short.
 - A rebuilt catalog takes each scan's newest, longest label that's left as confirmed, though that may be short, unfinished or from an older generation. Its last piece may not have been confirmed, and if that piece's only copy is then lost, the scan is refused. A generation number that no disk remembers may then be given out again.
