@@ -12,6 +12,7 @@ import ./drills
 import ./patrol
 import ./rebuild
 import ./record { Record }
+import ./rounds { RoundState, Rounds }
 import ./scan { DiskCount }
 import ./stalls { StalledDisks, Stalls }
 import ./storage { Storage }
@@ -94,7 +95,9 @@ fn main() {
   options = read_options()
   folder = options.data.path()
   disks = Storage(folder, options.disk_timeout, options.disks, options.copies)
-  with saved_state.Store = database.open_in("{folder}/catalog"), Stalls = StalledDisks() {
+  with saved_state.Store = database.open_in("{folder}/catalog"),
+      Stalls = StalledDisks(),
+      Rounds = RoundState() {
     catalog.set_required_copies(options.copies)
     rebuild.rebuild_if_needed(disks)
     database.upkeep().run(() => serve(options, disks))

@@ -5,6 +5,7 @@ import ./catalog
 import ./forgotten
 import ./recovery
 import ./refusal { Refusal }
+import ./rounds { Rounds, ShortScan }
 import ./scan { Name }
 import ./stalls { Stalls }
 import ./storage { Storage }
@@ -13,45 +14,66 @@ import ./uploads
 // Stations that were cut off by a crash get the disks to themselves at first.
 const first_pause = 10m
 
-// Runs until it's canceled, with a pause of `interval` between rounds.
+// Runs until it's canceled, with a pause of `interval` between rounds unless one is asked for.
 pub fn run(disks: Storage, interval: Duration) {
   var pause = min(first_pause, interval)
-  while tasks.sleep(pause) is :woke {
+  while rounds.wait_until_due(pause) {
     run_round(disks) catch Refusal(_) { return }  // The server is shutting down.
     pause = interval
   }
 }
 
 fn run_round(disks: Storage) {
+  Rounds.begin()
+  failures = check_all(disks)
+  if tasks.is_canceled() { fail Refusal.busy }
+
+  short = failures.map(failure => ShortScan { name: failure.name, reason: failure.reason })
+  Rounds.finish(short.sorted_by(scan => scan.name[..]))
+}
+
+// A scan that isn't on a full set after its check.
+data Failure { name: Name, reason: Text, is_for_want_of_disks: Bool }
+
+fn check_all(disks: Storage) -> List<Failure> {
   returns = Stalls.return_count()
-  var short_of_disks = List<Name>(), previous: Text = ""
+  var failures = Map<Name, Failure>(), previous: Text = ""
   while catalog.name_after(previous) is some(name) {
-    if check(disks, name) is :short_of_disks { short_of_disks.push(name) }
+    if check(disks, name) is some(failure) { failures[name] = failure }
     previous = name
   }
 
   for name in forgotten.list(disks) {
-    if check(disks, name) is :short_of_disks { short_of_disks.push(name) }
+    if check(disks, name) is some(failure) { failures[name] = failure }
   }
 
-  // These scans share one wait for the stalled disks, since a wait for each could take days.
-  if short_of_disks.is_empty() { return }
-  _ = disks.wait_for_stalled()
-  if Stalls.return_count() == returns { return }
-  for name in short_of_disks { _ = check(disks, name) }
+  give_second_chance(disks, failures.values(), returns)
 }
 
-type Outcome = restored | short_of_disks | failed
+// The scans that were short of disks share one wait for those that have stalled, since a wait for
+// each could take days. `returns` is from before they were checked.
+fn give_second_chance(disks: Storage, take failures: List<Failure>, returns: u64) -> List<Failure> {
+  if not failures.any(failure => failure.is_for_want_of_disks) { return failures }
+  _ = disks.wait_for_stalled()
+  if Stalls.return_count() == returns { return failures }
+  failures.filter_map(failure => {
+    if failure.is_for_want_of_disks { check(disks, failure.name) } else { failure }
+  })
+}
 
-fn check(disks: Storage, name: Name) -> Outcome {
+fn check(disks: Storage, name: Name) -> Failure? {
   if tasks.is_canceled() { fail Refusal.busy }
   tasks.isolated(() => uploads.take_turn(name, () => restore(disks, name))) catch e {
     Log.line("scan {name}: the patrol couldn't restore its copies: {e}")
-    if e is Refusal(reason) and reason.is_for_want_of_disks() { return :short_of_disks }
-    return :failed
+    refusal: Refusal = if e is Refusal(reason) { reason } else { :busy }
+    return Failure {
+      name,
+      reason: if forgotten.is_forgotten(name) { "left_alone" } else { refusal.name },
+      is_for_want_of_disks: refusal.is_for_want_of_disks(),
+    }
   }
 
-  :restored
+  none
 }
 
 fn restore(disks: Storage, name: Name) {

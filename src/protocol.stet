@@ -17,6 +17,8 @@ pub type Request =
   | get(Name)
   | status(Name)
   | drill(DiskId, Drill)
+  | repair
+  | short
 
 pub fn parse(line: [u8]) -> Request? {
   match (try line.utf8()).words().list() {
@@ -31,6 +33,8 @@ pub fn parse(line: [u8]) -> Request? {
     ["STATUS", name] => :status(try Name.of(name))
     ["DISK", id, drill] =>
       :drill(try DiskId.of(try id.parse_digits(10)), try Drill.from_name(drill))
+    ["REPAIR"] => :repair
+    ["SHORT"] => :short
     else => none
   }
 }

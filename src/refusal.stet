@@ -14,6 +14,7 @@ pub type Refusal =
   | busy            // The server is shutting down, or has no room for another client.
   | drills_off      // The server wasn't started with --drills.
   | drill_failed    // The log says why.
+  | unchecked       // The patrol hasn't completed a round since the server started.
 
 // Whether one more disk might have made the difference.
 pub fn Refusal.is_for_want_of_disks(self) -> Bool { self is :no_good_copy | :too_few_disks }

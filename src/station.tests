@@ -1,7 +1,7 @@
 // Helpers for scenes, which run the real main on a simulated network, file system and clock.
 import codec
 import sha256
-import server/scenarios { close, read_file_bytes, write_bytes, write_bytes_until }
+import server/scenarios { close, read_file_bytes, wait, write_bytes, write_bytes_until }
 
 pub const usual_settings: List<Text> = ["--listen", "127.0.0.1:8090", "--data", "data"]
 
@@ -67,4 +67,12 @@ pub fn placement(name: Str = "hip") -> Text {
 
 pub fn drill(disks: [Int], action: Str) {
   for disk in disks { expect ask("DISK {disk} {action}") == "OK" }
+}
+
+// The lines of the reply to SHORT.
+pub fn short_scans() -> List<Text> { ask("SHORT").lines().map(line => "{line}") }
+
+pub fn repair() {
+  expect ask("REPAIR") == "OK"
+  wait(3s)
 }

@@ -8,6 +8,7 @@ import ./protocol { Request }
 import ./reader { Reader }
 import ./record { Record }
 import ./refusal { Refusal }
+import ./rounds { Rounds }
 import ./scan { Contents, Name }
 import ./storage { Storage }
 import ./uploads { Upload }
@@ -103,6 +104,11 @@ fn answer(
       drills.run(disks.disk(id), drill)
       reply(edit connection, "OK")
     }
+    :repair => {
+      Rounds.ask()
+      reply(edit connection, "OK")
+    }
+    :short => send_short_scans(edit connection)
   }
 }
 
@@ -167,6 +173,17 @@ fn status(name: Name) -> Text {
   state = if label.is_finished { "finished" } else { "unfinished" }
   disks = record.disks.map(disk => "{disk}").join(",")
   "{label.contents} {state} generation={label.generation} disks={disks}"
+}
+
+// Every scan may be short, so the list isn't built all at once.
+const lines_per_send = 1000
+
+fn send_short_scans(edit connection: listener.Connection) {
+  short = Rounds.short_scans() else fail Refusal.unchecked
+  reply(edit connection, "OK {short.size}")
+  for batch in short.chunks(lines_per_send) {
+    reply(edit connection, batch.map(scan => "{scan.name} {scan.reason}").join("\n"))
+  }
 }
 
 // The listener calls this whenever a connection ends, unless handle_connection returned normally.
