@@ -1,10 +1,13 @@
 import sim
 import system { FakeDisk }
 import unix { FileControl, FileInfo }
+import ./health { DiskHealth, Health }
 import ./reader { SourcesLost }
 import ./stalls { StalledDisks, Stalls }
 
-with Fs, Disk, FileInfo, FileControl = FakeDisk.new(), Stalls = StalledDisks()
+with Fs, Disk, FileInfo, FileControl = FakeDisk.new(),
+  Stalls = StalledDisks(),
+  Health = DiskHealth()
 
 const scan_file = "data/disks/1/scans/hip.scan"
 const label_file = "data/disks/1/scans/hip.label"

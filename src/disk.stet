@@ -2,6 +2,7 @@
 import cores
 import io
 import tasks
+import ./health { Health }
 import ./refusal { Refusal }
 import ./scan { DiskId }
 import ./stalls { Stalls }
@@ -11,6 +12,7 @@ pub type SimulatedDisk {
   pub readonly folder: Path,
   timeout: Duration,
   is_awaited: Bool = false,
+  is_left_out: Bool = false,
 }
 
 pub fn SimulatedDisk.new(data: Path, id: DiskId, timeout: Duration) -> SimulatedDisk {
@@ -19,6 +21,9 @@ pub fn SimulatedDisk.new(data: Path, id: DiskId, timeout: Duration) -> Simulated
 
 // The same disk, but its calls get their full timeout even if it's known to have stalled.
 pub fn SimulatedDisk.awaited(self) -> SimulatedDisk { SimulatedDisk { ..self, is_awaited: true } }
+
+// The same disk, as one that --disks leaves out. It's only probed once a call has met a fault.
+pub fn SimulatedDisk.left_out(self) -> SimulatedDisk { SimulatedDisk { ..self, is_left_out: true } }
 
 pub fn SimulatedDisk.scans_folder(self) -> Path { "{@folder}/scans" }
 
@@ -72,6 +77,14 @@ pub fn SimulatedDisk.fault(self, take cause: Cause) -> Fault { Fault { disk: @id
 pub fn SimulatedDisk.call<R: Owned>(self, work: concurrent fn() -> R fails io.Error) -> R {
   if @has_stalled() and not @is_awaited { fail @fault(:stalled) }
 
+  @attempt(work) catch Fault(fault) {
+    // An error may be about just one file, so a probe decides whether the disk has failed.
+    if fault.cause is :file_error(_) and Health.condition(@id) is not :failed { _ = @probe() }
+    fail fault
+  }
+}
+
+fn SimulatedDisk.attempt<R: Owned>(self, work: concurrent fn() -> R fails io.Error) -> R {
   tasks.limit_waits(@timeout, () => cores.without_blocking(() => {
     @wait_until_working()
     work()
@@ -79,8 +92,7 @@ pub fn SimulatedDisk.call<R: Owned>(self, work: concurrent fn() -> R fails io.Er
     match e {
       cores.Interrupted(_) if tasks.is_canceled() => fail Refusal.busy
       cores.Interrupted(_) => {
-        Stalls.add(@id)
-        stall_noticed.wake_all()
+        @give_up()
         fail @fault(:stalled)
       }
       io.Error(cause) => fail @fault(:file_error(cause))
@@ -88,34 +100,62 @@ pub fn SimulatedDisk.call<R: Owned>(self, work: concurrent fn() -> R fails io.Er
   }
 }
 
-// ## Disks that have stalled
+// ## Watching a disk
 
 const stall_noticed = tasks.Notify.new()
 
 // Whether it has run out its timeout, and hasn't answered a probe since.
 pub fn SimulatedDisk.has_stalled(self) -> Bool { Stalls.has(@id) }
 
+// If the whole disk has stalled, a probe has been waiting for over half of the call's timeout.
+fn SimulatedDisk.probe_interval(self) -> Duration { @timeout / 2 }
+
+fn SimulatedDisk.give_up(self) {
+  Stalls.add(@id)
+  stall_noticed.wake_all()
+  overdue = Clock.monotonic() - @probe_interval() / 2
+  if Health.blame_for_timeout(@id, overdue) { Health.see(@id, :stalled) }
+}
+
 // Gives the disk its full timeout, and puts it back in use if it answers. An error is an answer
 // too, since a disk that fails at once holds nobody up.
 pub fn SimulatedDisk.probe(self) -> Bool {
-  @awaited().call(() => { _ = io.exists(@scans_folder()) }) catch Fault(fault) {
-    if fault.cause is :stalled { return false }
-  }
+  Health.begin_probe(@id, Clock.monotonic())
+  condition = @look_up_scans()
+  Health.see(@id, condition)
+  if condition is :stalled { return false }
 
   Stalls.remove(@id)
   true
 }
 
-// Keeps a probe waiting whenever the disk has stalled, so that no request has to find out when it's
-// back. Runs until it's canceled.
+fn SimulatedDisk.look_up_scans(self) -> Condition {
+  @attempt(() => { _ = io.exists(@scans_folder()) }) catch Fault(fault) {
+    return if fault.cause is :stalled { :stalled } else { :failed }
+  }
+
+  :working
+}
+
+// Probes the disk now and then, and keeps a probe waiting whenever it has stalled, so that no
+// request has to find out when it's back. Runs until it's canceled.
 pub fn SimulatedDisk.watch(self) {
-  while stall_noticed.wait_until(forever, () => @has_stalled()) {
-    began = Clock.monotonic()
-    while @has_stalled() {
-      // A probe that times out on a hung folder keeps a thread until the folder answers. So in a
-      // long stall each waits for longer, or they'd use up the machine's threads within days.
-      timeout = max(@timeout, (Clock.monotonic() - began) / 20)
-      _ = SimulatedDisk { ..self, timeout }.probe() catch Refusal(_) { return }
+  pause = if @is_left_out { forever } else { @probe_interval() }
+  while not tasks.is_canceled() {
+    if not @is_left_out or @has_stalled() {
+      @probe_until_answered() catch Refusal(_) { return }
     }
+
+    _ = stall_noticed.wait_until(pause, () => @has_stalled())
+  }
+}
+
+fn SimulatedDisk.probe_until_answered(self) {
+  began = Clock.monotonic()
+  loop {
+    // A probe that times out on a hung folder keeps a thread until the folder answers. So in a
+    // long stall each waits for longer, or they'd use up the machine's threads within days.
+    timeout = max(@timeout, (Clock.monotonic() - began) / 20)
+    if (SimulatedDisk { ..self, timeout }).probe() { return }
   }
 }

@@ -9,6 +9,7 @@ import server/saved_state
 import ./catalog { database }
 import ./copies
 import ./drills
+import ./health { DiskHealth, Health }
 import ./patrol
 import ./rebuild
 import ./record { Record }
@@ -97,6 +98,7 @@ fn main() {
   disks = Storage(folder, options.disk_timeout, options.disks, options.copies)
   with saved_state.Store = database.open_in("{folder}/catalog"),
       Stalls = StalledDisks(),
+      Health = DiskHealth(),
       Rounds = RoundState() {
     catalog.set_required_copies(options.copies)
     rebuild.rebuild_if_needed(disks)

@@ -17,6 +17,7 @@ pub type Request =
   | get(Name)
   | status(Name)
   | drill(DiskId, Drill)
+  | health
   | repair
   | short
 
@@ -33,6 +34,7 @@ pub fn parse(line: [u8]) -> Request? {
     ["STATUS", name] => :status(try Name.of(name))
     ["DISK", id, drill] =>
       :drill(try DiskId.of(try id.parse_digits(10)), try Drill.from_name(drill))
+    ["HEALTH"] => :health
     ["REPAIR"] => :repair
     ["SHORT"] => :short
     else => none

@@ -4,7 +4,7 @@ import ./main { with_server }
 import ./old_catalog { read_journal, start_with }
 import ./station {
   ask, disks_with, drill, ok, placement, put, repair, scan_file, send, short_scans, upload,
-  upload_and_finish,
+  upload_and_finish, wait_until_idle,
 }
 
 with scenarios
@@ -73,9 +73,10 @@ test "whatever asks during a round gets just one more, and stations carry on mea
     for _ in 0..3 { expect ask("REPAIR") == "OK" }
 
     expect short_scans() == ["ERR unchecked"]
+    expect ask("HEALTH").starts_with("OK repairing")
     set_disk_fault(:ok)
     upload("abc", "toe")
-    wait(30s)
+    wait_until_idle()
     expect disks_with("abc") == [1, 2, 3]
     expect since.log_lines().count(line => line.contains("scan ankle: the patrol couldn't")) == 2
   })

@@ -12,12 +12,12 @@ with scenarios
 
 const timeout_ms = 1000
 
-fn with_drills(settings: [Text] = [], scene: fn()) {
+pub fn with_drills(settings: [Text] = [], scene: fn()) {
   drill_settings: List<Text> = ["--drills", "--disk-timeout", "{timeout_ms}ms"]
   with_server(drill_settings + settings, scene)
 }
 
-fn ms_taken(work: fn()) -> Int {
+pub fn ms_taken(work: fn()) -> Int {
   since = checkpoint()
   work()
   checkpoint().at - since.at
@@ -30,7 +30,9 @@ fn expect_to_read(text: Str, name: Str) {
   expect reply.bytes() == due
 }
 
-fn names(prefix: Str, count: Size) -> List<Text> { List.filled_by(count, at => "{prefix}-{at}") }
+pub fn names(prefix: Str, count: Size) -> List<Text> {
+  List.filled_by(count, at => "{prefix}-{at}")
+}
 
 test "the patrol doesn't wait for a stalled disk at every scan" {
   with_drills(["--patrol-every", "1s"], () => {
@@ -97,9 +99,9 @@ test "a disk that answers again gets new scans" {
 // ## Any stall
 
 // A disk can be stalled by a drill, or its files can really hang.
-type Stall = by_drill | hung_disk | hung_scans
+pub type Stall = by_drill | hung_disk | hung_scans
 
-fn Stall.begin(self, disk: Int) {
+pub fn Stall.begin(self, disk: Int) {
   write_file("data/disks/{disk}/scans/README", "")  // Only a folder that exists can hang.
   match self {
     :by_drill => drill([disk], "stall")
@@ -108,7 +110,7 @@ fn Stall.begin(self, disk: Int) {
   }
 }
 
-fn Stall.end(self, disk: Int) {
+pub fn Stall.end(self, disk: Int) {
   if self is :by_drill { drill([disk], "heal") } else { set_disk_fault(:ok) }
 }
 

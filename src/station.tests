@@ -1,7 +1,7 @@
 // Helpers for scenes, which run the real main on a simulated network, file system and clock.
 import codec
 import sha256
-import server/scenarios { close, read_file_bytes, wait, write_bytes, write_bytes_until }
+import server/scenarios { becomes_true, close, read_file_bytes, write_bytes, write_bytes_until }
 
 pub const usual_settings: List<Text> = ["--listen", "127.0.0.1:8090", "--data", "data"]
 
@@ -74,5 +74,14 @@ pub fn short_scans() -> List<Text> { ask("SHORT").lines().map(line => "{line}") 
 
 pub fn repair() {
   expect ask("REPAIR") == "OK"
-  wait(3s)
+  wait_until_idle()
+}
+
+pub fn wait_until_idle() {
+  expect becomes_true(1m, () => ask("HEALTH").starts_with("OK idle"))
+}
+
+// What HEALTH says of one disk.
+pub fn state_of(disk: Int) -> Text {
+  ask("HEALTH").words().list()[disk + 1].trim_prefix("{disk}=")
 }

@@ -28,6 +28,7 @@ pub fn Storage.new(
 
 pub fn Storage.disk(self, id: DiskId) -> SimulatedDisk {
   disk = SimulatedDisk(@folder, id, @disk_timeout)
+  if id > @disk_count { return disk.left_out() }
   if @awaited.has(id) { disk.awaited() } else { disk }
 }
 
@@ -41,7 +42,8 @@ pub fn Storage.all_possible_disks(self) -> List<SimulatedDisk> {
   List.filled_by(max_disks, index => @disk(index + 1))
 }
 
-// Puts each stalled disk back in use as soon as it answers. Runs until it's canceled.
+// Keeps each disk's health up to date, and puts a stalled one back in use as soon as it answers.
+// Runs until it's canceled.
 pub fn Storage.watch(self) { _ = tasks.map(@all_possible_disks(), disk => disk.watch()) }
 
 // Gives the disks that have stalled their full timeout, all at once. Returns those that are in use

@@ -1,9 +1,12 @@
 import system { FakeDisk }
 import unix { FileControl, FileInfo }
+import ./health { DiskHealth, Health }
 import ./stalls { StalledDisks }
 import ./record
 
-with Fs, Disk, FileInfo, FileControl = FakeDisk.new(), Stalls = StalledDisks()
+with Fs, Disk, FileInfo, FileControl = FakeDisk.new(),
+  Stalls = StalledDisks(),
+  Health = DiskHealth()
 
 test "a second chance asks a disk that has answered, though others keep giving up on it" {
   answered = Storage("data", 5s, 3, 3).with_second_chance(asked => {

@@ -4,6 +4,7 @@ import server/listener
 import ./catalog
 import ./copies
 import ./drills
+import ./health { Health }
 import ./protocol { Request }
 import ./reader { Reader }
 import ./record { Record }
@@ -104,6 +105,7 @@ fn answer(
       drills.run(disks.disk(id), drill)
       reply(edit connection, "OK")
     }
+    :health => reply(edit connection, "OK {describe_health(disks)}")
     :repair => {
       Rounds.ask()
       reply(edit connection, "OK")
@@ -173,6 +175,12 @@ fn status(name: Name) -> Text {
   state = if label.is_finished { "finished" } else { "unfinished" }
   disks = record.disks.map(disk => "{disk}").join(",")
   "{label.contents} {state} generation={label.generation} disks={disks}"
+}
+
+fn describe_health(disks: Storage) -> Text {
+  activity = if Rounds.is_repairing() { "repairing" } else { "idle" }
+  states = disks.all_disks().map(disk => "{disk.id}={Health.condition(disk.id).name}")
+  "{activity} {states.join(" ")}"
 }
 
 // Every scan may be short, so the list isn't built all at once.

@@ -1,0 +1,40 @@
+// Remembers how each disk last answered its probe. A disk counts as working until it's seen not to.
+import ./disk { Condition }
+import ./scan { DiskId, max_disks }
+
+pub locked port Health = DiskHealth { condition, see, begin_probe, blame_for_timeout }
+
+type Seen {
+  condition: Condition = :working,
+  probed_since: MonotonicTime? = none,  // When the probe that's still waiting began.
+  has_hung: Bool = false,               // Whether a call has timed out while probes got through.
+}
+
+pub type DiskHealth { disks: List<Seen> } where disks.size == max_disks
+
+pub fn DiskHealth.new() -> DiskHealth { DiskHealth { disks: List.filled(max_disks, Seen {}) } }
+
+pub fn DiskHealth.condition(self, id: DiskId) -> Condition { @disks[id - 1].condition }
+
+pub fn DiskHealth.see(edit self, id: DiskId, condition: Condition) {
+  edit seen = @disks[id - 1]
+  seen.condition = condition
+  seen.probed_since = none
+}
+
+pub fn DiskHealth.begin_probe(edit self, id: DiskId, now: MonotonicTime) {
+  edit seen = @disks[id - 1]
+  seen.probed_since = seen.probed_since else now
+}
+
+// Says whether a call that ran out its timeout shows that the whole disk has stalled. It does if a
+// probe has been waiting since `overdue`. Otherwise the disk may only hang on one file, or on
+// writes, and that's only news the first time.
+pub fn DiskHealth.blame_for_timeout(edit self, id: DiskId, overdue: MonotonicTime) -> Bool {
+  edit seen = @disks[id - 1]
+  if seen.condition is :stalled or (seen.probed_since is some(since) and since <= overdue) {
+    return true
+  }
+
+  not replace(edit seen.has_hung, true)
+}
