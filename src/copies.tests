@@ -3,11 +3,13 @@ import system { FakeDisk }
 import unix { FileControl, FileInfo }
 import ./health { DiskHealth, Health }
 import ./reader { SourcesLost }
+import ./rounds { RoundState, Rounds }
 import ./stalls { StalledDisks, Stalls }
 
 with Fs, Disk, FileInfo, FileControl = FakeDisk.new(),
   Stalls = StalledDisks(),
-  Health = DiskHealth()
+  Health = DiskHealth(),
+  Rounds = RoundState()
 
 const scan_file = "data/disks/1/scans/hip.scan"
 const label_file = "data/disks/1/scans/hip.label"

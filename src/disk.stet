@@ -4,6 +4,7 @@ import io
 import tasks
 import ./health { Health }
 import ./refusal { Refusal }
+import ./rounds { Rounds }
 import ./scan { DiskId }
 import ./stalls { Stalls }
 
@@ -110,11 +111,16 @@ pub fn SimulatedDisk.has_stalled(self) -> Bool { Stalls.has(@id) }
 // If the whole disk has stalled, a probe has been waiting for over half of the call's timeout.
 fn SimulatedDisk.probe_interval(self) -> Duration { @timeout / 2 }
 
+// Any change calls for a round, since scans may have lost a copy, or may now have room for one.
+fn SimulatedDisk.see(self, condition: Condition) {
+  if Health.see(@id, condition) and not @is_left_out { Rounds.ask() }
+}
+
 fn SimulatedDisk.give_up(self) {
   Stalls.add(@id)
   stall_noticed.wake_all()
   overdue = Clock.monotonic() - @probe_interval() / 2
-  if Health.blame_for_timeout(@id, overdue) { Health.see(@id, :stalled) }
+  if Health.blame_for_timeout(@id, overdue) { @see(:stalled) }
 }
 
 // Gives the disk its full timeout, and puts it back in use if it answers. An error is an answer
@@ -122,7 +128,7 @@ fn SimulatedDisk.give_up(self) {
 pub fn SimulatedDisk.probe(self) -> Bool {
   Health.begin_probe(@id, Clock.monotonic())
   condition = @look_up_scans()
-  Health.see(@id, condition)
+  @see(condition)
   if condition is :stalled { return false }
 
   Stalls.remove(@id)

@@ -16,10 +16,11 @@ pub fn DiskHealth.new() -> DiskHealth { DiskHealth { disks: List.filled(max_disk
 
 pub fn DiskHealth.condition(self, id: DiskId) -> Condition { @disks[id - 1].condition }
 
-pub fn DiskHealth.see(edit self, id: DiskId, condition: Condition) {
+// Returns whether that's a change.
+pub fn DiskHealth.see(edit self, id: DiskId, condition: Condition) -> Bool {
   edit seen = @disks[id - 1]
-  seen.condition = condition
   seen.probed_since = none
+  replace(edit seen.condition, condition) != condition
 }
 
 pub fn DiskHealth.begin_probe(edit self, id: DiskId, now: MonotonicTime) {

@@ -1,8 +1,12 @@
 // What the server notices of its disks by itself. The timeout is a second in these scenes.
-import server/scenarios { kill, start, wait, write_file }
+import server/scenarios { checkpoint, kill, set_disk_fault, start, wait, write_file }
 import ./main { with_server }
-import ./stalled_disks { Stall, ms_taken, with_drills }
-import ./station { ask, drill, label_file, ok, state_of, wait_until_idle }
+import ./rounds { damage }
+import ./stalled_disks { Stall, ms_taken, names, with_drills }
+import ./station {
+  ask, drill, label_file, ok, placement, repair, scan_file, settle, short_scans, state_of,
+  upload_and_finish,
+}
 
 with scenarios
 
@@ -65,5 +69,120 @@ test "HEALTH, REPAIR and SHORT wait for no disk" {
     for request in ["REPAIR", "HEALTH", "SHORT", "REPAIR"] {
       expect ms_taken(() => { _ = ask(request) }) < 500
     }
+  })
+}
+
+// ## Repairs that start by themselves
+
+test "scans leave a disk that fails or stalls, without anyone asking" {
+  with_drills(() => {
+    expect ask("HEALTH") == "OK idle 1=working 2=working 3=working 4=working 5=working"
+    expect short_scans() == ["ERR unchecked"]
+    for name in names("hip", 40) { upload_and_finish("abc", name) }
+
+    (action, state) = each(("fail", "failed"), ("stall", "stalled"))
+    drill([1], action)
+    wait(10s)
+    expect ask("HEALTH") == "OK idle 1={state} 2=working 3=working 4=working 5=working"
+    expect short_scans() == ["OK 0"]
+    for name in names("hip", 40) { expect placement(name).ends_with("disks=2,3,4") }
+  })
+}
+
+test "a scan that was short of disks is repaired when one answers again" {
+  with_drills(["--disks", "3"], () => {
+    upload_and_finish("abc")
+    drill([3], each("fail", "stall"))
+    drill([3], "wipe")
+    settle()
+    expect short_scans() == ["OK 1", "hip too_few_disks"]
+
+    drill([3], "heal")
+    settle()
+    expect short_scans() == ["OK 0"] and placement() == "generation=2 disks=1,2,3"
+  })
+}
+
+test "a start is only followed by a round at once if a disk is failed or stalled" {
+  with_drills(() => {
+    upload_and_finish("abc")
+    kill()
+    condition = each("working", "failed", "stalled")
+    set_condition(1, condition)
+    start([])
+    settle()
+    if condition == "working" { return expect_no_round_yet() }
+    expect short_scans() == ["OK 0"] and placement() == "generation=2 disks=2,3,4"
+  })
+}
+
+fn expect_no_round_yet() { expect short_scans() == ["ERR unchecked"] }
+
+// Each round logs the scan "lost" once, if it has been damaged and no stalled disk comes back.
+fn rounds_during(scene: fn()) -> Int {
+  since = checkpoint()
+  scene()
+  since.log_lines().count(line => line.contains("scan lost: the patrol couldn't"))
+}
+
+type Trouble = failed | stalled | hung_disk | hung_file | bad_file
+
+fn Trouble.begin(self) {
+  match self {
+    :failed | :stalled => set_condition(4, @name)
+    :hung_disk => Stall.hung_disk.begin(4)
+    :hung_file => {
+      write_file(scan_file(4), "")
+      set_disk_fault(:stalled(scan_file(4)))
+    }
+    :bad_file => write_file("{scan_file(4)}/in-the-way", "")
+  }
+}
+
+test "a disk that stays as it is causes no more rounds, however often it's met" {
+  set_time_limit(120s)
+  with_drills(() => {
+    for name in ["hip", "lost"] { upload_and_finish("abc", name) }
+
+    damage("lost")
+    each(Trouble.all).begin()
+    repair()
+    settle()
+    expect rounds_during(() => {
+      for _ in 0..5 {
+        expect ask("OPEN hip") == ok("abc")
+        wait(5s)
+      }
+    }) == 0
+
+    expect rounds_during(repair) > 0
+    expect rounds_during(() => wait(10s)) == 0
+  })
+}
+
+test "a stall that ends just after a request has run out its timeout is followed by a round" {
+  with_drills(() => {
+    upload_and_finish("abc", "lost")
+    damage("lost")
+    delay = 100ms * each(0..5)
+    for _ in 0..3 {
+      wait(delay)
+      expect rounds_during(() => {
+        set_condition(4, "stalled")
+        expect ask("GET nothing") == "ERR missing"
+        set_condition(4, "working")
+        settle()
+      }) > 0
+    }
+  })
+}
+
+test "a disk that --disks leaves out causes no round" {
+  with_drills(["--disks", "3"], () => {
+    kill()
+    set_condition(4, each("failed", "stalled"))
+    start([])
+    settle()
+    expect_no_round_yet()
   })
 }

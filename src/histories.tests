@@ -5,9 +5,9 @@ import server/scenarios {
   checkpoint, close, kill, power_loss, read_file_bytes, remove_file, set_disk_fault, start,
   start_command, wait, write_file,
 }
-import ./main { with_server }
 import ./model { Disks, Model, Version, all_disks }
 import ./rebuild { lose_catalog }
+import ./slow_patrol { with_slow_patrol }
 import ./station { usual_settings, ask, download, drill, label_file, ok, put, scan_file, send }
 
 with scenarios
@@ -332,5 +332,5 @@ fn play_history(seed: u64) {
 test "in any history, a confirmed piece is on three disks and stays while a good copy does" {
   set_time_limit(120s)
   seed = u64(each(0..200))
-  with_server(options(), () => play_history(seed))
+  with_slow_patrol(options(), () => play_history(seed))
 }

@@ -89,19 +89,22 @@ fn serve(options: Options, disks: Storage) {
   if not has_listened { tasks.quit(1) }
 }
 
-// The exit code is 2 for a bad option, 3 if the data is in use, 4 if the catalog is damaged, and 1
-// for any other failure.
-fn main() {
+fn run() {
   system.private_file_modes()  // so that this machine's other users can't read what it saves
   options = read_options()
   folder = options.data.path()
   disks = Storage(folder, options.disk_timeout, options.disks, options.copies)
   with saved_state.Store = database.open_in("{folder}/catalog"),
       Stalls = StalledDisks(),
-      Health = DiskHealth(),
-      Rounds = RoundState() {
+      Health = DiskHealth() {
     catalog.set_required_copies(options.copies)
     rebuild.rebuild_if_needed(disks)
     database.upkeep().run(() => serve(options, disks))
   }
+}
+
+// The exit code is 2 for a bad option, 3 if the data is in use, 4 if the catalog is damaged, and 1
+// for any other failure.
+fn main() {
+  with Rounds = RoundState() { run() }
 }

@@ -16,6 +16,9 @@ pub fn with_server(settings: [Text] = [], scene: fn()) {
   scenarios.run(main, settings: all_settings.map(setting => setting[..]), scene)
 }
 
+// All of main, apart from its provider of Rounds.
+pub fn run_server() { run() }
+
 test "a scan that was never opened is missing" {
   with_server(() => {
     expect send("station", "STATUS hip") == "ERR missing"

@@ -9,7 +9,7 @@ import ./station {
 
 with scenarios
 
-fn damage(name: Str) {
+pub fn damage(name: Str) {
   for disk in [1, 2, 3] { write_file(scan_file(disk, name), "###") }
 }
 

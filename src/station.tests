@@ -1,7 +1,9 @@
 // Helpers for scenes, which run the real main on a simulated network, file system and clock.
 import codec
 import sha256
-import server/scenarios { becomes_true, close, read_file_bytes, write_bytes, write_bytes_until }
+import server/scenarios {
+  becomes_true, close, read_file_bytes, wait, write_bytes, write_bytes_until,
+}
 
 pub const usual_settings: List<Text> = ["--listen", "127.0.0.1:8090", "--data", "data"]
 
@@ -79,6 +81,12 @@ pub fn repair() {
 
 pub fn wait_until_idle() {
   expect becomes_true(1m, () => ask("HEALTH").starts_with("OK idle"))
+}
+
+// Leaves time for a change to be noticed, with a timeout of a second, and then for its round.
+pub fn settle() {
+  wait(3s)
+  wait_until_idle()
 }
 
 // What HEALTH says of one disk.

@@ -1,12 +1,14 @@
 import system { FakeDisk }
 import unix { FileControl, FileInfo }
 import ./health { DiskHealth, Health }
+import ./rounds { RoundState, Rounds }
 import ./stalls { StalledDisks }
 import ./record
 
 with Fs, Disk, FileInfo, FileControl = FakeDisk.new(),
   Stalls = StalledDisks(),
-  Health = DiskHealth()
+  Health = DiskHealth(),
+  Rounds = RoundState()
 
 test "a second chance asks a disk that has answered, though others keep giving up on it" {
   answered = Storage("data", 5s, 3, 3).with_second_chance(asked => {
