@@ -5,12 +5,13 @@ import server/saved_state
 import server/store
 import ./record { Record }
 import ./refusal { Refusal }
-import ./scan { DiskCount, Label, Name }
+import ./scan { DiskCount, DiskId, Label, Name }
 
 pub type Catalog {
   scans: store.Table<Text, Record> = store.Table(),
   is_complete: Bool = false,  // Whether it has been given the scans that were already on the disks.
   required_copies: DiskCount = 3,  // From --copies, so that the rules can see it.
+  out_of_service: List<DiskId> = [],
 }
 
 pub Catalog is store.Tables
@@ -127,6 +128,39 @@ pub fn add_finished(name: Name, label: Label) {
 pub fn set_required_copies(required: DiskCount) {
   if database.state().required_copies == required { return }
   database.change(rules.no_caller(), (catalog, _) => { catalog.required_copies = required })
+}
+
+// ## Disks that are out of service
+
+// Only sees what has been synced.
+pub fn out_of_service() -> List<DiskId> { database.state().out_of_service }
+
+// Whether enough of the disks from 1 to `disk_count` would be left in service without this one.
+fn Catalog.can_spare(self, id: DiskId, disk_count: DiskCount) -> Bool {
+  ids = List.filled_by(disk_count, index => index + 1)
+  ids.count(other => other != id and not @out_of_service.has(other)) >= @required_copies
+}
+
+pub fn take_out_of_service(id: DiskId, disk_count: DiskCount) {
+  was_spared = database.change(rules.no_caller(), (catalog, _) => {
+    if not catalog.can_spare(id, disk_count) { return false }
+    catalog.out_of_service.push_unique(id)
+    true
+  }) catch e {
+    Log.line("can't save that disk {id} is out of service: {e}")
+    fail Refusal.catalog_failed
+  }
+
+  if not was_spared { fail Refusal.too_few_disks }
+}
+
+pub fn put_in_service(id: DiskId) {
+  database.change(rules.no_caller(), (catalog, _) => {
+    catalog.out_of_service.retain(other => other != id)
+  }) catch e {
+    Log.line("can't save that disk {id} is in service: {e}")
+    fail Refusal.catalog_failed
+  }
 }
 
 // ## Rebuilding

@@ -24,7 +24,7 @@ fn with_patrol(settings: [Text] = [], scene: fn()) {
 fn wait_for_rounds(count: Int) { wait(1s * count + 500ms) }
 
 // Every file of the scan, on every disk.
-fn files_of(name: Str) -> Map<Text, List<u8>> {
+pub fn files_of(name: Str) -> Map<Text, List<u8>> {
   main_host().edit_disk(disk => {
     Map.of_pairs(disk.files.filter_map((path, bytes) => {
       if path.contains("/scans/{name}.") { (path, bytes) } else { none }

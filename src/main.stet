@@ -15,6 +15,7 @@ import ./rebuild
 import ./record { Record }
 import ./rounds { RoundState, Rounds }
 import ./scan { DiskCount }
+import ./service
 import ./stalls { StalledDisks, Stalls }
 import ./storage { Storage }
 import ./talk
@@ -99,6 +100,7 @@ fn run() {
       Health = DiskHealth() {
     catalog.set_required_copies(options.copies)
     rebuild.rebuild_if_needed(disks)
+    service.resume(disks)
     database.upkeep().run(() => serve(options, disks))
   }
 }

@@ -20,6 +20,8 @@ pub type Request =
   | health
   | repair
   | short
+  | retire(DiskId)
+  | put_back(DiskId)
 
 pub fn parse(line: [u8]) -> Request? {
   match (try line.utf8()).words().list() {
@@ -32,14 +34,17 @@ pub fn parse(line: [u8]) -> Request? {
     ["FINISH"] => :finish
     ["GET", name] => :get(try Name.of(name))
     ["STATUS", name] => :status(try Name.of(name))
-    ["DISK", id, drill] =>
-      :drill(try DiskId.of(try id.parse_digits(10)), try Drill.from_name(drill))
+    ["DISK", id, drill] => :drill(try parse_disk(id), try Drill.from_name(drill))
     ["HEALTH"] => :health
     ["REPAIR"] => :repair
     ["SHORT"] => :short
+    ["RETIRE", id] => :retire(try parse_disk(id))
+    ["RETURN", id] => :put_back(try parse_disk(id))
     else => none
   }
 }
+
+fn parse_disk(text: Str) -> DiskId? { DiskId.of(try text.parse_digits(10)) }
 
 fn parse_checksum(text: Str) -> Checksum? {
   digest = try codec.from_hex(text)

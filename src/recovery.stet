@@ -84,12 +84,14 @@ fn survey_and_repair(disks: Storage, name: Name, faults: [Fault], found: Label?)
   survivor = reconcile.choose_survivor(confirmed, findings) else fail Refusal.no_good_copy
   good = inspections.first_where(each => reconcile.is_good(each.finding, confirmed))
     else panic("a version only survives on a good copy")
+  out = catalog.out_of_service()
   is_healthy = survivor == record.confirmed
     and has_full_set(record, findings, disks.required_copies)
-    and not record.disks.any(disk => failing.has(disk))
+    and not record.disks.any(disk => failing.has(disk) or out.has(disk))
   if is_healthy { return good.hash }
 
-  if findings.size < disks.required_copies { fail Refusal.too_few_disks }
+  usable = findings.count(finding => not out.has(finding.disk))
+  if usable < disks.required_copies { fail Refusal.too_few_disks }
 
   sources = findings
     .filter(finding => reconcile.is_source(finding, confirmed, survivor))
@@ -120,7 +122,7 @@ fn has_full_set(record: Record, findings: [Finding], required_copies: Size) -> B
   })
 }
 
-// Puts the survivor on the first candidates that will take it, and confirms it there.
+// Puts the survivor on the first candidates in service that will take it, and confirms it there.
 fn start_generation(disks: Storage, record: Record, plan: Plan, candidates: [Finding]) {
   proved require plan.confirmed.may_follow(record.confirmed)
 
@@ -151,6 +153,10 @@ fn start_generation(disks: Storage, record: Record, plan: Plan, candidates: [Fin
   var receipts = List<Receipt>()
   for finding in candidates {
     if receipts.size == disks.required_copies { break }
+
+    // This is only asked once the record is saved. So if the disk is taken out any later, the round
+    // that follows knows of this scan, and waits for its turn.
+    if catalog.out_of_service().has(finding.disk) { continue }
     receipt = bring_up_to_date(disks.disk(finding.disk), finding, plan, label) catch Fault(fault) {
       Log.line("scan {plan.name}: {fault}")
       continue

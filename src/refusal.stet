@@ -8,9 +8,9 @@ pub type Refusal =
   | finished        // The scan can't be added to.
   | moved           // The scan has grown since this connection last heard of it.
   | no_good_copy    // No disk that answers has all of the confirmed bytes.
-  | too_few_disks   // Fewer than the required number of disks are working.
+  | too_few_disks   // Fewer than the required number of disks are working and in service.
   | unsteady_disks  // Copies kept failing or changing while they were being copied.
-  | catalog_failed  // The scan's record couldn't be saved.
+  | catalog_failed  // A change to the catalog couldn't be saved, or may not have been.
   | busy            // The server is shutting down, or has no room for another client.
   | drills_off      // The server wasn't started with --drills.
   | drill_failed    // The log says why.

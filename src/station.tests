@@ -67,6 +67,11 @@ pub fn placement(name: Str = "hip") -> Text {
   ask("STATUS {name}").words().list().last_items(2).join(" ")
 }
 
+// The disks of the scan's set.
+pub fn members(name: Str = "hip") -> List<Int> {
+  placement(name).cut_text("disks=").1?.split(',').filter_map(disk => disk.to_int()) else []
+}
+
 pub fn drill(disks: [Int], action: Str) {
   for disk in disks { expect ask("DISK {disk} {action}") == "OK" }
 }
@@ -93,3 +98,7 @@ pub fn settle() {
 pub fn state_of(disk: Int) -> Text {
   ask("HEALTH").words().list()[disk + 1].trim_prefix("{disk}=")
 }
+
+pub fn retire(disk: Int) { expect ask("RETIRE {disk}") == "OK" }
+
+pub fn put_back(disk: Int) { expect ask("RETURN {disk}") == "OK" }

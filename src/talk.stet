@@ -10,7 +10,8 @@ import ./reader { Reader }
 import ./record { Record }
 import ./refusal { Refusal }
 import ./rounds { Rounds }
-import ./scan { Contents, Name }
+import ./scan { Contents, DiskId, Name }
+import ./service
 import ./storage { Storage }
 import ./uploads { Upload }
 
@@ -111,6 +112,16 @@ fn answer(
       reply(edit connection, "OK")
     }
     :short => send_short_scans(edit connection)
+    :retire(id) => {
+      if id > disks.disk_count { fail Refusal.missing }
+      service.take_disk_out(disks, id)
+      reply(edit connection, "OK")
+    }
+    :put_back(id) => {
+      if id > disks.disk_count { fail Refusal.missing }
+      service.put_disk_back(id)
+      reply(edit connection, "OK")
+    }
   }
 }
 
@@ -179,8 +190,12 @@ fn status(name: Name) -> Text {
 
 fn describe_health(disks: Storage) -> Text {
   activity = if Rounds.is_repairing() { "repairing" } else { "idle" }
-  states = disks.all_disks().map(disk => "{disk.id}={Health.condition(disk.id).name}")
+  states = disks.all_disks().map(disk => "{disk.id}={disk_state(disk.id)}")
   "{activity} {states.join(" ")}"
+}
+
+fn disk_state(id: DiskId) -> Text {
+  if catalog.out_of_service().has(id) { "retiring" } else { Health.condition(id).name }
 }
 
 // Every scan may be short, so the list isn't built all at once.

@@ -94,8 +94,10 @@ fn Upload.advance(self, disks: Storage, piece: [u8], contents: Contents, is_fini
     if record.confirmed.contents != @contents() { fail Refusal.moved }
     if record.confirmed.is_finished { fail Refusal.finished }
 
-    // If an earlier recovery was cut short, there's no set to write to.
-    if not record.disks.is_empty() {
+    // If an earlier recovery was cut short, there's no set to write to. One with a disk that's out
+    // of service has to be replaced first.
+    out = catalog.out_of_service()
+    if not record.disks.is_empty() and not record.disks.any(disk => out.has(disk)) {
       (receipts, new_faults) = write_to_set(disks, @name, record, piece, label)
       if record.confirm(label, receipts, disks.required_copies) is some(next) {
         return catalog.replace(@name, record, next)
