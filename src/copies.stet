@@ -88,6 +88,10 @@ pub fn list_scans(disk: SimulatedDisk) -> Set<Name> {
   )
 }
 
+pub fn has_any_file(disk: SimulatedDisk, name: Name) -> Bool {
+  disk.call(() => Part.all.any(part => io.exists(path_of(disk, name, part))))
+}
+
 pub fn has_bytes(disk: SimulatedDisk, name: Name) -> Bool {
   not read_chunk(disk, name, 0, 1).is_empty()
 }

@@ -3,12 +3,14 @@ import system { FakeDisk }
 import unix { FileControl, FileInfo }
 import ./health { DiskHealth, Health }
 import ./reader { SourcesLost }
+import ./retirement { Retirement, Verdicts }
 import ./rounds { RoundState, Rounds }
 import ./stalls { StalledDisks, Stalls }
 
 with Fs, Disk, FileInfo, FileControl = FakeDisk.new(),
   Stalls = StalledDisks(),
   Health = DiskHealth(),
+  Retirement = Verdicts(),
   Rounds = RoundState()
 
 const scan_file = "data/disks/1/scans/hip.scan"

@@ -4,6 +4,7 @@ import io
 import tasks
 import ./health { Health }
 import ./refusal { Refusal }
+import ./retirement { Retirement }
 import ./rounds { Rounds }
 import ./scan { DiskId }
 import ./stalls { Stalls }
@@ -113,7 +114,9 @@ fn SimulatedDisk.probe_interval(self) -> Duration { @timeout / 2 }
 
 // Any change calls for a round, since scans may have lost a copy, or may now have room for one.
 fn SimulatedDisk.see(self, condition: Condition) {
-  if Health.see(@id, condition) and not @is_left_out { Rounds.ask() }
+  if not Health.see(@id, condition) or @is_left_out { return }
+  if condition is not :working { Retirement.note_fault(@id) }
+  Rounds.ask()
 }
 
 fn SimulatedDisk.give_up(self) {

@@ -13,6 +13,7 @@ import ./health { DiskHealth, Health }
 import ./patrol
 import ./rebuild
 import ./record { Record }
+import ./retirement { Retirement, Verdicts }
 import ./rounds { RoundState, Rounds }
 import ./scan { DiskCount }
 import ./service
@@ -97,7 +98,8 @@ fn run() {
   disks = Storage(folder, options.disk_timeout, options.disks, options.copies)
   with saved_state.Store = database.open_in("{folder}/catalog"),
       Stalls = StalledDisks(),
-      Health = DiskHealth() {
+      Health = DiskHealth(),
+      Retirement = Verdicts() {
     catalog.set_required_copies(options.copies)
     rebuild.rebuild_if_needed(disks)
     service.resume(disks)

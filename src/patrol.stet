@@ -2,9 +2,12 @@
 // lost one by one without anyone noticing.
 import tasks
 import ./catalog
+import ./copies
+import ./disk { Fault, SimulatedDisk }
 import ./forgotten
 import ./recovery
 import ./refusal { Refusal }
+import ./retirement { Retirement }
 import ./rounds { Rounds, ShortScan }
 import ./scan { Name }
 import ./stalls { Stalls }
@@ -25,11 +28,20 @@ pub fn run(disks: Storage, interval: Duration) {
 
 fn run_round(disks: Storage) {
   Rounds.begin()
+  out = catalog.out_of_service().filter(id => id <= disks.disk_count)
+  Retirement.begin_round(out)
+
   failures = check_all(disks)
+  needed = out.filter(id => failures.any(failure => may_have_a_file(disks.disk(id), failure.name)))
   if tasks.is_canceled() { fail Refusal.busy }
 
+  Retirement.finish_round(needed)
   short = failures.map(failure => ShortScan { name: failure.name, reason: failure.reason })
   Rounds.finish(short.sorted_by(scan => scan.name[..]))
+}
+
+fn may_have_a_file(disk: SimulatedDisk, name: Name) -> Bool {
+  copies.has_any_file(disk, name) catch Fault(_) { true }
 }
 
 // A scan that isn't on a full set after its check.

@@ -1,6 +1,7 @@
 import system { FakeDisk }
 import unix { FileControl, FileInfo }
 import ./health { DiskHealth, Health }
+import ./retirement { Retirement, Verdicts }
 import ./rounds { RoundState, Rounds }
 import ./stalls { StalledDisks }
 import ./record
@@ -8,6 +9,7 @@ import ./record
 with Fs, Disk, FileInfo, FileControl = FakeDisk.new(),
   Stalls = StalledDisks(),
   Health = DiskHealth(),
+  Retirement = Verdicts(),
   Rounds = RoundState()
 
 test "a second chance asks a disk that has answered, though others keep giving up on it" {

@@ -9,6 +9,7 @@ import ./protocol { Request }
 import ./reader { Reader }
 import ./record { Record }
 import ./refusal { Refusal }
+import ./retirement { Retirement }
 import ./rounds { Rounds }
 import ./scan { Contents, DiskId, Name }
 import ./service
@@ -195,7 +196,8 @@ fn describe_health(disks: Storage) -> Text {
 }
 
 fn disk_state(id: DiskId) -> Text {
-  if catalog.out_of_service().has(id) { "retiring" } else { Health.condition(id).name }
+  if not catalog.out_of_service().has(id) { return Health.condition(id).name }
+  if Retirement.is_retired(id) { "retired" } else { "retiring" }
 }
 
 // Every scan may be short, so the list isn't built all at once.

@@ -1,0 +1,213 @@
+// When a disk that's out of service is called safe to pull.
+import server/scenarios {
+  becomes_true, consistently, kill, set_disk_fault, start, wait, write_file,
+}
+import ./forgotten { files_of }
+import ./old_catalog { read_journal, start_with }
+import ./stalled_disks { with_drills }
+import ./station {
+  ask, disks_with, download, drill, members, ok, placement, put, put_back, repair, retire,
+  scan_file, send, settle, short_scans, state_of, upload, upload_and_finish,
+}
+
+with scenarios
+
+fn retire_and_wait(disk: Int) {
+  retire(disk)
+  expect becomes_true(1m, () => state_of(disk) == "retired")
+}
+
+test "a scan outlives a swap of each of its disks" {
+  with_drills(() => {
+    upload_and_finish("abc")
+    for (disk, others) in [(1, [2, 3, 4]), (2, [1, 3, 4]), (3, [1, 2, 4])] {
+      retire_and_wait(disk)
+      drill([disk], "wipe")
+      put_back(disk)
+      settle()
+      expect members() == others
+    }
+
+    expect placement() == "generation=4 disks=1,2,4"
+    drill([4], "wipe")
+    repair()
+    expect placement() == "generation=5 disks=1,2,4"
+    expect disks_with("abc") == [1, 2, 4] and download() == "abc"
+  })
+}
+
+test "an upload goes on without a disk that's retired, and the disk stays out after a crash" {
+  with_drills(() => {
+    upload("abc")
+    retire(2)
+    expect put("station", "abc", "de") == ok("abcde")
+    expect ask("STATUS hip") == "{ok("abcde")} unfinished generation=2 disks=1,3,4"
+    expect disks_with("abc") == [2]
+
+    kill()
+    start([])
+    expect ask("OPEN knee") == ok("")
+    expect members("knee") == [1, 3, 4]
+    settle()
+    expect state_of(2) == "retired"
+
+    put_back(2)
+    settle()
+    expect state_of(2) == "working" and download() == "abcde"
+  })
+}
+
+test "a disk that's out of service supplies the only good copy" {
+  with_drills(() => {
+    upload_and_finish("abc")
+    drill([2, 3], "wipe")
+    retire(1)
+    settle()
+    expect state_of(1) == "retired" and members() == [2, 3, 4]
+    drill([1], "wipe")
+    expect state_of(1) == "retired" and download() == "abc"
+    expect state_of(1) == "retired"
+  })
+}
+
+test "a disk is only retired while there are enough others for its scans" {
+  with_drills(() => {
+    upload_and_finish("abc", "a")
+    drill([4, 5], "fail")
+    retire(1)
+    settle()
+    expect ask("HEALTH") == "OK idle 1=retiring 2=working 3=working 4=failed 5=failed"
+    expect short_scans() == ["OK 1", "a too_few_disks"]
+    expect download("a") == "abc"
+
+    drill([5], "heal")
+    settle()
+    expect state_of(1) == "retired" and members("a") == [2, 3, 5]
+    expect short_scans() == ["OK 0"]
+
+    drill([2], "fail")
+    settle()
+    expect state_of(1) == "retiring"
+  })
+}
+
+test "a scan that's short only holds up the disks that may have a file of it" {
+  with_drills(() => {
+    upload_and_finish("abc", "a")
+    upload_and_finish("defg", "b")
+    for disk in [1, 2, 3] { write_file(scan_file(disk, "b"), "dXfg") }
+
+    files = files_of("b")
+    for disk in [1, 5] { retire(disk) }
+
+    settle()
+    expect ask("HEALTH") == "OK idle 1=retiring 2=working 3=working 4=working 5=retired"
+    expect short_scans() == ["OK 1", "b no_good_copy"]
+    expect members("a") == [2, 3, 4] and files_of("b") == files
+
+    match each("fail", "stall", "scan", "label", "new") {
+      "fail" => drill([5], "fail")
+      "stall" => drill([5], "stall")
+      part => write_file("data/disks/5/scans/b.{part}", "")
+    }
+
+    repair()
+    expect state_of(5) == "retiring"
+  })
+}
+
+test "a forgotten scan is moved before its disk is retired" {
+  with_drills(() => {
+    journal = read_journal()
+    upload_and_finish("defg", "b")
+    kill()
+    start_with(journal)
+    drill([2, 3], "wipe")
+    retire_and_wait(1)
+    expect ask("STATUS b") == "{ok("defg")} finished generation=2 disks=2,3,4"
+    drill([1], "wipe")
+    expect download("b") == "defg"
+  })
+}
+
+test "a disk that doesn't answer can be retired" {
+  with_drills(() => {
+    upload("abc")
+    drill([1], each("fail", "stall"))
+    retire(1)
+    settle()
+    expect state_of(1) == "retired" and members() == [2, 3, 4]
+  })
+}
+
+// Leaves disk 1 retired, and two scans on disks 2 to 4. From then on a repair takes seconds.
+fn retire_with_slow_repairs() {
+  retire_and_wait(1)
+  for name in ["hip", "knee"] { upload_and_finish("abc", name) }
+
+  set_disk_fault(:slow(300ms))
+}
+
+// Returns when the round has passed "hip", and is repairing "knee".
+fn begin_slow_round() {
+  write_file(scan_file(2, "knee"), "")
+  expect ask("REPAIR") == "OK"
+  wait(200ms)
+}
+
+// Only a round that begins from now on can mend the copy that this damages.
+fn expect_another_round_first(cause: fn()) {
+  write_file(scan_file(2), "")
+  cause()
+  expect state_of(1) == "retiring"
+  expect becomes_true(1m, () => state_of(1) == "retired")
+  expect placement() == "generation=2 disks=2,3,4"
+}
+
+test "after a restart, a disk isn't retired until another round is over" {
+  with_drills(() => {
+    retire_with_slow_repairs()
+    kill()
+    expect_another_round_first(() => start([]))
+  })
+}
+
+test "a round that began before a disk was last taken out doesn't retire it" {
+  with_drills(() => {
+    retire_with_slow_repairs()
+    begin_slow_round()
+    expect_another_round_first(() => {
+      put_back(1)
+      retire(1)
+    })
+  })
+}
+
+test "when even a spare fails or stalls, a disk isn't retired until a round begun after that" {
+  with_drills(() => {
+    retire_with_slow_repairs()
+    if each(true, false) { begin_slow_round() }
+    condition = each("failed", "stalled")
+    expect_another_round_first(() => {
+      write_file("data/disks/5/condition", condition)
+      expect becomes_true(3s, () => state_of(5) == condition)
+    })
+  })
+}
+
+test "a disk stays retired through what can't have cost a scan a copy" {
+  with_drills(() => {
+    upload_and_finish("abc")
+    retire_and_wait(1)
+    match each(0..6) {
+      0 => { expect ask("REPAIR") == "OK" }
+      1 => retire(1)
+      2 => retire(2)
+      3 => put_back(5)
+      4 => drill([1], "fail")
+      else => drill([1], "stall")
+    }
+
+    expect consistently(10s, () => state_of(1) == "retired")
+  })
+}
