@@ -21,7 +21,7 @@ const first_pause = 10m
 pub fn run(disks: Storage, interval: Duration) {
   var pause = min(first_pause, interval)
   while rounds.wait_until_due(pause) {
-    run_round(disks) catch Refusal(_) { return }  // The server is shutting down.
+    run_round(disks.for_patrol()) catch Refusal(_) { return }  // The server is shutting down.
     pause = interval
   }
 }
@@ -35,7 +35,7 @@ fn run_round(disks: Storage) {
   needed = out.filter(id => failures.any(failure => may_have_a_file(disks.disk(id), failure.name)))
   if tasks.is_canceled() { fail Refusal.busy }
 
-  Retirement.finish_round(needed)
+  if Retirement.finish_round(needed) { Rounds.ask() }
   short = failures.map(failure => ShortScan { name: failure.name, reason: failure.reason })
   Rounds.finish(short.sorted_by(scan => scan.name[..]))
 }

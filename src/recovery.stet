@@ -9,6 +9,7 @@ import ./reconcile
 import ./record { Record }
 import ./refusal { Refusal }
 import ./scan { DiskId, Label, Name }
+import ./service
 import ./storage { Storage }
 
 // What a survey decided, and where the other disks can get it from.
@@ -80,6 +81,7 @@ fn survey_and_repair(disks: Storage, name: Name, faults: [Fault], found: Label?)
   asked = disks.all_disks().filter(disk => not stalled.has(disk.id))
   inspections = storage.survey(asked, name, confirmed)
   findings = inspections.map(inspection => inspection.finding)
+  service.heed_survey(disks, confirmed, record.disks, findings)
 
   survivor = reconcile.choose_survivor(confirmed, findings) else fail Refusal.no_good_copy
   good = inspections.first_where(each => reconcile.is_good(each.finding, confirmed))

@@ -1,12 +1,20 @@
 // Decides which of the disks that are out of service are safe to pull. A restart forgets it all.
-import ./scan { DiskId }
+import ./scan { DiskCount, DiskId }
 
 pub locked port Retirement = Verdicts {
   is_retired,
   begin_round,
   finish_round,
   note_fault,
+  note_copies,
   note_in_service,
+}
+
+// What has just been seen of one scan.
+pub data Sighting {
+  good: List<DiskId>,     // These have all of it.
+  holders: List<DiskId>,  // These have some of it, or didn't say.
+  required: DiskCount,
 }
 
 // What one round of the patrol can say.
@@ -22,6 +30,14 @@ fn Verdict.note_fault(edit self, id: DiskId) {
   if not @out.has(id) { @needed.add_all(@out) }
 }
 
+// Returns whether that takes back a disk that was clear.
+fn Verdict.note_copies(edit self, sighting: Sighting) -> Bool {
+  if sighting.good.count(id => not @out.has(id)) >= sighting.required { return false }
+  was_clear = sighting.holders.any(id => @clears(id))
+  @needed.extend(sighting.holders)
+  was_clear
+}
+
 // `running` has no disks between rounds.
 pub type Verdicts { last: Verdict, running: Verdict }
 
@@ -31,16 +47,29 @@ pub fn Verdicts.is_retired(self, id: DiskId) -> Bool { @last.clears(id) }
 
 pub fn Verdicts.begin_round(edit self, out: [DiskId]) { @running = Verdict { out: Set.of(out) } }
 
-// `needed` are the disks that may have a file of a scan which the round left short.
-pub fn Verdicts.finish_round(edit self, needed: [DiskId]) {
+// `needed` are the disks that may have a file of a scan which the round left short. Returns
+// whether a disk is only held up by what happened meanwhile, so that another round may clear it.
+pub fn Verdicts.finish_round(edit self, needed: [DiskId]) -> Bool {
+  is_unsettled = @running.out.any(id => @running.needed.has(id) and not needed.has(id))
   @running.needed.extend(needed)
   @last = replace(edit @running, Verdict {})
+  is_unsettled
 }
 
 // The disk has been seen to fail or stall.
 pub fn Verdicts.note_fault(edit self, id: DiskId) {
   @last.note_fault(id)
   @running.note_fault(id)
+}
+
+// Returns whether that calls for another round. What the running round sees for itself doesn't, as
+// it goes on to repair the scan, or else to report it.
+pub fn Verdicts.note_copies(edit self, sighting: Sighting, is_by_patrol: Bool) -> Bool {
+  was_retired = @last.note_copies(sighting)
+  if is_by_patrol { return false }
+
+  _ = @running.note_copies(sighting)
+  was_retired
 }
 
 pub fn Verdicts.note_in_service(edit self, id: DiskId) {

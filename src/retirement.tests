@@ -1,9 +1,11 @@
 // When a disk that's out of service is called safe to pull.
+import tasks
 import server/scenarios {
   becomes_true, consistently, kill, set_disk_fault, start, wait, write_file,
 }
 import ./forgotten { files_of }
 import ./old_catalog { read_journal, start_with }
+import ./slow_patrol { with_slow_patrol }
 import ./stalled_disks { with_drills }
 import ./station {
   ask, disks_with, download, drill, members, ok, placement, put, put_back, repair, retire,
@@ -209,5 +211,92 @@ test "a disk stays retired through what can't have cost a scan a copy" {
     }
 
     expect consistently(10s, () => state_of(1) == "retired")
+  })
+}
+
+// ## What's seen between rounds
+
+test "a disk isn't retired once any request has seen that a scan needs it" {
+  with_slow_patrol(["--drills", "--patrol-every", "20s"], () => {
+    upload("abc")
+    retire_and_wait(1)
+    drill([2, 3, 4].first_items(each(1, 3)), "wipe")
+    expect state_of(1) == "retired"
+
+    // No other disk can take a copy, though none has failed.
+    for disk in [2, 3, 4, 5] { write_file("data/disks/{disk}/scans/hip.new/in-the-way", "") }
+
+    match each(0..4) {
+      0 => { expect download() == "abc" }
+      1 => { expect ask("OPEN hip") == "ERR too_few_disks" }
+      2 => { expect put("station", "abc", "d") == "ERR too_few_disks" }
+      else => { expect send("station", "FINISH") == "ERR too_few_disks" }
+    }
+
+    expect consistently(30s, () => state_of(1) == "retiring")
+  })
+}
+
+test "a download that needs a retired disk is followed by a round, which frees the disk again" {
+  with_drills(() => {
+    upload_and_finish("abc")
+    retire_and_wait(1)
+    drill([2, 3, 4], "wipe")
+    expect download() == "abc"
+    settle()
+    expect state_of(1) == "retired" and disks_with("abc") == [1, 2, 3, 4]
+  })
+}
+
+test "a round doesn't retire a disk if a scan that it has passed is seen to need it" {
+  with_drills(() => {
+    for name in ["hip", "knee"] { upload_and_finish("abc", name) }
+
+    set_disk_fault(:slow(300ms))
+    retire(1)
+    expect becomes_true(1m, () => members() == [2, 3, 4])
+    write_file(scan_file(2), "")
+    expect download() == "abc"
+    expect becomes_true(1m, () => state_of(1) == "retired")
+    expect disks_with("abc") == [1, 2, 3, 4]
+  })
+}
+
+test "a disk isn't retired while a later round is copying from it" {
+  with_drills(() => {
+    upload_and_finish("abc")
+    retire_and_wait(1)
+    drill([2, 3, 4], "wipe")
+    set_disk_fault(:slow(300ms))
+    expect ask("REPAIR") == "OK"
+    expect consistently(2s, () => state_of(1) == "retiring")
+    settle()
+    expect state_of(1) == "retired"
+  })
+}
+
+test "a scan that needs no retired disk doesn't take one back" {
+  with_drills(() => {
+    retire_and_wait(1)
+    upload_and_finish("abc")
+    drill([2, 3].first_items(each(1, 2)), "wipe")
+    expect download() == "abc"
+    expect ask("HEALTH").starts_with("OK idle 1=retired")
+    expect disks_with("abc").size < 3
+  })
+}
+
+test "a station, a reader and an operator can all be at a scan whose disk is being retired" {
+  with_drills(() => {
+    upload("abc")
+    (_, reply, read_back) = simulate(
+      only: [],
+      () => tasks.all(() => retire(2), () => put("station", "abc", "d"), () => download()),
+    )
+    expect reply == ok("abcd") and read_back is "abc" | "abcd"
+    settle()
+    expect state_of(2) == "retired" and members() == [1, 3, 4]
+    drill([2], "wipe")
+    expect disks_with("abcd") == [1, 3, 4]
   })
 }

@@ -13,6 +13,7 @@ pub type Storage {
   pub readonly required_copies: DiskCount,
   // These disks are waited for even if they're known to have stalled.
   awaited: List<DiskId> = [],
+  pub readonly is_for_patrol: Bool = false,
 }
 
 pub fn Storage.new(
@@ -25,6 +26,8 @@ pub fn Storage.new(
 
   Storage { folder, disk_timeout, disk_count, required_copies }
 }
+
+pub fn Storage.for_patrol(self) -> Storage { Storage { ..self, is_for_patrol: true } }
 
 pub fn Storage.disk(self, id: DiskId) -> SimulatedDisk {
   disk = SimulatedDisk(@folder, id, @disk_timeout)

@@ -11,6 +11,7 @@ import ./record { Record }
 import ./recovery
 import ./refusal { Refusal }
 import ./scan { Checksum, Contents, Label, Name }
+import ./service
 import ./storage { Storage }
 
 // A connection's place in a scan. `hash` holds the bytes that were last confirmed to it.
@@ -184,8 +185,11 @@ fn find_reader(disks: Storage, name: Name) -> Reader {
 // Returns the scan's record, and how each disk's copy compares with that.
 fn look_up(disks: Storage, name: Name) -> (Record?, List<Finding>) {
   record = catalog.find(name)
-  inspections = storage.survey(disks.all_disks(), name, (record else Record.new()).confirmed)
-  (record, inspections.map(inspection => inspection.finding))
+  known = record else Record.new()
+  inspections = storage.survey(disks.all_disks(), name, known.confirmed)
+  findings = inspections.map(inspection => inspection.finding)
+  service.heed_survey(disks, known.confirmed, known.disks, findings)
+  (record, findings)
 }
 
 // Recovers a scan that has the label `found` on some disk, unless its record has got that far.
