@@ -24,19 +24,39 @@ pub LeftAlone is Shown {
   }
 }
 
-// The scans that have a file on a disk that answers, but no record.
-pub fn list(disks: Storage) -> Set<Name> {
-  var names = Set<Name>()
-  for listed in tasks.map(disks.all_disks(), disk => try_to_list(disk)) { names.add_all(listed) }
-
-  names.retain(name => catalog.find(name) is none)
-  names
+// The scans that have a file on a disk, but no record. A disk that stops answering keeps its list,
+// since it may have the only copy of one.
+pub type Search {
+  by_disk: Map<DiskId, Set<Name>> = Map(),
+  pub readonly unlisted: List<DiskId> = [],  // These didn't answer the last time.
 }
 
-fn try_to_list(disk: SimulatedDisk) -> Set<Name> {
+pub fn Search.new() -> Search { Search {} }
+
+pub fn Search.update(edit self, disks: Storage) {
+  @unlisted.clear()
+  for (id, listed) in take tasks.map(disks.all_disks(), disk => (disk.id, try_to_list(disk))) {
+    if take listed is some(names) { @by_disk[id] = names } else { @unlisted.push(id) }
+  }
+
+  for _, edit names in @by_disk { names.retain(name => catalog.find(name) is none) }
+}
+
+pub fn Search.names(self) -> Set<Name> {
+  var all = Set<Name>()
+  for _, names in @by_disk { all.add_all(names) }
+
+  all
+}
+
+pub fn Search.holders(self) -> List<DiskId> {
+  @by_disk.filter_map((id, names) => if names.is_empty() { none } else { id })
+}
+
+fn try_to_list(disk: SimulatedDisk) -> Set<Name>? {
   copies.list_scans(disk) catch Fault(fault) {
     Log.line("the patrol couldn't look for forgotten scans: {fault}")
-    Set()
+    return none
   }
 }
 

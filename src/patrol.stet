@@ -5,11 +5,13 @@ import ./catalog
 import ./copies
 import ./disk { Fault, SimulatedDisk }
 import ./forgotten
+import ./health { Health }
 import ./recovery
 import ./refusal { Refusal }
 import ./retirement { Retirement }
 import ./rounds { Rounds, ShortScan }
 import ./scan { Name }
+import ./service
 import ./stalls { Stalls }
 import ./storage { Storage }
 import ./uploads
@@ -19,20 +21,30 @@ const first_pause = 10m
 
 // Runs until it's canceled, with a pause of `interval` between rounds unless one is asked for.
 pub fn run(disks: Storage, interval: Duration) {
-  var pause = min(first_pause, interval)
+  var pause = min(first_pause, interval), search = forgotten.Search()
   while rounds.wait_until_due(pause) {
-    run_round(disks.for_patrol()) catch Refusal(_) { return }  // The server is shutting down.
+    // The server is shutting down.
+    run_round(disks.for_patrol(), edit search) catch Refusal(_) { return }
     pause = interval
   }
 }
 
-fn run_round(disks: Storage) {
+fn run_round(disks: Storage, edit search: forgotten.Search) {
   Rounds.begin()
   out = catalog.out_of_service().filter(id => id <= disks.disk_count)
   Retirement.begin_round(out)
 
-  failures = check_all(disks)
-  needed = out.filter(id => failures.any(failure => may_have_a_file(disks.disk(id), failure.name)))
+  // This comes first, or a station could give a scan its record between the catalog's turn and
+  // this.
+  search.update(disks)
+  service.heed_copies(disks, good: [], holders: search.holders())
+
+  failures = check_all(disks, search.names())
+  needed = out.filter(id => {
+    may_hide_scans = search.unlisted.has(id) and Health.condition(id) is :working
+    may_hide_scans or failures.any(failure => may_have_a_file(disks.disk(id), failure.name))
+  })
+
   if tasks.is_canceled() { fail Refusal.busy }
 
   if Retirement.finish_round(needed) { Rounds.ask() }
@@ -47,7 +59,7 @@ fn may_have_a_file(disk: SimulatedDisk, name: Name) -> Bool {
 // A scan that isn't on a full set after its check.
 data Failure { name: Name, reason: Text, is_for_want_of_disks: Bool }
 
-fn check_all(disks: Storage) -> List<Failure> {
+fn check_all(disks: Storage, unrecorded: Set<Name>) -> List<Failure> {
   returns = Stalls.return_count()
   var failures = Map<Name, Failure>(), previous: Text = ""
   while catalog.name_after(previous) is some(name) {
@@ -55,7 +67,7 @@ fn check_all(disks: Storage) -> List<Failure> {
     previous = name
   }
 
-  for name in forgotten.list(disks) {
+  for name in unrecorded {
     if check(disks, name) is some(failure) { failures[name] = failure }
   }
 

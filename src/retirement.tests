@@ -1,15 +1,16 @@
 // When a disk that's out of service is called safe to pull.
 import tasks
 import server/scenarios {
-  becomes_true, consistently, kill, set_disk_fault, start, wait, write_file,
+  becomes_true, consistently, kill, remove_file, set_disk_fault, start, wait, write_file,
 }
 import ./forgotten { files_of }
 import ./old_catalog { read_journal, start_with }
 import ./slow_patrol { with_slow_patrol }
 import ./stalled_disks { with_drills }
 import ./station {
-  ask, disks_with, download, drill, members, ok, placement, put, put_back, repair, retire,
-  scan_file, send, settle, short_scans, state_of, upload, upload_and_finish,
+  ask, disks_with, download, drill, label_file, members, ok, placement, put, put_back, repair,
+  retire, scan_file, send, settle, short_scans, state_of, upload, upload_and_finish,
+  wait_until_idle,
 }
 
 with scenarios
@@ -298,5 +299,79 @@ test "a station, a reader and an operator can all be at a scan whose disk is bei
     expect state_of(2) == "retired" and members() == [1, 3, 4]
     drill([2], "wipe")
     expect disks_with("abcd") == [1, 3, 4]
+  })
+}
+
+// ## Forgotten scans
+
+// Restarts with a catalog that has forgotten "b", which is only on disk 1.
+fn forget_b_on_disk_1(text: Str) {
+  for name in ["a", "c"] { upload_and_finish("abc", name) }
+
+  journal = read_journal()
+  upload_and_finish("defg", "b")
+  kill()
+  for disk in [2, 3] {
+    for file in [scan_file(disk, "b"), label_file(disk, "b")] { remove_file(file) }
+  }
+
+  write_file(scan_file(1, "b"), text)
+  start_with(journal)
+}
+
+test "a forgotten scan that was seen on a disk still holds it up once it has stopped answering" {
+  with_drills(() => {
+    forget_b_on_disk_1("dXfg")
+    repair()
+    drill([1], each("fail", "stall"))
+    retire(1)
+    settle()
+    expect state_of(1) == "retiring" and short_scans() == ["OK 1", "b left_alone"]
+
+    drill([1], "wipe")
+    drill([1], "heal")
+    settle()
+    expect state_of(1) == "retired" and short_scans() == ["OK 0"]
+  })
+}
+
+test "a retired disk that comes back with a forgotten scan is retiring until that has moved" {
+  with_drills(() => {
+    forget_b_on_disk_1("defg")
+    drill([1], "fail")
+    retire_and_wait(1)
+    wait_until_idle()
+
+    // The round has this to repair before it gets to the forgotten scan.
+    write_file(scan_file(2, "a"), "")
+    set_disk_fault(:slow(300ms))
+    write_file("data/disks/1/condition", "working")
+    wait(1s)
+    expect state_of(1) == "retiring"
+    expect becomes_true(1m, () => state_of(1) == "retired")
+    expect members("b") == [2, 3, 4]
+  })
+}
+
+test "a round doesn't overlook a forgotten scan that a station comes upon meanwhile" {
+  with_drills(() => {
+    forget_b_on_disk_1("defg")
+    for disk in [2, 3, 4, 5] { write_file("data/disks/{disk}/scans/b.new/in-the-way", "") }
+
+    set_disk_fault(:slow(300ms))
+    retire(1)
+    expect becomes_true(1m, () => members("c").is_empty())
+    expect ask("OPEN b") == "ERR too_few_disks"
+    settle()
+    expect state_of(1) == "retiring" and short_scans() == ["OK 1", "b left_alone"]
+  })
+}
+
+test "a disk that answers isn't retired if its files can't be listed" {
+  with_drills(() => {
+    write_file("data/disks/1/scans", "not a folder")
+    retire(1)
+    settle()
+    expect state_of(1) == "retiring"
   })
 }
