@@ -5,10 +5,14 @@ import server/scenarios {
   checkpoint, close, kill, power_loss, read_file_bytes, remove_file, set_disk_fault, start,
   start_command, wait, write_file,
 }
+import ./main { with_server }
 import ./model { Disks, Model, Version, all_disks }
 import ./rebuild { lose_catalog }
 import ./slow_patrol { with_slow_patrol }
-import ./station { usual_settings, ask, download, drill, label_file, ok, put, scan_file, send }
+import ./station {
+  usual_settings, ask, download, drill, label_file, ok, put, scan_file, send, short_scans,
+  wait_until_idle,
+}
 
 with scenarios
 
@@ -40,6 +44,8 @@ type History {
   stations: List<Station> = [],  // Those that have a scan open, and aren't in a request.
   connections: Int = 0,
   disks: Disks = Disks {},
+  // Whether rounds start by themselves. Each is then waited for, so that replies can be foretold.
+  has_prompt_patrol: Bool,
 }
 
 // ## Requests
@@ -151,11 +157,17 @@ fn History.read_back(edit self) {
 }
 
 fn History.observe(edit self) {
+  if @has_prompt_patrol { wait_until_idle() }
   for edit scan in @scans { scan.observe(@disks) }
 }
 
 // Lets the patrol come round, which has to restore each scan that it can.
 fn History.await_patrol(edit self) {
+  if @has_prompt_patrol {
+    expect ask("REPAIR") == "OK"
+    return @judge_prompt_round()
+  }
+
   can_restore = @scans.map(scan => scan.exists() and scan.refusal(@disks) is none)
   wait(48h, jumps: 2)
   wait(5s)
@@ -165,11 +177,47 @@ fn History.await_patrol(edit self) {
   }
 }
 
+// Something has just called for a round.
+fn History.judge_prompt_round(edit self) {
+  wait(disk_timeout * 3)
+  @observe()
+  for edit scan in @scans {
+    scan.observe_round(@disks)
+    if scan.exists() and scan.refusal(@disks) is none { scan.expect_healthy(@disks) }
+  }
+
+  lines = @scans.filter_map(scan => scan.short_line(@disks))
+  count: Text = "OK {lines.size}"
+  expect short_scans() == [count] + lines
+
+  states = all_disks.map(disk => "{disk}={model.due_state(disk, @scans, @disks)}")
+  expect ask("HEALTH") == "OK idle {states.join(" ")}"
+}
+
+fn History.retire_or_return(edit self) {
+  disk = 1 + @rng.below(5)
+  if @rng.below(2) == 0 {
+    expect ask("RETURN {disk}") == "OK"
+    _ = @disks.out.swap_remove(disk)
+  } else if @disks.out.count(other => other != disk) == 2 {
+    expect ask("RETIRE {disk}") == "ERR too_few_disks"
+    return
+  } else {
+    expect ask("RETIRE {disk}") == "OK"
+    @disks.out.add(disk)
+  }
+
+  if @has_prompt_patrol { @judge_prompt_round() }
+}
+
 // ## Faults
 
 fn History.restart(edit self) {
   start([])
   @stations.clear()
+  for edit scan in @scans { scan.observe_restart() }
+
+  if @has_prompt_patrol and @disks.usable() != all_disks { return @judge_prompt_round() }
   @observe()
 }
 
@@ -202,6 +250,15 @@ fn History.crash_in_request(edit self) {
 }
 
 fn History.set_condition(edit self, disks: [Int], action: Str) {
+  if not @has_prompt_patrol { return @apply_drill(disks, action) }
+  for disk in disks {
+    before = copy @disks
+    @apply_drill([disk], action)
+    if @disks != before { @judge_prompt_round() }
+  }
+}
+
+fn History.apply_drill(edit self, disks: [Int], action: Str) {
   drill(disks, action)
   @disks.failed.retain(disk => not disks.has(disk))
   @disks.stalled.retain(disk => not disks.has(disk))
@@ -233,6 +290,7 @@ fn History.rebuild_catalog(edit self) {
 
   @heal(all_disks)
   lose_catalog()
+  @disks.out.clear()
   for scan in @scans {
     for disk in scan.unlabeled_disks() { remove_file(scan_file(disk, scan.name)) }
   }
@@ -294,10 +352,12 @@ fn History.misbehave(edit self, faults: [Fault]) {
 
 // ## Playing
 
-// Whatever the server does, a disk that had a scan's confirmed bytes still has them.
+// Whatever the server does, a disk that had a scan's confirmed bytes still has them, and one that's
+// out of service isn't changed.
 fn History.take_step(edit self) {
   texts = @scans.map(scan => scan.confirmed.text)
   holders = @scans.map(scan => scan.holders(all_disks, scan.confirmed.text))
+  untouched = @files_out_of_service()
   match @rng.below(20) {
     0 => @crash()
     1..=2 => @crash_in_request()
@@ -309,9 +369,15 @@ fn History.take_step(edit self) {
   }
 
   for at, scan in @scans { expect scan.holders(holders[at], texts[at]) == holders[at] }
+
+  expect @files_out_of_service() == untouched
 }
 
-fn play_history(seed: u64) {
+fn History.files_out_of_service(self) -> List<List<u8>?> {
+  @disks.out.keys().flat_map(disk => @scans.flat_map(scan => scan.files_on(disk)))
+}
+
+fn play_history(seed: u64, retires_disks: Bool = false, has_prompt_patrol: Bool = false) {
   var rng = random.new(seed)
   scans = ["hip", "knee"].first_items(1 + rng.below(2)).map(name => Model(name))
 
@@ -319,10 +385,11 @@ fn play_history(seed: u64) {
   // some kinds of fault, so that those meet more often.
   faults = [Fault.fail] + Fault.all.filter(_ => rng.below(3) > 0)
   most_faults = 1 + rng.below(3)
-  var history = History { rng, scans }
+  var history = History { rng, scans, has_prompt_patrol }
   for _ in 0..30 {
     history.take_step()
     for _ in 0..history.rng.below(most_faults + 1) { history.misbehave(faults) }
+    if retires_disks and history.rng.below(3) == 0 { history.retire_or_return() }
     if history.rng.below(20) == 0 { history.rebuild_catalog() }
   }
 
@@ -333,4 +400,16 @@ test "in any history, a confirmed piece is on three disks and stays while a good
   set_time_limit(120s)
   seed = u64(each(0..200))
   with_slow_patrol(options(), () => play_history(seed))
+}
+
+test "that holds too when disks are retired and returned, and no request writes to one that's out" {
+  set_time_limit(120s)
+  seed = u64(each(200..260))
+  with_slow_patrol(options(), () => play_history(seed, retires_disks: true))
+}
+
+test "in any history, each change to a disk is followed by a round, whose report is right" {
+  set_time_limit(120s)
+  seed = u64(each(300..360))
+  with_server(options(), () => play_history(seed, retires_disks: true, has_prompt_patrol: true))
 }

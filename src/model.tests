@@ -7,11 +7,14 @@ import ./station { ask, label_file, ok, scan_file }
 
 pub const all_disks: List<Int> = [1, 2, 3, 4, 5]
 
-pub data Disks { failed: Set<Int> = Set(), stalled: Set<Int> = Set() }
+pub data Disks { failed: Set<Int> = Set(), stalled: Set<Int> = Set(), out: Set<Int> = Set() }
 
 pub fn Disks.working(self) -> List<Int> {
   all_disks.filter(disk => not @failed.has(disk) and not @stalled.has(disk))
 }
+
+// The disks that a scan may be written to.
+pub fn Disks.usable(self) -> List<Int> { @working().filter(disk => not @out.has(disk)) }
 
 pub data Version { text: Text = "", is_finished: Bool = false }
 
@@ -22,6 +25,8 @@ pub type Model {
   unconfirmed: List<Version> = [],
   generation: Int = 0,
   members: List<Int> = [],
+  // The disks that had a file of it when a round last listed them. A damaged label may be all.
+  listed_on: List<Int> = [],
 }
 
 pub fn Model.new(name: Str) -> Model { Model { name } }
@@ -44,7 +49,7 @@ pub fn Model.exists(self) -> Bool { ask("STATUS {@name}") != "ERR missing" }
 // The reply that a recovery has to get if it can't go through.
 pub fn Model.refusal(self, disks: Disks) -> Text? {
   if not @has_good_copy(disks) { return "ERR no_good_copy" }
-  if disks.working().size < 3 { "ERR too_few_disks" } else { none }
+  if disks.usable().size < 3 { "ERR too_few_disks" } else { none }
 }
 
 fn Model.label_on(self, disk: Int) -> Label? {
@@ -55,7 +60,7 @@ fn Model.label_on(self, disk: Int) -> Label? {
 // can go through though the earlier bytes are damaged.
 pub fn Model.piece_refusal(self, disks: Disks) -> Text? {
   looks_right = not @members.is_empty() and @members.all(disk => {
-    disks.working().has(disk)
+    disks.usable().has(disk)
       and @bytes_on(disk).size >= @confirmed.text.size
       and @label_on(disk) is some(label)
       and label.generation == @generation
@@ -133,13 +138,54 @@ fn Model.adopt(edit self, version: Version, generation: Int, members: [Int]) {
 }
 
 fn expect_full_set(members: [Int], disks: Disks) {
-  expect Set.of(members).size == 3 and members.all(disk => disks.working().has(disk))
+  expect Set.of(members).size == 3 and members.all(disk => disks.usable().has(disk))
 }
 
 // After a recovery has gone through, every disk of the set has all of the scan.
 pub fn Model.expect_healthy(self, disks: Disks) {
   expect_full_set(@members, disks)
   expect @holders(@members, @confirmed.text) == @members
+}
+
+// ## Retiring a disk
+
+// The scan's bytes and label on this disk.
+pub fn Model.files_on(self, disk: Int) -> List<List<u8>?> {
+  [read_file_bytes(scan_file(disk, @name)), read_file_bytes(label_file(disk, @name))]
+}
+
+fn Model.has_file_on(self, disk: Int) -> Bool { @files_on(disk).any(file => file is not none) }
+
+pub fn Model.observe_round(edit self, disks: Disks) {
+  @listed_on = all_disks.filter(disk => {
+    if disks.working().has(disk) { @has_file_on(disk) } else { @listed_on.has(disk) }
+  })
+}
+
+pub fn Model.observe_restart(edit self) { @listed_on.clear() }
+
+// What SHORT has to say of the scan after a round, if anything.
+pub fn Model.short_line(self, disks: Disks) -> Text? {
+  if not @exists() {
+    return if @listed_on.is_empty() { none } else { "{@name} left_alone" }
+  }
+
+  refusal = try @refusal(disks)
+  "{@name} {if @generation == 0 { "left_alone" } else { refusal.trim_prefix("ERR ") }}"
+}
+
+// What HEALTH has to say of a disk after a round.
+pub fn due_state(disk: Int, scans: [Model], disks: Disks) -> Text {
+  if not disks.out.has(disk) {
+    if disks.failed.has(disk) { return "failed" }
+    return if disks.stalled.has(disk) { "stalled" } else { "working" }
+  }
+
+  is_needed = scans.any(scan => {
+    scan.short_line(disks) is not none and (not disks.working().has(disk) or scan.has_file_on(disk))
+  })
+
+  if is_needed { "retiring" } else { "retired" }
 }
 
 // ## Losing the catalog
@@ -162,5 +208,6 @@ pub fn Model.unlabeled_disks(self) -> List<Int> {
 pub fn Model.observe_rebuild(edit self) {
   Status { version, generation, members } = @read_status()
   expect members.is_empty()
+  @observe_restart()
   @adopt(version, generation, members)
 }
