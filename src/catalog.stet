@@ -135,6 +135,11 @@ pub fn set_required_copies(required: DiskCount) {
 // Only sees what has been synced.
 pub fn out_of_service() -> List<DiskId> { database.state().out_of_service }
 
+// Whether this disk has been looked up, and was in service then.
+pub spec fn was_in_service(id: DiskId) -> Bool {
+  any out_of_service() returned out { not out.has(id) }
+}
+
 // Whether enough of the disks from 1 to `disk_count` would be left in service without this one.
 fn Catalog.can_spare(self, id: DiskId, disk_count: DiskCount) -> Bool {
   ids = List.filled_by(disk_count, index => index + 1)
@@ -142,7 +147,12 @@ fn Catalog.can_spare(self, id: DiskId, disk_count: DiskCount) -> Bool {
 }
 
 pub fn take_out_of_service(id: DiskId, disk_count: DiskCount) {
+  claim if succeeds { saved_state.Database<Catalog>.change<Bool> returned true }
+
   was_spared = database.change(rules.no_caller(), (catalog, _) => {
+    claim identical(catalog.scans, old catalog.scans)
+    claim if result { catalog.out_of_service.has(id) } else { identical(catalog, old catalog) }
+
     if not catalog.can_spare(id, disk_count) { return false }
     catalog.out_of_service.push_unique(id)
     true
@@ -156,6 +166,8 @@ pub fn take_out_of_service(id: DiskId, disk_count: DiskCount) {
 
 pub fn put_in_service(id: DiskId) {
   database.change(rules.no_caller(), (catalog, _) => {
+    claim identical(catalog.scans, old catalog.scans) and not catalog.out_of_service.has(id)
+
     catalog.out_of_service.retain(other => other != id)
   }) catch e {
     Log.line("can't save that disk {id} is in service: {e}")

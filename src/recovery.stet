@@ -135,6 +135,8 @@ fn start_generation(disks: Storage, record: Record, plan: Plan, candidates: [Fin
     }
   }
 
+  claim before bring_up_to_date(disk, _, _, _) { catalog.was_in_service(disk.id) }
+
   // Every disk of the new set was brought up to date first.
   claim before Record.confirm(_, label, receipts, _) {
     every receipt in receipts { bring_up_to_date(_, _, _, label) returned receipt }

@@ -41,15 +41,43 @@ fn Verdict.note_copies(edit self, sighting: Sighting) -> Bool {
 // `running` has no disks between rounds.
 pub type Verdicts { last: Verdict, running: Verdict }
 
-pub fn Verdicts.new() -> Verdicts { Verdicts { last: Verdict {}, running: Verdict {} } }
+pub fn Verdicts.new() -> Verdicts {
+  claim every id: DiskId { result.holds_back(id) }
+
+  Verdicts { last: Verdict {}, running: Verdict {} }
+}
 
 pub fn Verdicts.is_retired(self, id: DiskId) -> Bool { @last.clears(id) }
 
-pub fn Verdicts.begin_round(edit self, out: [DiskId]) { @running = Verdict { out: Set.of(out) } }
+// Whether the running round could still end by retiring this disk.
+spec fn Verdicts.may_retire(self, id: DiskId) -> Bool { @running.clears(id) }
+
+spec fn Verdicts.holds_back(self, id: DiskId) -> Bool {
+  not @is_retired(id) and not @may_retire(id)
+}
+
+// No disk has come any closer to being retired.
+spec fn Verdicts.frees_nothing(self, before: Verdicts) -> Bool {
+  every id: DiskId {
+    (if @is_retired(id) { before.is_retired(id) }) and if @may_retire(id) { before.may_retire(id) }
+  }
+}
+
+pub fn Verdicts.begin_round(edit self, out: [DiskId]) {
+  claim every id: DiskId {
+    @is_retired(id) == (old self).is_retired(id) and @may_retire(id) == out.has(id)
+  }
+
+  @running = Verdict { out: Set.of(out) }
+}
 
 // `needed` are the disks that may have a file of a scan which the round left short. Returns
 // whether a disk is only held up by what happened meanwhile, so that another round may clear it.
 pub fn Verdicts.finish_round(edit self, needed: [DiskId]) -> Bool {
+  claim every id: DiskId {
+    @is_retired(id) == ((old self).may_retire(id) and not needed.has(id)) and not @may_retire(id)
+  }
+
   is_unsettled = @running.out.any(id => @running.needed.has(id) and not needed.has(id))
   @running.needed.extend(needed)
   @last = replace(edit @running, Verdict {})
@@ -58,6 +86,13 @@ pub fn Verdicts.finish_round(edit self, needed: [DiskId]) -> Bool {
 
 // The disk has been seen to fail or stall.
 pub fn Verdicts.note_fault(edit self, id: DiskId) {
+  claim @frees_nothing(old self)
+
+  // If it has been in service since those rounds began, it takes a new round to retire any disk.
+  claim if not (old @last).out.has(id) and not (old @running).out.has(id) {
+    every other: DiskId { @holds_back(other) }
+  }
+
   @last.note_fault(id)
   @running.note_fault(id)
 }
@@ -65,6 +100,15 @@ pub fn Verdicts.note_fault(edit self, id: DiskId) {
 // Returns whether that calls for another round. What the running round sees for itself doesn't, as
 // it goes on to repair the scan, or else to report it.
 pub fn Verdicts.note_copies(edit self, sighting: Sighting, is_by_patrol: Bool) -> Bool {
+  claim @frees_nothing(old self)
+
+  // No disk is safe to pull while it may hold a scan that has too few good copies without it.
+  claim every id in sighting.holders {
+    if sighting.good.count(other => other != id) < sighting.required {
+      not @is_retired(id) and (is_by_patrol or not @may_retire(id))
+    }
+  }
+
   was_retired = @last.note_copies(sighting)
   if is_by_patrol { return false }
 
@@ -73,6 +117,9 @@ pub fn Verdicts.note_copies(edit self, sighting: Sighting, is_by_patrol: Bool) -
 }
 
 pub fn Verdicts.note_in_service(edit self, id: DiskId) {
+  claim @frees_nothing(old self) and @holds_back(id)
+  claim not @last.out.has(id) and not @running.out.has(id)
+
   _ = @last.out.swap_remove(id)
   _ = @running.out.swap_remove(id)
 }

@@ -78,6 +78,14 @@ fn answer(
     }
   }
 
+  claim before reply(_, _) {
+    if request is :retire(id) { catalog.take_out_of_service(id, _) returned _ }
+  }
+
+  claim before reply(_, _) {
+    if request is :put_back(id) { catalog.put_in_service(id) returned _ }
+  }
+
   claim never uses listener.Connection.send except [reply, send_scan]
 
   match request {

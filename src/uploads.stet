@@ -79,6 +79,8 @@ fn Upload.advance(self, disks: Storage, piece: [u8], contents: Contents, is_fini
       and after.contents == contents
   }
 
+  claim before copies.append(disk, _, _, _, _) { catalog.was_in_service(disk.id) }
+
   claim if succeeds {
     any record: Record {
       catalog.has_saved(@name, record)
