@@ -107,6 +107,27 @@ fn upload_one_piece(edit connection: Connection, name: Str) {
   check(ask(edit connection, "FINISH"), ok(hash))
 }
 
+fn wait_for_health(edit connection: Connection, expected: Str) {
+  for _ in 0..1200 {
+    if ask(edit connection, "HEALTH") == expected { return }
+    _ = tasks.sleep(100ms)
+  }
+
+  check(ask(edit connection, "HEALTH"), expected)
+}
+
+// Swaps disk 1 for a blank one, as README.md says to.
+fn swap_disk(edit connection: Connection) {
+  check(ask(edit connection, "RETIRE 1"), "OK")
+  wait_for_health(edit connection, "OK idle 1=retired 2=working 3=working 4=working 5=working")
+  check(ask(edit connection, "SHORT"), "OK 0")
+  check(ask(edit connection, "DISK 1 wipe"), "OK")
+  check(ask(edit connection, "RETURN 1"), "OK")
+  if not ask(edit connection, "STATUS part-0").ends_with("disks=2,3,4") {
+    panic("a scan didn't move off the disk")
+  }
+}
+
 fn main() {
   port = settings.port("PORT") else panic("PORT isn't set")
   first = start_server(port)
@@ -120,6 +141,8 @@ fn main() {
   tasks.each_index(20, station => {
     with_connection(port, connection => upload_one_piece(edit connection, "part-{station}"))
   })
+
+  with_connection(port, connection => swap_disk(edit connection))
 
   // On Windows, :term is a kill.
   stopped = exec.stop(second, :term, 10s)
