@@ -32,7 +32,8 @@
 - Each disk is probed every half timeout, and after any error. An error on one file, or a full disk, doesn't make it `failed`. Just after a start, a stalled disk shows as `working` until its first probe runs out.
 - `SHORT` stays as the last complete round left it, even if a request has repaired a scan since. It gives `busy` for a scan whose repair broke down for a reason that has no word of its own.
 - `RETIRE` of a disk that's already out is refused too if a restart's options have left too few in service. The server still starts then, so that `RETURN` can be sent. A disk that `--disks` leaves out stays out of service if it was.
-- A `retired` disk also goes back to `retiring` as soon as a request or a round sees that a scan which it may hold has too few good copies on the disks in service. Then a round is due, unless one is running that can settle it. A disk that fails or stalls has the same effect, unless it has been out of service since before the last round began.
+- A `retired` disk also goes back to `retiring` as soon as a request or a round sees that a scan which it may hold has too few good copies on the disks in service. After a request, another round is then due.
+- So does a failure or stall of a disk that has only been taken out since the last complete round began, as that round may have counted its copies.
 - A disk that doesn't answer can be retired, if `SHORT` is empty. One that answers, but whose files the round couldn't list, can't.
 - Each round of the patrol ends by taking up the scans that were on a disk when it began, but not in the catalog. For a disk that doesn't answer, it goes by the last list since the start. Such a scan gets its newest, longest label's version on a full set of disks, and stays finished if it was. That needs fewer than `--copies` disks to be failed or stalled, and a copy with all that the label says. Otherwise the patrol logs the scan's name, leaves its files alone, and tries again next round.
 - For that, the patrol also reads the labels of disks that `--disks` leaves out, and counts those that don't answer, but it doesn't copy from them. And it leaves an unfinished scan alone if a copy without a label would stop a rebuild.
