@@ -1,5 +1,5 @@
-// Recovers every scan now and then. Nobody opens a finished scan, so otherwise its copies could be
-// lost one by one without anyone noticing.
+// Recovers every scan now and then, and whenever a round is asked for. Nobody opens a finished
+// scan, so otherwise its copies could be lost one by one without anyone noticing.
 import tasks
 import ./catalog
 import ./copies
@@ -34,8 +34,8 @@ fn run_round(disks: Storage, edit search: forgotten.Search) {
   out = catalog.out_of_service().filter(id => id <= disks.disk_count)
   Retirement.begin_round(out)
 
-  // This comes first, or a station could give a scan its record between the catalog's turn and
-  // this.
+  // This comes first. Otherwise a scan that a station opens meanwhile could get its record too late
+  // for the pass through the catalog, and too early for the search.
   search.update(disks)
   service.heed_copies(disks, good: [], holders: search.holders())
 

@@ -88,9 +88,13 @@ pub fn Verdicts.finish_round(edit self, needed: [DiskId]) -> Bool {
 pub fn Verdicts.note_fault(edit self, id: DiskId) {
   claim @frees_nothing(old self)
 
-  // If it has been in service since those rounds began, it takes a new round to retire any disk.
-  claim if not (old @last).out.has(id) and not (old @running).out.has(id) {
-    every other: DiskId { @holds_back(other) }
+  // A round that may have counted on it retires no disk.
+  claim if not (old @last).out.has(id) {
+    every other: DiskId { not @is_retired(other) }
+  }
+
+  claim if not (old @running).out.has(id) {
+    every other: DiskId { not @may_retire(other) }
   }
 
   @last.note_fault(id)
