@@ -1,8 +1,7 @@
 # Notes
 
 ## Open questions about the spec
-- **Should a disk that hangs on writes, or on one file, show as stalled?** It still answers its probe, so it counts as a stall the first time, and after that as a disk that stays as it is. `HEALTH` then says `working`, though it's waited for each time. Otherwise each round that met it would cause another.
-- **Is three timeouts too strict for a hung folder that's swapped for another?** If the old one never answers, noticing the new one takes a twentieth of the stall, which is more than three timeouts after a stall of sixty. Each probe that's given up keeps a thread, so asking more often would use up the machine's threads.
+None.
 
 ## Rules that must always hold
 1. A piece is confirmed only when the required number of different disks hold it.
@@ -15,6 +14,7 @@
 8. The patrol never shortens or overwrites a forgotten scan on the word of an older or damaged copy while a newer label can be read.
 9. A disk is never called `retired` while, by all that the server has seen, a scan still needs it.
 10. Retiring or returning a disk never loses or changes confirmed bytes, even if the server crashes midway.
+11. A part of a scan never goes past the length in its reply, even while a station is adding to the scan.
 
 ## Other rules
 - Anyone who can reach the port can read any scan, or add to one that isn't finished. Nobody can change or delete what's confirmed.
@@ -25,7 +25,8 @@
 - A recovery starts over if it loses the copies that it's reading from, up to once for each disk. After that it answers `ERR unsteady_disks`.
 - Nothing is ever deleted, so a disk that was replaced keeps its old copy.
 - With too few working disks in service, a scan can be read from one good copy, unless that shows the catalog to be out of date. It can't be opened or added to. While it has no set of disks, `STATUS` ends in `disks=`.
-- `GET`, like `OPEN` and the patrol, may confirm a piece that was refused but survived.
+- `GET`, like `OPEN` and the patrol, may confirm a piece that was refused but survived. It does so even if its offset is then refused.
+- A part is checked against the checksum of the whole scan before its last byte is sent. So if the scan can't be read correctly after the reply, the connection is cut, even if the trouble is outside the part. A part with no bytes is complete with its reply.
 - Several connections may have a scan open. The first piece to be confirmed at an offset wins, and the same piece sent on another connection gets `OK` if the scan still ends there and isn't finished.
 - A round of the patrol is due at once when a disk fails, stalls or answers again, at a start with a disk failed, stalled or out of service, and at `REPAIR`, `RETIRE` and `RETURN`. Whatever asks for one during a round gets one more afterward.
 - Otherwise the first round begins 10 minutes after a start, or after `--patrol-every` if that's sooner. The pause starts again after every round, whatever caused it.
@@ -42,6 +43,8 @@
 - Once a disk has run out its timeout, requests and the patrol go on without it, and a piece replaces it at once. A restart forgets which disks had stalled.
 - Before a request gets `no_good_copy` or `too_few_disks`, the stalled disks get their full timeout again, and it's tried once more if any has come back. So the request that first meets a stall waits twice before it's refused. The patrol does that once at the end of a round, for all the scans that needed it.
 - A stalled disk is back in use as soon as its `scans` folder can be looked up. So one that only hangs on writes, or on one file, is waited for each time that happens.
+- Such a disk counts as a stall the first time since a start, and after that as a disk that stays as it is. `HEALTH` then says `working`, and no round is due. Otherwise each round that met it would cause another.
+- If a hung folder never answers and is swapped for another, noticing the new one takes up to a twentieth of the stall, or one timeout if that's longer. Each probe that's given up keeps a thread, so asking more often would use up the machine's threads.
 - A disk's stall or failure outlasts a restart. It's kept in the file `disks/N/condition`, and removing that heals the disk.
 - If the catalog goes back while the up-to-date disks are away, the server goes by what it can see. So it sends a shorter scan, and lets a station add other bytes to it, which then win. With too few disks for a recovery, an unfinished scan may also be read short.
 - A rebuilt catalog takes each scan's newest, longest label that's left as confirmed, though that may be short, unfinished or from an older generation. Its last piece may not have been confirmed, and if that piece's only copy is then lost, the scan is refused. A generation number that no disk remembers may then be given out again.
