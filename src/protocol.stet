@@ -9,12 +9,15 @@ pub const max_piece_size = 4 << 20
 
 pub type PieceSize = Int where 1 <= it <= max_piece_size
 
+pub type PartSize = Size where it >= 1
+
 pub type Request =
   | open(Name)
   // The line is followed by `size` bytes. The checksum is of the scan up to the end of those.
   | put(offset: Size, size: PieceSize, checksum: Checksum)
   | finish
-  | get(Name)
+  // With no size, it asks for all of the bytes from the offset on.
+  | get(name: Name, offset: Size, size: PartSize?)
   | status(Name)
   | drill(DiskId, Drill)
   | health
@@ -27,12 +30,15 @@ pub fn parse(line: [u8]) -> Request? {
   match (try line.utf8()).words().list() {
     ["OPEN", name] => :open(try Name.of(name))
     ["PUT", offset, size, checksum] => :put(
-      try Size.of(try offset.parse_digits(10)),
+      try parse_size(offset),
       try PieceSize.of(try size.parse_digits(10)),
       try parse_checksum(checksum),
     )
     ["FINISH"] => :finish
-    ["GET", name] => :get(try Name.of(name))
+    ["GET", name] => :get(try Name.of(name), 0, none)
+    ["GET", name, offset] => :get(try Name.of(name), try parse_size(offset), none)
+    ["GET", name, offset, size] =>
+      :get(try Name.of(name), try parse_size(offset), try PartSize.of(try parse_size(size)))
     ["STATUS", name] => :status(try Name.of(name))
     ["DISK", id, drill] => :drill(try parse_disk(id), try Drill.from_name(drill))
     ["HEALTH"] => :health
@@ -43,6 +49,8 @@ pub fn parse(line: [u8]) -> Request? {
     else => none
   }
 }
+
+fn parse_size(text: Str) -> Size? { Size.of(try text.parse_digits(10)) }
 
 fn parse_disk(text: Str) -> DiskId? { DiskId.of(try text.parse_digits(10)) }
 

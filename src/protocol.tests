@@ -18,3 +18,16 @@ test "a piece has from 1 byte to 4 MiB, and a whole checksum" {
   expect parse("PUT {numbers} {checksum}") is none
   expect parse("PUT 0 1 {each("0f", "{checksum}0f", "xy".repeat(32))}") is none
 }
+
+test "a part's numbers are written and limited like a piece's offset, but its size isn't 0" {
+  number =
+    each("0", "1", "007", "-1", "+1", "x", "1.0", "{1 << 56}", "{(1 << 56) + 1}", "9".repeat(20))
+  if parse("PUT {number} 1 {"0f".repeat(32)}") is some(:put(value, _, _)) {
+    expect parse("GET a {number}") == :get("a", value, none)
+    expect parse("GET a {number} 5") == :get("a", value, 5)
+    expect (parse("GET a 5 {number}") is some(:get("a", 5, some(size))) and size == value)
+      == (value > 0)
+  } else {
+    expect parse("GET a {each("{number}", "{number} 5", "5 {number}")}") is none
+  }
+}

@@ -3,7 +3,7 @@ pub type Refusal =
   | bad_request     // The line isn't a request. This one also closes the connection.
   | missing         // There's no such scan, or no such disk.
   | not_open        // The connection has no scan open.
-  | wrong_offset    // The piece doesn't start at the confirmed length.
+  | wrong_offset    // The piece doesn't start at the confirmed length, or the part starts past it.
   | wrong_checksum  // The piece was damaged on its way, or belongs to another scan.
   | finished        // The scan can't be added to.
   | moved           // The scan has grown since this connection last heard of it.

@@ -29,11 +29,16 @@ pub fn put(connection: Str, before: Str, piece: Str) -> Text {
 
 // Returns the scan's bytes, or else the error line.
 pub fn download(name: Str = "hip", connection: Str = "reader") -> Text {
-  header = write_bytes_until(connection, "GET {name}\n", 5m, reply => reply.bytes().contains("\n"))
-  whole = (header.bytes() + write_bytes(connection, "", 1s).bytes()).utf8_lossy()
+  whole = exchange(connection, "GET {name}").utf8_lossy()
   close(connection)
   (line, body) = whole.cut('\n')
   if body is some(text) and line == ok(text) { text } else { line }
+}
+
+// Sends `requests` on the named connection, which stays open. Returns all that comes back.
+pub fn exchange(connection: Str, requests: Str) -> List<u8> {
+  first = write_bytes_until(connection, "{requests}\n", 5m, reply => reply.bytes().contains("\n"))
+  first.bytes() + write_bytes(connection, "", 1s).bytes()
 }
 
 // Opens a new scan on the connection "station", and has `text` confirmed.

@@ -5,8 +5,8 @@ import ./catalog
 import ./copies
 import ./drills
 import ./health { Health }
+import ./part_reader { PartReader }
 import ./protocol { Request }
-import ./reader { Reader }
 import ./record { Record }
 import ./refusal { Refusal }
 import ./retirement { Retirement }
@@ -107,7 +107,7 @@ fn answer(
       opened.finish(disks)
       reply(edit connection, ok(opened.contents()))
     }
-    :get(name) => send_scan(edit connection, disks, name)
+    :get(name, offset, size) => send_scan(edit connection, disks, name, offset, size)
     :status(name) => reply(edit connection, "OK {status(name)}")
     :drill(id, drill) => {
       if not allows_drills { fail Refusal.drills_off }
@@ -138,42 +138,50 @@ spec fn reports(line: Str, name: Name, record: Record) -> Bool {
   catalog.has_saved(name, record) and line == ok(record.confirmed.contents)
 }
 
-fn send_scan(edit connection: listener.Connection, disks: Storage, name: Name) {
+fn send_scan(
+  edit connection: listener.Connection,
+  disks: Storage,
+  name: Name,
+  offset: Size,
+  size: Size?,
+) {
   // The bytes are checked against the reply, which is what the catalog has confirmed for this scan.
-  claim before send_chunks(_, reader) {
+  claim before send_chunks(_, part) {
     any catalog.find(asked) returned some(record) {
       asked == name
-        and reader.expected == record.confirmed.contents
-        and reply(_, ok(reader.expected)) returned _
+        and part.whole.expected == record.confirmed.contents
+        and reply(_, ok(part.whole.expected)) returned _
     }
   }
 
-  var reader = uploads.read_confirmed(disks, name)
-  reply(edit connection, ok(reader.expected))
-  send_chunks(edit connection, edit reader)
+  whole = uploads.read_confirmed(disks, name)
+  var part = PartReader.of(whole, offset, size) else fail Refusal.wrong_offset
+  reply(edit connection, ok(part.whole.expected))
+  if not part.is_empty() { send_chunks(edit connection, edit part) }
 }
 
-fn send_chunks(edit connection: listener.Connection, edit reader: Reader) fails listener.EndReason {
-  proved require reader.start.has_input([]) and reader.given.is_empty()
+fn send_chunks(edit connection: listener.Connection, edit part: PartReader)
+    fails listener.EndReason {
+  proved require part.whole.start.has_input([]) and part.whole.given.is_empty()
 
   // It sends each of the reader's chunks once, in order, and nothing else.
   claim before listener.Connection.send(_, bytes) {
-    (last Reader.next_chunk returned chunk and bytes == chunk)
-      and listener.Connection.send.calls.size + 1 == Reader.next_chunk.calls.size
+    (last PartReader.next_chunk returned chunk and bytes == chunk)
+      and listener.Connection.send.calls.size + 1 == PartReader.next_chunk.calls.size
   }
 
   claim if succeeds {
-    listener.Connection.send.calls.size == Reader.next_chunk.calls.size
+    listener.Connection.send.calls.size == PartReader.next_chunk.calls.size
   }
 
-  // Unless the connection is cut, those add up to the whole scan.
-  claim if succeeds { (old reader).expected.describes(reader.given) }
+  // Unless the connection is cut, those come from the whole scan.
+  claim if succeeds { (old part).whole.expected.describes(part.whole.given) }
 
   loop {
     // It's too late for an error line, which the client would take for part of the scan.
-    chunk = reader.next_chunk() catch _ { fail listener.EndReason.aborted }
+    chunk = part.next_chunk() catch _ { fail listener.EndReason.aborted }
     connection.send(chunk)
-    if reader.is_at_end() { return connection.flush() }
+    if part.is_at_end() { return connection.flush() }
   }
 }
 
