@@ -10,7 +10,7 @@ import ./model { Disks, Model, Version, all_disks }
 import ./rebuild { lose_catalog }
 import ./slow_patrol { with_slow_patrol }
 import ./station {
-  usual_settings, ask, download, drill, label_file, ok, put, scan_file, send, short_scans,
+  usual_settings, ask, download, drill, exchange, label_file, ok, put, scan_file, send, short_scans,
   wait_until_idle,
 }
 
@@ -153,6 +153,25 @@ fn History.read_back(edit self) {
       scan.confirmed.text
     } else {
       "ERR no_good_copy"
+    }
+
+  @read_part(scan.name, text)
+}
+
+// A part can be had whenever the whole scan can. `whole` is what a download has just given.
+fn History.read_part(self, name: Str, whole: Str) {
+  var rng = copy @rng  // Reading a part doesn't change what else is drawn.
+  offset = rng.below(whole.size + 2)
+  size = 1 + rng.below(whole.size + 1)
+  reply = exchange("reader", "GET {name} {offset} {size}").utf8_lossy()
+  close("reader")
+  expect reply
+    == if whole.starts_with("ERR ") {
+      "{whole}\n"
+    } else if offset > whole.size {
+      "ERR wrong_offset\n"
+    } else {
+      "{ok(whole)}\n{whole[offset..].first_bytes(size)}"
     }
 }
 

@@ -1,10 +1,11 @@
 // Downloading a part of a scan.
 import codec
 import sha256
-import server/scenarios { close, kill, write_bytes, write_bytes_until }
+import tasks
+import server/scenarios { close, kill, wait, write_bytes, write_bytes_until, write_file }
 import ./main { with_server }
 import ./old_catalog { read_journal, start_with }
-import ./station { drill, exchange, ok, put, send, upload, upload_and_finish }
+import ./station { drill, exchange, ok, put, scan_file, send, upload, upload_and_finish }
 
 with scenarios
 
@@ -129,5 +130,75 @@ test "a catalog that has gone back catches up before an offset is judged" {
 
     expect get("GET u 4") == part_of("abcde", "e")
     expect get("GET b 1 2") == part_of("defg", "ef")
+  })
+}
+
+// ## While the scan or its copies change
+
+test "a part ends at the length in its reply, whenever a station adds to the scan" {
+  with_server(() => {
+    upload("abc")
+    request = each("GET hip 1", "GET hip 1 100")
+    (reply, part, late_part) = simulate(
+      only: [],
+      () => tasks.all(
+        () => put("station", "abc", "de"),
+        () => get(request),
+        () => exchange("other", "GET hip 4 100").utf8_lossy(),
+      ),
+    )
+    expect reply == ok("abcde")
+    expect part == part_of("abc", "bc") or part == part_of("abcde", "bcde")
+    expect late_part == "ERR wrong_offset\n" or late_part == part_of("abcde", "e")
+  })
+}
+
+fn three_chunks() -> Text {
+  "a".repeat(1 << 20) + "b".repeat(1 << 20) + "c".repeat(1_000_000)
+}
+
+// The server stops early in the part, since the reader isn't reading yet.
+fn begin_download(requests: Str) {
+  expect write_bytes("reader", "{requests}\n", 0s).bytes() == ""
+  wait(1s)
+}
+
+test "a part that's under way doesn't grow with its scan" {
+  with_server(() => {
+    text = three_chunks()
+    upload(text)
+    begin_download("GET hip 5{each("", " 9000000")}\nSTATUS knee")
+    expect put("station", text, "more") == ok(text + "more")
+
+    rest = write_bytes_until("reader", "", 1m, reply => reply.bytes().ends_with("\n"))
+    expect rest.bytes() == part_of(text, text[5..]) + "ERR missing\n"
+  })
+}
+
+test "a part is cut short if its copies are damaged after it began" {
+  with_server(() => {
+    text = three_chunks()
+    upload(text)
+    size = each(1_500_000, (2 << 20) - 5, text.size - 6, text.size - 5)
+    begin_download("GET hip 5 {size}\nHEALTH")
+    for disk in [1, 2, 3] { write_file(scan_file(disk), text.replace("b", "#")) }
+
+    rest = write_bytes_until("reader", "", 1m, _ => false)
+    line = "{ok(text)}\n"
+    expect rest.bytes().starts_with(line)
+    expect rest.is_closed() and rest.bytes().size < line.size + size
+  })
+}
+
+test "a part goes on from another copy if a disk is lost after it began" {
+  with_server(["--drills", "--disk-timeout", "1s"], () => {
+    text = three_chunks()
+    upload(text)
+    begin_download("GET hip 5 1500000")
+    drill([1, 2], each("fail", "stall", "wipe"))
+
+    due = part_of(text, text[5..1_500_005])
+    rest = write_bytes_until("reader", "", 1m, reply => reply.bytes().size >= due.size)
+    expect rest.bytes() == due
   })
 }
