@@ -1,6 +1,7 @@
 // Scans that are on the disks, but not in the catalog. Nobody opens or reads them until the end.
 import random
 import sha256
+import sim
 import tasks
 import server/scenarios {
   checkpoint, kill, main_host, remove_file, set_disk_fault, start, wait, write_file,
@@ -237,7 +238,13 @@ test "whatever fails while a forgotten scan is taken up, a later round finishes 
   with_patrol(() => {
     newest = each(3, 4)
     leave_one_good_copy(newest)
-    simulate(() => wait_for_rounds(1))
+
+    // The longer a run is, the fewer faults a simulation tries, and a round is too long for them
+    // all. So errors and the other kinds each get a simulation, as well as one that mixes them.
+    all: List<sim.FaultKind> = copy sim.FaultKind.all
+    (only, except): (List<sim.FaultKind>, List<sim.FaultKind>) =
+      each((all, []), ([:error], []), (all, [:error]))
+    simulate(only, except, () => wait_for_rounds(1))
     wait_for_rounds(2)
     expect_on_a_full_set(versions[newest])
   })
