@@ -160,6 +160,20 @@ test "a disk that stays as it is causes no more rounds, however often it's met" 
   })
 }
 
+test "a disk that hangs on one file shows as working, though it's waited for each time" {
+  with_drills(() => {
+    upload_and_finish("abc")
+    Trouble.hung_file.begin()
+    for _ in 0..3 {
+      expect ms_taken(() => { expect ask("OPEN hip") == ok("abc") }) >= 1000
+      settle()
+      expect state_of(4) == "working"
+    }
+
+    expect short_scans() == ["OK 0"]  // The first time caused a round.
+  })
+}
+
 test "a stall that ends just after a request has run out its timeout is followed by a round" {
   with_drills(() => {
     upload_and_finish("abc", "lost")
