@@ -87,7 +87,17 @@ fn resume_upload(edit connection: Connection) {
   check(ask(edit connection, "FINISH"), ok(hash))
 
   check(ask(edit connection, "GET hip"), ok(hash))
-  for index in 0..48 {
+  read_pieces(edit connection, 0, 48)
+
+  check(ask(edit connection, "GET hip {piece_size} {2 * piece_size}"), ok(hash))
+  read_pieces(edit connection, 1, 3)
+  check(ask(edit connection, "GET hip {40 * piece_size}"), ok(hash))
+  read_pieces(edit connection, 40, 48)
+  check(ask(edit connection, "GET hip {hash.size() + 1}"), "ERR wrong_offset")
+}
+
+fn read_pieces(edit connection: Connection, from: Int, until: Int) {
+  for index in from..until {
     if connection.read_exact(piece_size) != piece(index) { panic("piece {index} has changed") }
   }
 }
