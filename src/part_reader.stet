@@ -8,14 +8,39 @@ pub type PartReader {
   pub readonly start: Size,
   pub readonly end: Size,
   last_byte: u8? = none,
+  // Only for proofs: all the chunks that it has given out.
+  pub readonly given: ProofOnly<List<u8>> = proof_only([]),
+}
+  claim @start <= @end <= @whole.expected.length
+  claim @whole.given.size == @whole.position() <= @whole.expected.length
+
+// Whether it has given out what it has read of the part, apart from a last byte that it's keeping
+// back. That holds until a read fails.
+pub spec fn PartReader.is_in_step(self) -> Bool {
+  if @start < @end <= @whole.position() < @whole.expected.length {
+    @given == @whole.given[@start..@end - 1] and @last_byte == @whole.given[@end - 1]
+  } else {
+    @given == @whole.given[min(@start, @whole.given.size)..min(@end, @whole.given.size)]
+      and @last_byte is none
+  }
 }
 
 // The part has `size` bytes, or as many as there are. It's none if `offset` is past the end.
 pub fn PartReader.of(take whole: Reader, offset: Size, size: Size?) -> PartReader? {
-  require whole.position() == 0
+  proved require whole.position() == 0 and whole.given.is_empty()
+
+  claim (result is none) == (offset > whole.expected.length)
+  claim if result is some(part) {
+    identical(part.whole, whole) and part.is_part_asked_for(offset, size) and part.is_in_step()
+  }
 
   left = try Size.of(whole.expected.length - offset)
   PartReader { whole, start: offset, end: offset + min(size else left, left) }
+}
+
+pub spec fn PartReader.is_part_asked_for(self, offset: Int, size: Size?) -> Bool {
+  length = @whole.expected.length
+  @start == offset and @end == if size is some(most) { min(offset + most, length) } else { length }
 }
 
 pub fn PartReader.is_empty(self) -> Bool { @start == @end }
@@ -24,6 +49,19 @@ pub fn PartReader.is_at_end(self) -> Bool { @whole.is_at_end() }
 
 // Reads a chunk of the scan, and returns the next bytes of the part, if that has brought any.
 pub fn PartReader.next_chunk(edit self) -> List<u8> {
+  proved require @is_in_step()
+
+  claim @start == old @start and @end == old @end
+  claim @whole.expected == old @whole.expected and identical(@whole.start, old @whole.start)
+  claim if succeeds { @given == old @given + result and @is_in_step() }
+
+  // It never goes past the part's end, or the scan's, and only gets to the former after the check.
+  claim @start + @given.size <= @end <= @whole.expected.length
+  claim if succeeds and not @is_empty() { (@start + @given.size == @end) == @is_at_end() }
+  claim if succeeds and @is_at_end() and @whole.start.has_input([]) {
+    @whole.expected.describes(@whole.given) and @given == @whole.given[@start..@end]
+  }
+
   at = @whole.position()
   var chunk = @whole.next_chunk()
   chunk.truncate(max(@end - at, 0))
@@ -35,5 +73,6 @@ pub fn PartReader.next_chunk(edit self) -> List<u8> {
     @last_byte = chunk.pop()
   }
 
+  @given = proof_only(@given + chunk)
   chunk
 }

@@ -41,6 +41,7 @@ pub fn Reader.is_at_end(self) -> Bool { @position() >= @expected.length }
 pub fn Reader.next_chunk(edit self) -> List<u8> {
   claim @expected == old @expected and identical(@start, old @start)
   claim if succeeds { @given == old @given + result }
+  claim @position() <= max((old self).position(), @expected.length)
 
   // Whatever the disks returned, the chunks end in the right length and checksum.
   claim if succeeds and @is_at_end() {
@@ -75,6 +76,8 @@ pub fn Reader.next_chunk(edit self) -> List<u8> {
 }
 
 fn Reader.read_from_any_source(edit self) -> List<u8> {
+  claim if succeeds { 0 < result.size <= @expected.length - @position() }
+
   while not @sources.is_empty() {
     at = @sources.find_where(source => not source.has_stalled()) else 0
     source = @sources[at]

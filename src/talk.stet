@@ -6,7 +6,7 @@ import ./copies
 import ./drills
 import ./health { Health }
 import ./part_reader { PartReader }
-import ./protocol { Request }
+import ./protocol { PartSize, Request }
 import ./record { Record }
 import ./refusal { Refusal }
 import ./retirement { Retirement }
@@ -143,7 +143,7 @@ fn send_scan(
   disks: Storage,
   name: Name,
   offset: Size,
-  size: Size?,
+  size: PartSize?,
 ) {
   // The bytes are checked against the reply, which is what the catalog has confirmed for this scan.
   claim before send_chunks(_, part) {
@@ -151,6 +151,14 @@ fn send_scan(
       asked == name
         and part.whole.expected == record.confirmed.contents
         and reply(_, ok(part.whole.expected)) returned _
+    }
+  }
+
+  // It sends the part that was asked for, unless that starts at the end.
+  claim before send_chunks(_, part) { part.is_part_asked_for(offset, size) }
+  claim if succeeds {
+    send_chunks returned _ or any catalog.find(asked) returned some(record) {
+      asked == name and offset == record.confirmed.contents.length
     }
   }
 
@@ -162,7 +170,7 @@ fn send_scan(
 
 fn send_chunks(edit connection: listener.Connection, edit part: PartReader)
     fails listener.EndReason {
-  proved require part.whole.start.has_input([]) and part.whole.given.is_empty()
+  proved require part.whole.start.has_input([]) and part.given.is_empty() and part.is_in_step()
 
   // It sends each of the reader's chunks once, in order, and nothing else.
   claim before listener.Connection.send(_, bytes) {
@@ -174,8 +182,11 @@ fn send_chunks(edit connection: listener.Connection, edit part: PartReader)
     listener.Connection.send.calls.size == PartReader.next_chunk.calls.size
   }
 
-  // Unless the connection is cut, those come from the whole scan.
-  claim if succeeds { (old part).whole.expected.describes(part.whole.given) }
+  // Unless the connection is cut, those add up to that part of the whole scan.
+  claim if succeeds {
+    (old part).whole.expected.describes(part.whole.given)
+      and part.given == part.whole.given[(old part).start..(old part).end]
+  }
 
   loop {
     // It's too late for an error line, which the client would take for part of the scan.
