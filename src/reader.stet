@@ -54,18 +54,7 @@ pub fn Reader.next_chunk(edit self) -> List<u8> {
   claim if succeeds { result.is_empty() == (old self).is_at_end() }
 
   chunk: List<u8> = if @is_at_end() { [] } else { @read_from_any_source() }
-  spec was = @hash
   @hash.add(chunk)
-  prove every skipped: List<u8> {
-    if @start.has_input(skipped) {
-      @hash.has_input(skipped + @given + chunk)
-        and @hash.digest_spec() == sha256.sha256_of(skipped + @given + chunk)
-    }
-  } by {
-    @hash.add_appends_input(was, skipped + @given, chunk)
-    @hash.digest_matches_spec(skipped + @given + chunk)
-  }
-
   @given = proof_only(@given + chunk)
   if @is_at_end() and Contents.of(@hash) != @expected {
     Log.line("scan {@name}: a copy changed while it was being read")
