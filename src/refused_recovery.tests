@@ -1,9 +1,14 @@
 // Requests and rounds that find too few disks, while the catalog has gone back and the up-to-date
 // disks are away. Those return in the end, and the scan has to be as they left it.
-import server/scenarios { kill }
+import random
+import tasks
+import server/scenarios { kill, remove_file, set_disk_fault, start, wait, write_file }
 import ./old_catalog { read_journal, start_with }
+import ./rebuild { lose_catalog }
 import ./stalled_disks { with_drills }
-import ./station { ask, download, drill, ok, put, send, settle, short_scans, upload }
+import ./station {
+  ask, download, drill, label_file, ok, put, repair, scan_file, send, settle, short_scans, upload,
+}
 
 with scenarios
 
@@ -45,5 +50,111 @@ test "rounds that find too few disks don't erase a scan that the catalog remembe
     drill([1, 2, 3], "heal")
     settle()
     expect_whole_scan(is_finished: true)
+  })
+}
+
+// ## Any refusal
+
+// How a disk lets a recovery down. The last kind only shows once the others have been written to.
+type Outage = failed | stalled | takes_no_copy
+
+fn Outage.path(self, disk: Int) -> Text {
+  if self is :takes_no_copy {
+    "data/disks/{disk}/scans/hip.new/in-the-way"
+  } else {
+    "data/disks/{disk}/condition"
+  }
+}
+
+// Uploads "abc" and then "def", and returns the journal from before one of the requests. Disk 1
+// takes a snapshot at the same point.
+fn upload_past_a_journal(edit rng: random.Rng, is_finished: Bool) -> List<u8> {
+  var journal = List<u8>()
+  saved_at = rng.below(3)
+  for step in 0..3 {
+    if step == saved_at {
+      journal = read_journal()
+      drill([1], "snapshot")
+    }
+
+    match step {
+      0 => { expect send("station", "OPEN hip") == ok("") }
+      1 => { expect put("station", "", "abc") == ok("abc") }
+      else => { expect put("station", "abc", "def") == ok("abcdef") }
+    }
+  }
+
+  if is_finished { expect send("station", "FINISH") == ok("abcdef") }
+  journal
+}
+
+test "however an OPEN or a round comes to have too few disks, it costs the scan nothing" {
+  set_time_limit(120s)
+  var rng = random.new(u64(each(0..100)))
+  with_drills(["--disks", "6"], () => {
+    is_finished = rng.below(3) == 0
+    journal = upload_past_a_journal(edit rng, is_finished)
+    has_old_disk = rng.below(2) == 0
+    if has_old_disk { drill([1], "rollback") }
+    kill()
+
+    // Just two disks are left that can take a copy, and neither is up to date.
+    var outages = List<(Int, Outage)>()
+    for disk in 1..=3 {
+      if disk != 1 or not has_old_disk { outages.push((disk, Outage.all[rng.below(2)])) }
+    }
+
+    var spares: List<Int> = [4, 5, 6]
+    rng.shuffle(edit spares)
+    for disk in spares.first_items(4 - outages.size) {
+      outages.push((disk, Outage.all[rng.below(3)]))
+    }
+
+    for (disk, outage) in outages { write_file(outage.path(disk), outage.name) }
+
+    start_with(journal)
+    for _ in 0..1 + rng.below(3) {
+      if rng.below(2) == 0 {
+        repair()
+      } else {
+        expect ask("OPEN hip") is "ERR too_few_disks" | "ERR no_good_copy"
+      }
+    }
+
+    // The disks all return at once, since a round that found three would go on without the rest.
+    if rng.below(3) == 0 { lose_catalog() } else { kill() }
+    for (disk, outage) in outages { remove_file(outage.path(disk)) }
+
+    start([])
+    if rng.below(2) == 0 { expect ask("OPEN hip") == ok("abcdef") }
+    repair()
+    expect_whole_scan(is_finished)
+  })
+}
+
+test "nor does a recovery that loses its third disk while it's writing to the other two" {
+  with_drills(() => {
+    upload("abc")
+    drill([1], "snapshot")
+    journal = read_journal()
+    expect put("station", "abc", "def") == ok("abcdef")
+    drill([1], "rollback")
+    kill()
+    for disk in [2, 3] { write_file(Outage.failed.path(disk), "failed") }
+
+    // The round that follows the start puts "abc" on disks 1, 4 and 5, in that order.
+    set_disk_fault(:slow(20ms))
+    start_with(journal)
+    wait(40ms * each(0..8))
+    write_file(Outage.failed.path(5), "failed")
+    settle()
+    expect short_scans() == ["OK 1", "hip too_few_disks"]
+
+    kill()
+    for disk in [2, 3, 5] { remove_file(Outage.failed.path(disk)) }
+
+    start([])
+    repair()
+    expect_whole_scan(is_finished: false)
   })
 }
