@@ -15,6 +15,7 @@ None.
 9. A disk is never called `retired` while, by all that the server has seen, a scan still needs it.
 10. Retiring or returning a disk never loses or changes confirmed bytes, even if the server crashes midway.
 11. A part of a scan never goes past the length in its reply, even while a station is adding to the scan.
+12. An `OPEN` or a round that finds too few disks answering costs a scan nothing once they're back.
 
 ## Other rules
 - Anyone who can reach the port can read any scan, or add to one that isn't finished. Nobody can change or delete what's confirmed.
@@ -50,7 +51,8 @@ None.
 - A rebuilt catalog takes each scan's newest, longest label that's left as confirmed, though that may be short, unfinished or from an older generation. Its last piece may not have been confirmed, and if that piece's only copy is then lost, the scan is refused. A generation number that no disk remembers may then be given out again.
 - A rebuild also reads the folders of disks that `--disks` leaves out, so to rebuild without a disk, move its folder away.
 - The server won't rebuild the catalog if a copy without a label has bytes that the newest label doesn't account for, and the log names its scan. Whoever runs the server has to move that copy away if it's wrong, or else move all of the scan's files away and upload it again.
-- An empty scan has no bytes to read, so it can be read back even from a disk that has failed.
+- An empty scan has no bytes to read, so it can be read back even from a disk that has failed. But a disk on which its files can't be read doesn't count toward a new set, and isn't written to.
+- A recovery that gets too few copies made gives those the label of the version that they hold, so its generation's number isn't left on them. It can't if the server stops first, or if those disks fail too.
 - The catalog keeps the number from `--copies`, so a start that changes it needs room to save that.
 - A disk's folder can't be a link to a place outside the data folder, or the disk counts as failed. Two that are linked to the same folder aren't noticed, and count as two copies.
 - Names that differ only in case are different scans, so the data folder has to be on a file system that tells them apart.

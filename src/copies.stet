@@ -23,7 +23,12 @@ pub data Finding {
   label: Label?,
 }
 
-pub type Inspection { pub readonly finding: Finding, pub readonly hash: Sha256 }
+pub type Inspection {
+  pub readonly finding: Finding,
+  pub readonly hash: Sha256,
+  // An empty scan has no bytes to read, so even a disk that has failed has a good copy of it.
+  pub readonly has_answered: Bool,
+}
   claim @finding.start.are_in(@hash)
 
 // The files of a copy. NAME.new takes the place of NAME.scan once it's complete.
@@ -151,13 +156,16 @@ pub fn inspect(disk: SimulatedDisk, name: Name, confirmed_length: Size) -> Inspe
   hash_up_to(disk, name, edit hash, confirmed_length)
 
   // A copy whose confirmed bytes can be read is good, even if the rest of it can't.
+  var has_answered = true
   label = read_checked_label(disk, name, hash, confirmed_length) catch Fault(fault) {
     if fault.cause is :stalled { fail fault }
     Log.line("scan {name}: {fault}")
+    has_answered = confirmed_length > 0
     none
   }
 
-  Inspection { finding: Finding { disk: disk.id, start: Contents.of(hash), label }, hash }
+  finding = Finding { disk: disk.id, start: Contents.of(hash), label }
+  Inspection { finding, hash, has_answered }
 }
 
 // Returns the label if it reaches `confirmed_length` and matches the bytes, the first of which are

@@ -92,7 +92,8 @@ fn survey_and_repair(disks: Storage, name: Name, faults: [Fault], found: Label?)
     and not record.disks.any(disk => failing.has(disk) or out.has(disk))
   if is_healthy { return good.hash }
 
-  usable = findings.count(finding => not out.has(finding.disk))
+  answering = inspections.filter_map(each => if each.has_answered { each.finding } else { none })
+  usable = answering.count(finding => not out.has(finding.disk))
   if usable < disks.required_copies { fail Refusal.too_few_disks }
 
   sources = findings
@@ -102,7 +103,7 @@ fn survey_and_repair(disks: Storage, name: Name, faults: [Fault], found: Label?)
   prove confirmed.contents.are_in(good.hash)
   prove survivor.contents.are_in(survivor_hash)
   plan = Plan { name, confirmed, survivor, sources, confirmed_hash: good.hash, survivor_hash }
-  candidates = reconcile.rank_candidates(findings, confirmed, survivor, record.disks, failing)
+  candidates = reconcile.rank_candidates(answering, confirmed, survivor, record.disks, failing)
   start_generation(disks, record, plan, candidates)
   plan.survivor_hash
 }
@@ -161,16 +162,29 @@ fn start_generation(disks: Storage, record: Record, plan: Plan, candidates: [Fin
     // This is only asked once the record is saved. So if the disk is taken out any later, the round
     // that follows knows of this scan, and waits for its turn.
     if catalog.out_of_service().has(finding.disk) { continue }
-    receipt = bring_up_to_date(disks.disk(finding.disk), finding, plan, label) catch Fault(fault) {
-      Log.line("scan {plan.name}: {fault}")
-      continue
+    receipt = bring_up_to_date(disks.disk(finding.disk), finding, plan, label) catch e {
+      match e {
+        Fault(fault) => {
+          Log.line("scan {plan.name}: {fault}")
+          continue
+        }
+        SourcesLost(lost) => {
+          withdraw(disks, plan, receipts)
+          fail lost
+        }
+        Refusal(reason) => fail reason
+      }
     }
 
     receipts.push(receipt)
   }
 
   receipts.sort_by(receipt => receipt.disk)
-  formed = forming.confirm(label, receipts, disks.required_copies) else fail Refusal.too_few_disks
+  formed = forming.confirm(label, receipts, disks.required_copies) else {
+    withdraw(disks, plan, receipts)
+    fail Refusal.too_few_disks
+  }
+
   catalog.replace(plan.name, forming, formed)
   length = label.contents.length
   Log.line("scan {plan.name}: generation {label.generation} starts at {length} on {formed.disks}")
@@ -208,4 +222,23 @@ fn bring_up_to_date(disk: SimulatedDisk, finding: Finding, plan: Plan, label: La
     Reader(plan.sources, plan.name, start, label.contents),
     label,
   )
+}
+
+// Takes the number of a generation that couldn't be formed off its disks, and gives them the
+// survivor's own label. If the catalog has gone back, the number could otherwise overrule the
+// up-to-date disks when they return.
+fn withdraw(disks: Storage, plan: Plan, receipts: [Receipt]) {
+  // No byte of the survivor is cut or written.
+  claim before copies.catch_up(_, _, _, rest, label) {
+    label == plan.survivor and rest.position() == plan.survivor.contents.length
+  }
+
+  for receipt in receipts {
+    disk = disks.disk(receipt.disk)
+    nothing = Reader([], plan.name, plan.survivor_hash, plan.survivor.contents)
+    _ = copies.catch_up(disk, plan.name, receipt.label, nothing, plan.survivor) catch Fault(fault) {
+      Log.line("scan {plan.name}: {fault}")
+      continue
+    }
+  }
 }

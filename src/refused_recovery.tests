@@ -1,13 +1,12 @@
 // Requests and rounds that find too few disks, while the catalog has gone back and the up-to-date
 // disks are away. Those return in the end, and the scan has to be as they left it.
 import random
-import tasks
-import server/scenarios { kill, remove_file, set_disk_fault, start, wait, write_file }
+import server/scenarios { becomes_true, kill, remove_file, set_disk_fault, start, wait, write_file }
 import ./old_catalog { read_journal, start_with }
 import ./rebuild { lose_catalog }
 import ./stalled_disks { with_drills }
 import ./station {
-  ask, download, drill, label_file, ok, put, repair, scan_file, send, settle, short_scans, upload,
+  ask, disks_with, download, drill, label_file, ok, put, repair, send, settle, short_scans, upload,
 }
 
 with scenarios
@@ -121,6 +120,9 @@ test "however an OPEN or a round comes to have too few disks, it costs the scan 
       }
     }
 
+    // A round that's killed hasn't found out that it has too few disks, so it's left to end.
+    settle()
+
     // The disks all return at once, since a round that found three would go on without the rest.
     if rng.below(3) == 0 { lose_catalog() } else { kill() }
     for (disk, outage) in outages { remove_file(outage.path(disk)) }
@@ -152,6 +154,37 @@ test "nor does a recovery that loses its third disk while it's writing to the ot
 
     kill()
     for disk in [2, 3, 5] { remove_file(Outage.failed.path(disk)) }
+
+    start([])
+    repair()
+    expect_whole_scan(is_finished: false)
+  })
+}
+
+test "nor does one that loses its source as well, and starts over" {
+  with_drills(["--disks", "6"], () => {
+    upload("abc")
+    drill([1], "snapshot")
+    journal = read_journal()
+    expect put("station", "abc", "def") == ok("abcdef")
+    drill([1], "rollback")
+    kill()
+
+    // Disk 1 has the only good copy, and takes no new one. Disk 4 is the first that does.
+    remove_file(label_file(1))
+    write_file(Outage.takes_no_copy.path(1), "")
+    for disk in [2, 3] { write_file(Outage.failed.path(disk), "failed") }
+
+    set_disk_fault(:slow(200ms))
+    start_with(journal)
+    expect becomes_true(1m, () => disks_with("abc") == [1, 4])
+    for disk in [1, 6] { write_file(Outage.failed.path(disk), "failed") }
+
+    settle()
+    expect short_scans() == ["OK 1", "hip too_few_disks"]
+
+    kill()
+    for disk in [1, 2, 3, 6] { remove_file(Outage.failed.path(disk)) }
 
     start([])
     repair()
