@@ -1,10 +1,17 @@
 // A finished scan meets a newer generation, which began while its disks were away and the catalog
 // had gone back.
-import server/scenarios { kill }
+import random
+import sha256
+import server/scenarios { kill, remove_file, start, write_file }
+import ./copies
 import ./old_catalog { read_journal, start_with }
+import ./rebuild { lose_catalog }
+import ./scan { Contents, Label }
+import ./slow_patrol { with_slow_patrol }
 import ./stalled_disks { with_drills }
 import ./station {
-  ask, disks_with, download, drill, ok, placement, put, retire, send, settle, upload,
+  ask, disks_with, download, drill, label_file, members, ok, placement, put, repair, retire,
+  scan_file, send, settle, state_of, upload,
 }
 
 with scenarios
@@ -67,5 +74,81 @@ test "an older copy that's only longer, and isn't finished, still loses" {
     drill([1], "heal")
     settle()
     expect download() == "abc"
+  })
+}
+
+// ## Any versions on any disks
+
+data Copy { generation: Size, text: Text, is_finished: Bool = false }
+
+const texts: List<Text> = ["", "abc", "abcd", "abcxy", "abcdef", "abcdefg"]
+
+fn Copy.rank(self) -> (Int, Int, Bool) { (@generation, @text.size, @is_finished) }
+
+fn Copy.write(self, disk: Int) {
+  contents = Contents { length: @text.size, checksum: sha256.sha256(@text) }
+  label = Label { generation: @generation, contents, is_finished: @is_finished }
+  write_file(scan_file(disk), @text)
+  write_file(label_file(disk), copies.file_for(label))
+}
+
+// The newest version wins, unless it's an unfinished beginning of a finished one.
+fn due_winner(intact: [Copy]) -> Copy {
+  newest = intact.max_by(each => each.rank()) else panic("there's no copy")
+  if newest.is_finished { return newest }
+  whole = intact.filter(each => {
+    each.is_finished and each.text != newest.text and each.text.starts_with(newest.text)
+  })
+
+  whole.max_by(each => each.rank()) else newest
+}
+
+type CatalogState = forgotten | remembers_empty | remembers_abc | lost
+
+test "whatever the disks hold, a finished scan beats its own beginning, and otherwise the newest wins" {
+  set_time_limit(120s)
+  var rng = random.new(u64(each(0..300)))
+  with_drills(() => {
+    state = CatalogState.all[rng.below(4)]
+    confirmed: Text = if state is :remembers_abc { "abc" } else { "" }
+    if state is :remembers_empty { expect ask("OPEN hip") == ok("") }
+    if state is :remembers_abc { upload("abc") }
+    if state is :lost { lose_catalog() } else { kill() }
+
+    choices = texts.filter(text => text.starts_with(confirmed))
+    var held = List<Copy>()
+    for disk in 1..=5 {
+      text = choices[rng.below(choices.size)]
+      held.push(Copy { generation: 1 + rng.below(3), text, is_finished: rng.below(3) == 0 })
+      held[disk - 1].write(disk)
+    }
+
+    // A damaged copy has no say. One with the newest label would hold the scan up instead.
+    at = rng.below(5)
+    if not held[at].text.is_empty() and held.any(other => other.rank() > held[at].rank()) {
+      damaged = held.remove(at).text
+      write_file(scan_file(at + 1), "{damaged.first_bytes(damaged.size - 1)}#")
+    }
+
+    winner = due_winner(held)
+    start([])
+    match rng.below(3) {
+      0 => { expect ask("OPEN hip") == ok(winner.text) }
+      1 if not winner.text.is_empty() => { expect download() == winner.text }
+      else => {}
+    }
+
+    // That's so after the first round, and neither the next nor a rebuild takes it back.
+    for step in 0..3 {
+      if step == 2 and winner.is_finished {
+        lose_catalog()
+        start([])
+      }
+
+      repair()
+      finish = if winner.is_finished { "finished" } else { "unfinished" }
+      expect ask("STATUS hip").starts_with("{ok(winner.text)} {finish}")
+      expect members().size == 3 and members().all(disk => disks_with(winner.text).has(disk))
+    }
   })
 }
