@@ -6,7 +6,7 @@ None.
 ## Rules that must always hold
 1. A piece is confirmed only when the required number of different disks hold it.
 2. Recovery never shortens a scan below its confirmed length, and one good copy is enough to get it back.
-3. A disk that returns from an older generation never overrules a newer one.
+3. A disk that returns from an older generation never overrules a newer one, apart from rule 13.
 4. Whenever a scan's set of disks changes, it starts a new generation, and every disk in the new set is up to date first.
 5. What I read back is what I sent: confirmed bytes never change, and a damaged copy is never passed off as the scan.
 6. A finished scan stays as it is.
@@ -16,6 +16,7 @@ None.
 10. Retiring or returning a disk never loses or changes confirmed bytes, even if the server crashes midway.
 11. A part of a scan never goes past the length in its reply, even while a station is adding to the scan.
 12. An `OPEN` or a round that finds too few disks answering costs a scan nothing once they're back.
+13. A finished scan is never cut back to an unfinished beginning of itself while an intact copy answers, whatever their generations.
 
 ## Other rules
 - Anyone who can reach the port can read any scan, or add to one that isn't finished. Nobody can change or delete what's confirmed.
@@ -47,8 +48,9 @@ None.
 - Such a disk counts as a stall the first time since a start, and after that as a disk that stays as it is. `HEALTH` then says `working`, and no round is due. Otherwise each round that met it would cause another.
 - If a hung folder never answers and is swapped for another, noticing the new one takes up to a twentieth of the stall, or one timeout if that's longer. Each probe that's given up keeps a thread, so asking more often would use up the machine's threads.
 - A disk's stall or failure outlasts a restart. It's kept in the file `disks/N/condition`, and removing that heals the disk.
-- If the catalog goes back while the up-to-date disks are away, the server goes by what it can see. So it sends a shorter scan, and lets a station add other bytes to it, which then win. With too few disks for a recovery, an unfinished scan may also be read short.
+- If the catalog goes back while the up-to-date disks are away, the server goes by what it can see. So it sends a shorter scan, and lets a station add other bytes to it, which then win. If the station only adds what the finished scan goes on with, the finished scan wins when it returns, and the station's next request gets `ERR moved` or `ERR finished`. With too few disks for a recovery, an unfinished scan may also be read short.
 - A rebuilt catalog takes each scan's newest, longest label that's left as confirmed, though that may be short, unfinished or from an older generation. Its last piece may not have been confirmed, and if that piece's only copy is then lost, the scan is refused. A generation number that no disk remembers may then be given out again.
+- If a finished scan goes on from what a rebuild took, `STATUS` only shows it after the next `OPEN`, `GET` or round. If several do, the newest wins.
 - A rebuild also reads the folders of disks that `--disks` leaves out, so to rebuild without a disk, move its folder away.
 - The server won't rebuild the catalog if a copy without a label has bytes that the newest label doesn't account for, and the log names its scan. Whoever runs the server has to move that copy away if it's wrong, or else move all of the scan's files away and upload it again.
 - An empty scan has no bytes to read, so it can be read back even from a disk that has failed. But a disk on which its files can't be read doesn't count toward a new set, and isn't written to.

@@ -2,12 +2,12 @@
 // had gone back.
 import random
 import sha256
+import tasks
 import server/scenarios { kill, remove_file, start, write_file }
 import ./copies
 import ./old_catalog { read_journal, start_with }
 import ./rebuild { lose_catalog }
 import ./scan { Contents, Label }
-import ./slow_patrol { with_slow_patrol }
 import ./stalled_disks { with_drills }
 import ./station {
   ask, disks_with, download, drill, label_file, members, ok, placement, put, repair, retire,
@@ -74,6 +74,49 @@ test "an older copy that's only longer, and isn't finished, still loses" {
     drill([1], "heal")
     settle()
     expect download() == "abc"
+  })
+}
+
+test "with too few disks to go back to the finished scan, its beginning isn't read in its place" {
+  with_drills(() => {
+    go_on_from_old_contents()
+    drill([1, 4, 5], "fail")
+    drill([2, 3], "heal")
+    settle()
+    expect download() == "ERR too_few_disks"
+
+    drill([1], "heal")
+    expect download() == "abcdef"
+  })
+}
+
+test "a station, a reader and the patrol can all be there when the finished scan returns" {
+  with_drills(() => {
+    go_on_from_old_contents()
+    expect send("resumed", "OPEN hip") == ok("abc")
+    (_, reply, read_back) = simulate(
+      only: [],
+      () => tasks.all(() => drill([2], "heal"), () => put("resumed", "abc", "d"), () => download()),
+    )
+    expect reply == ok("abcd") or reply == "ERR moved"
+    expect read_back is "abc" | "abcd" | "abcdef"
+    heal_and_expect("abcdef", "finished")
+  })
+}
+
+test "a retired disk that returns with the finished scan is needed again" {
+  with_drills(() => {
+    go_on_from_old_contents()
+    retire(2)
+    settle()
+    expect state_of(2) == "retired"
+
+    // Disk 5 can't take the finished scan, so there's no full set for it.
+    drill([5], "wipe")
+    write_file("data/disks/5/scans/hip.new/in-the-way", "")
+    drill([2], "heal")
+    settle()
+    expect state_of(2) == "retiring"
   })
 }
 

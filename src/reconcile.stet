@@ -18,7 +18,7 @@ pub fn outranks(label: Label, other: Label) -> Bool {
 
 // Returns the version to keep, or none if there's no good copy. That's the confirmed version,
 // unless a good copy got further before a crash or a fault. A good copy from an older generation
-// can supply the confirmed bytes, but has no say in what comes after them.
+// can supply the confirmed bytes, but only has a say in what follows through `find_completion`.
 pub fn choose_survivor(confirmed: Label, findings: [Finding]) -> Label? {
   // One good copy is enough, and nothing less will do.
   claim (result is not none) == findings.any(finding => finding.start == confirmed.contents)
@@ -67,6 +67,60 @@ pub fn choose_survivor(confirmed: Label, findings: [Finding]) -> Label? {
   }
 
   survivor
+}
+
+// Returns the label of an intact copy of the finished scan, if `version` is only a shorter,
+// unfinished beginning of that. It wins whatever its generation, as it takes back none of those
+// bytes. The findings have to be from inspecting the copies up to the version's length.
+pub fn find_completion(version: Label, findings: [Finding]) -> Label? {
+  claim (result is not none) == findings.any(finding => completes(finding, version))
+  claim if result is some(whole) {
+    findings.any(finding => finding.label == whole and completes(finding, version))
+  }
+
+  // It takes nothing back, and doesn't overrule a FINISH.
+  claim if result is some(whole) {
+    whole.is_finished
+      and not version.is_finished
+      and whole.contents.length > version.contents.length
+      and findings.any(finding => finding.label == whole and finding.start == version.contents)
+  }
+
+  // No finished copy that goes on from the version is overlooked, or loses to an older one.
+  claim if not version.is_finished {
+    every finding in findings {
+      if finding.start == version.contents
+          and finding.label is some(label)
+          and label.is_finished
+          and label.contents.length > version.contents.length {
+        result is some(whole) and whole.generation >= label.generation
+      }
+    }
+  }
+
+  var best: Label? = none
+  for finding in findings {
+    label = finding.label else continue
+    if completes(finding, version) and (best is not some(other) or outranks(label, other)) {
+      best = label
+    }
+  }
+
+  best
+}
+
+pub fn completes(finding: Finding, version: Label) -> Bool {
+  label = finding.label else return false
+  is_good(finding, version)
+    and label.is_finished
+    and not version.is_finished
+    and label.contents.length > version.contents.length
+}
+
+// Returns a version with more bytes than are confirmed, if a recovery would keep one.
+pub fn find_longer(confirmed: Label, findings: [Finding]) -> Label? {
+  found = try (find_completion(confirmed, findings) else choose_survivor(confirmed, findings))
+  if found.contents == confirmed.contents { none } else { found }
 }
 
 // Whether a copy has all of the survivor's bytes, so that others can be brought up to date from it.

@@ -17,6 +17,7 @@ type Plan {
   name: Name,
   confirmed: Label,
   survivor: Label,
+  newest_generation: Size,  // Of any good copy. A finished survivor may be from an older one.
   sources: List<SimulatedDisk>,
   confirmed_hash: Sha256,
   survivor_hash: Sha256,
@@ -57,10 +58,15 @@ fn survey_and_repair(disks: Storage, name: Name, faults: [Fault], found: Label?)
   claim if succeeds { is_on_a_full_set(disks, name, result) }
 
   // A new generation starts from the survivor that was chosen for the record that it replaces, or
-  // for the label that was found if that goes further.
+  // for the label that was found if that goes further. A finished scan that completes it comes
+  // first.
   claim before start_generation(_, record, plan, _) {
     plan.name == name
-      and reconcile.choose_survivor(plan.confirmed, _) returned some(plan.survivor)
+      and (any reconcile.choose_survivor(confirmed, _) returned some(newest) {
+        confirmed == plan.confirmed and any reconcile.find_completion(version, _) returned whole {
+          version == newest and plan.survivor == (whole else newest)
+        }
+      })
       and if found is some(label) and label.may_follow(record.confirmed) {
         plan.confirmed == label
       } else {
@@ -83,7 +89,9 @@ fn survey_and_repair(disks: Storage, name: Name, faults: [Fault], found: Label?)
   findings = inspections.map(inspection => inspection.finding)
   service.heed_survey(disks, confirmed, record.disks, findings)
 
-  survivor = reconcile.choose_survivor(confirmed, findings) else fail Refusal.no_good_copy
+  newest = reconcile.choose_survivor(confirmed, findings) else fail Refusal.no_good_copy
+  finished = findings.filter(finding => reconcile.completes(finding, confirmed))
+  survivor = reconcile.find_completion(newest, compare(disks, name, finished, newest)) else newest
   good = inspections.first_where(each => reconcile.is_good(each.finding, confirmed))
     else panic("a version only survives on a good copy")
   out = catalog.out_of_service()
@@ -102,10 +110,33 @@ fn survey_and_repair(disks: Storage, name: Name, faults: [Fault], found: Label?)
   survivor_hash = Reader(sources, name, good.hash, survivor.contents).into_hash()
   prove confirmed.contents.are_in(good.hash)
   prove survivor.contents.are_in(survivor_hash)
-  plan = Plan { name, confirmed, survivor, sources, confirmed_hash: good.hash, survivor_hash }
+  plan = Plan {
+    name,
+    confirmed,
+    survivor,
+    newest_generation: newest.generation,
+    sources,
+    confirmed_hash: good.hash,
+    survivor_hash,
+  }
+
   candidates = reconcile.rank_candidates(answering, confirmed, survivor, record.disks, failing)
   start_generation(disks, record, plan, candidates)
   plan.survivor_hash
+}
+
+// A survey only compares copies with the confirmed bytes, and `version` may have more. So this
+// inspects those that might complete it again. One that has changed mustn't be taken for a loser.
+fn compare(disks: Storage, name: Name, finished: [Finding], version: Label) -> List<Finding> {
+  if version.is_finished { return [] }
+
+  finished.filter_map(finding => {
+    label = try finding.label
+    if label.contents.length <= version.contents.length { return none }
+    again = storage.survey([disks.disk(finding.disk)], name, version).first()?.finding
+    if again?.label != label { fail SourcesLost {} }
+    again
+  })
 }
 
 // A disk that only had the wrong contents gets one chance to be brought up to date.
@@ -151,7 +182,7 @@ fn start_generation(disks: Storage, record: Record, plan: Plan, candidates: [Fin
     }
   }
 
-  forming = record.begin_generation(newest_seen: plan.survivor.generation)
+  forming = record.begin_generation(newest_seen: plan.newest_generation)
   catalog.replace(plan.name, record, forming)
 
   label = Label { ..plan.survivor, generation: forming.last_generation }

@@ -25,11 +25,7 @@ pub fn put_disk_back(id: DiskId) {
 // set.
 pub fn heed_survey(disks: Storage, confirmed: Label, members: [DiskId], findings: [Finding]) {
   // If the catalog has gone back, these may be the only copies of bytes that were confirmed.
-  ahead = findings.filter(finding => {
-    reconcile.choose_survivor(confirmed, [finding]) is some(survivor)
-      and survivor.contents != confirmed.contents
-  })
-
+  ahead = findings.filter(finding => reconcile.find_longer(confirmed, [finding]) is not none)
   heed_copies(disks, good: [], holders: ahead.map(finding => finding.disk))
 
   // A whole set is no news. If it has a disk that's out, a round has yet to move it, or couldn't.

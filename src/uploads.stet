@@ -168,9 +168,8 @@ fn find_reader(disks: Storage, name: Name) -> Reader {
 
   // If a good copy has more than the record, the catalog may have lost its latest changes.
   before = (known else Record.new()).confirmed
-  if reconcile.choose_survivor(before, findings) is some(survivor)
-      and survivor.contents != before.contents {
-    take_turn(name, () => update_record(disks, name, survivor))
+  if reconcile.find_longer(before, findings) is some(longer) {
+    take_turn(name, () => update_record(disks, name, longer))
     (known, findings) = look_up(disks, name)
   }
 
