@@ -1,7 +1,14 @@
 // A disk that answers its probe, but hangs on one scan's file.
-import server/scenarios { set_disk_fault }
-import ./stalled_disks { with_drills }
-import ./station { drill, placement, repair, scan_file, short_scans, upload_and_finish }
+import random
+import tasks
+import server/scenarios { kill, set_disk_fault, wait }
+import ./main { with_server }
+import ./old_catalog { read_journal, start_with }
+import ./stalled_disks { Stall, ms_taken, names, with_drills }
+import ./station {
+  ask, drill, label_file, members, ok, placement, put, repair, scan_file, send, short_scans, upload,
+  upload_and_finish,
+}
 
 with scenarios
 
@@ -24,5 +31,72 @@ test "a scan with three good copies isn't listed as short for the one before it"
     set_disk_fault(:stalled(scan_file(2, "a")))
     repair()
     expect short_scans() == ["OK 1", "a too_few_disks"]
+  })
+}
+
+// ## Any hang
+
+type Memory = up_to_date | out_of_date | forgotten
+
+// Finishes each scan as "abcdef", and restarts with a catalog that remembers that much.
+fn upload_all(scans: [Text], memory: Memory) {
+  var journal = read_journal()
+  for name in scans { upload("abc", name) }
+
+  if memory is :out_of_date { journal = read_journal() }
+  drill([1, 3], "snapshot")
+  for name in scans {
+    expect send("station", "OPEN {name}") == ok("abc")
+    expect put("station", "abc", "def") == ok("abcdef")
+    expect send("station", "FINISH") == ok("abcdef")
+  }
+
+  if memory is :up_to_date { journal = read_journal() }
+  kill()
+  start_with(journal)
+}
+
+test "whichever scan's file hangs, and whoever meets it, a round restores every other scan" {
+  set_time_limit(120s)
+  var rng = random.new(u64(each(0..100)))
+  with_drills(["--disks", "{3 + rng.below(3)}"], () => {
+    scans = names("hip", 4)
+    upload_all(scans, Memory.all[rng.below(3)])
+    hung = scans[rng.below(scans.size)]
+    set_disk_fault(
+      :stalled(if rng.below(2) == 0 { scan_file(2, hung) } else { label_file(2, hung) })
+    )
+
+    // The other scans may depend on the disk that hangs.
+    if rng.below(3) > 0 {
+      drill([1, 3], if rng.below(2) == 0 { "wipe" } else { "rollback" })
+    }
+
+    readers = List.filled_by(rng.below(4), at => ("reader-{at}", 100ms * rng.below(20)))
+    _ = tasks.all(repair, () => tasks.map(readers, ((reader, delay)) => {
+      wait(delay)
+      send(reader, "GET {hung}")
+    }))
+
+    for _ in 0..2 {
+      expect short_scans()[1..].all(line => line.starts_with("{hung} "))
+      for name in scans.filter(name => name != hung) {
+        expect ask("STATUS {name}").starts_with("{ok("abcdef")} finished")
+        expect members(name) == [1, 2, 3]
+      }
+
+      repair()
+    }
+  })
+}
+
+test "a disk that stalls altogether costs the round that meets it one wait, however many scans it has" {
+  with_server(["--drills", "--disk-timeout", "10s"], () => {
+    for name in names("hip", 20) { upload_and_finish("abc", name) }
+
+    wait(1s * each(0..5))
+    each(Stall.all).begin(1)
+    expect ms_taken(repair) < 17_000  // The probe that decides may begin half a timeout later.
+    expect short_scans() == ["OK 0"]
   })
 }
