@@ -17,6 +17,7 @@ None.
 11. A part of a scan never goes past the length in its reply, even while a station is adding to the scan.
 12. An `OPEN` or a round that finds too few disks answering costs a scan nothing once they're back.
 13. A finished scan is never cut back to an unfinished beginning of itself while an intact copy answers, whatever their generations.
+14. A hang on one scan's file never keeps another scan from repair, or puts it in `SHORT`.
 
 ## Other rules
 - Anyone who can reach the port can read any scan, or add to one that isn't finished. Nobody can change or delete what's confirmed.
@@ -42,7 +43,7 @@ None.
 - For that, the patrol also reads the labels of disks that `--disks` leaves out, and counts those that don't answer, but it doesn't copy from them. And it leaves an unfinished scan alone if a copy without a label would stop a rebuild.
 - Only the patrol heeds a newer label on a damaged copy, and only for a scan that the catalog has forgotten altogether. If all of such a scan's copies are damaged, `OPEN` starts it again from nothing, and overwrites them. If the catalog has an out-of-date record of it, any recovery goes back to that record, and so does the patrol.
 - A forgotten scan that's finished gets its record before its copies. An unfinished one is only confirmed once it's on a full set, so if that's cut short, `STATUS` shows no bytes and `generation=0` until a later round. The patrol treats any record like that as a forgotten scan's.
-- Once a disk has run out its timeout, requests and the patrol go on without it, and a piece replaces it at once. A restart forgets which disks had stalled.
+- Once a disk has run out its timeout, requests go on without it, and a piece replaces it at once. So does the patrol if no probe was answered in that time. Otherwise, or if `--disks` leaves the disk out, it first gives the next probe up to one more timeout. A restart forgets which disks had stalled.
 - Before a request gets `no_good_copy` or `too_few_disks`, the stalled disks get their full timeout again, and it's tried once more if any has come back. So the request that first meets a stall waits twice before it's refused. The patrol does that once at the end of a round, for all the scans that needed it.
 - A stalled disk is back in use as soon as its `scans` folder can be looked up. So one that only hangs on writes, or on one file, is waited for each time that happens.
 - Such a disk counts as a stall the first time since a start, and after that as a disk that stays as it is. `HEALTH` then says `working`, and no round is due. Otherwise each round that met it would cause another.

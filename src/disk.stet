@@ -14,6 +14,7 @@ pub type SimulatedDisk {
   pub readonly folder: Path,
   timeout: Duration,
   is_awaited: Bool = false,
+  is_patient: Bool = false,
   is_left_out: Bool = false,
 }
 
@@ -23,6 +24,10 @@ pub fn SimulatedDisk.new(data: Path, id: DiskId, timeout: Duration) -> Simulated
 
 // The same disk, but its calls get their full timeout even if it's known to have stalled.
 pub fn SimulatedDisk.awaited(self) -> SimulatedDisk { SimulatedDisk { ..self, is_awaited: true } }
+
+// The same disk, but a hang on one file, or on writes, isn't enough to go on without it. After a
+// timeout in which it still answered probes, its calls wait for the next one.
+pub fn SimulatedDisk.patient(self) -> SimulatedDisk { SimulatedDisk { ..self, is_patient: true } }
 
 // The same disk, as one that --disks leaves out. It's only probed once a call has met a fault.
 pub fn SimulatedDisk.left_out(self) -> SimulatedDisk { SimulatedDisk { ..self, is_left_out: true } }
@@ -77,6 +82,7 @@ pub fn SimulatedDisk.fault(self, take cause: Cause) -> Fault { Fault { disk: @id
 // Runs `work` on this disk's files. It all has to fit in one time limit, so work on a whole scan
 // takes a call for each chunk. A shutdown isn't the disk's fault, so that fails with `busy`.
 pub fn SimulatedDisk.call<R: Owned>(self, work: concurrent fn() -> R fails io.Error) -> R {
+  if @is_patient { stalls.wait_out_doubt(@id, @timeout) }
   if @has_stalled() and not @is_awaited { fail @fault(:stalled) }
 
   @attempt(work) catch Fault(fault) {
@@ -120,9 +126,11 @@ fn SimulatedDisk.see(self, condition: Condition) {
 }
 
 fn SimulatedDisk.give_up(self) {
+  now = Clock.monotonic()
   Stalls.add(@id)
+  if not @is_left_out and not Health.has_answered_since(@id, now - @timeout) { Stalls.confirm(@id) }
   stall_noticed.wake_all()
-  overdue = Clock.monotonic() - @probe_interval() / 2
+  overdue = now - @probe_interval() / 2
   if Health.blame_for_timeout(@id, overdue) { @see(:stalled) }
 }
 
@@ -134,6 +142,7 @@ pub fn SimulatedDisk.probe(self) -> Bool {
   @see(condition)
   if condition is :stalled { return false }
 
+  Health.note_answer(@id, Clock.monotonic())
   Stalls.remove(@id)
   true
 }

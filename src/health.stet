@@ -2,11 +2,19 @@
 import ./disk { Condition }
 import ./scan { DiskId, max_disks }
 
-pub locked port Health = DiskHealth { condition, see, begin_probe, blame_for_timeout }
+pub locked port Health = DiskHealth {
+  condition,
+  see,
+  begin_probe,
+  note_answer,
+  has_answered_since,
+  blame_for_timeout,
+}
 
 type Seen {
   condition: Condition = :working,
   probed_since: MonotonicTime? = none,  // When the probe that's still waiting began.
+  answered_at: MonotonicTime? = none,   // When a probe last got an answer.
   has_hung: Bool = false,               // Whether a call has timed out while probes got through.
 }
 
@@ -26,6 +34,14 @@ pub fn DiskHealth.see(edit self, id: DiskId, condition: Condition) -> Bool {
 pub fn DiskHealth.begin_probe(edit self, id: DiskId, now: MonotonicTime) {
   edit seen = @disks[id - 1]
   seen.probed_since = seen.probed_since else now
+}
+
+pub fn DiskHealth.note_answer(edit self, id: DiskId, now: MonotonicTime) {
+  @disks[id - 1].answered_at = now
+}
+
+pub fn DiskHealth.has_answered_since(self, id: DiskId, since: MonotonicTime) -> Bool {
+  @disks[id - 1].answered_at is some(at) and at > since
 }
 
 // Says whether a call that ran out its timeout shows that the whole disk has stalled. It does if a

@@ -91,12 +91,12 @@ test "whichever scan's file hangs, and whoever meets it, a round restores every 
 }
 
 test "a disk that stalls altogether costs the round that meets it one wait, however many scans it has" {
-  with_server(["--drills", "--disk-timeout", "10s"], () => {
+  with_server(["--drills", "--disk-timeout", "30s"], () => {
     for name in names("hip", 20) { upload_and_finish("abc", name) }
 
-    wait(1s * each(0..5))
+    wait(3s * each(0..5))
     each(Stall.all).begin(1)
-    expect ms_taken(repair) < 17_000  // The probe that decides may begin half a timeout later.
+    expect ms_taken(repair) < 35_000  // The repairs themselves take about 3 s.
     expect short_scans() == ["OK 0"]
   })
 }

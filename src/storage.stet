@@ -30,7 +30,10 @@ pub fn Storage.new(
 pub fn Storage.for_patrol(self) -> Storage { Storage { ..self, is_for_patrol: true } }
 
 pub fn Storage.disk(self, id: DiskId) -> SimulatedDisk {
-  disk = SimulatedDisk(@folder, id, @disk_timeout)
+  var disk = SimulatedDisk(@folder, id, @disk_timeout)
+
+  // A round meets the scans in the same order each time, so a hang on one mustn't cost the next.
+  if @is_for_patrol { disk = disk.patient() }
   if id > @disk_count { return disk.left_out() }
   if @awaited.has(id) { disk.awaited() } else { disk }
 }
