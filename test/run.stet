@@ -3,30 +3,14 @@
 import codec
 import exec
 import io
-import net
 import settings
 import sha256 { Sha256 }
 import tasks
 import unix
 import server/listener { Connection }
+import ./client { ask, check, start_server, with_connection }
 
 const piece_size = 4 << 20
-
-fn start_server(port: net.Port) -> exec.Child {
-  program = Env.get("PROGRAM") else panic("PROGRAM isn't set")
-  arguments: List<Text> = ["--listen", "127.0.0.1:{port}", "--data", "data", "--drills"]
-  command = exec.any_program(program, arguments)
-  :started(server) = exec.start(command, exec.Start { output: :pipe, error: :inherit })
-    else panic("the server didn't start")
-  if Exec.stream(server, :output)?.next() is none { panic("the server didn't start") }
-  server
-}
-
-fn with_connection(port: net.Port, talk: fn(edit Connection) fails listener.EndReason) {
-  socket = net.connect("127.0.0.1", port)
-  var connection = listener.wrap_outgoing(socket.id(), 2m)
-  talk(edit connection)
-}
 
 fn piece(index: Int) -> List<u8> { "{index.zero_pad(7)}\n".repeat(piece_size / 8).into_bytes() }
 
@@ -38,15 +22,6 @@ fn hash_of_pieces(count: Int) -> Sha256 {
 }
 
 fn ok(hash: Sha256) -> Text { "OK {hash.size()} {codec.hex(hash.digest())}" }
-
-fn ask(edit connection: Connection, line: Str) -> Text {
-  connection.send("{line}\n")
-  connection.read_line(256).utf8_lossy()
-}
-
-fn check(reply: Str, expected: Str) {
-  if reply != expected { panic("expected {expected}, but got {reply}") }
-}
 
 fn send_piece(edit connection: Connection, edit hash: Sha256) {
   offset = hash.size()
