@@ -75,6 +75,10 @@ fn read_options() -> Options {
 fn serve(options: Options, disks: Storage) {
   claim before Record.confirm(_, _, _, required) { required == disks.required_copies }
 
+  // A rename blocks its thread for as long as the disk takes, even inside `without_blocking`. So
+  // this thread, which serves every connection, makes none for a request or a round.
+  claim never uses Fs.rename except [drills.run, saved_state.Store]
+
   address = options.listen
   has_listened = listener.serve(
     address.host,
