@@ -7,6 +7,7 @@ import io
 import sha256 { Sha256 }
 import ./disk { Fault, SimulatedDisk }
 import ./reader { Reader }
+import ./renames { CopyId, Renames }
 import ./scan { Contents, DiskId, Label, Name }
 
 pub const chunk_size = 1 << 20
@@ -31,10 +32,11 @@ pub type Inspection {
 }
   claim @finding.start.are_in(@hash)
 
-// The files of a copy. NAME.new takes the place of NAME.scan once it's complete.
-type Part = scan | label | new
+// The files of a copy. NAME.new takes the place of NAME.scan once it's complete, and NAME.draft
+// that of NAME.label.
+pub type Part = scan | label | new | draft
 
-fn path_of(disk: SimulatedDisk, name: Name, part: Part) -> Path {
+pub fn path_of(disk: SimulatedDisk, name: Name, part: Part) -> Path {
   "{disk.scans_folder()}/{name}.{part.name}"
 }
 
@@ -62,14 +64,31 @@ pub fn read_label(disk: SimulatedDisk, name: Name) -> Label? {
   })
 }
 
-fn save_label(disk: SimulatedDisk, name: Name, label: Label) -> Receipt {
-  claim if succeeds {
-    io.save(path_of(disk, name, :label), encode_label(label), durable: true) returned _
+fn write_draft(disk: SimulatedDisk, name: Name, label: Label) {
+  claim if succeeds { io.File.sync returned _ }
+  claim before io.File.sync(_) { io.File.add(data: encode_label(label)) returned _ }
+  claim before io.File.add(file, _) {
+    file.name == path_of(disk, name, :draft).display() and io.File.add never called
   }
 
+  draft = path_of(disk, name, :draft)
+  io.remove(draft, durable: false)  // A crash or a fault may have left one.
+  file = io.create_new(draft, replacing: path_of(disk, name, :label))
+  file.add(encode_label(label))
+  file.sync()
+}
+
+fn save_label(disk: SimulatedDisk, name: Name, label: Label) -> Receipt {
+  // The old label stays until the new one is synced, and then gives way to it for good.
+  claim before renames.rename(_, _, _, _) { write_draft(disk, name, label) returned _ }
+  claim if succeeds { renames.rename(disk, name, :draft, :label) returned _ }
   claim if succeeds { result.disk == disk.id and result.label == label }
 
-  disk.call(() => io.save(path_of(disk, name, :label), encode_label(label)))
+  disk.call(() => {
+    write_draft(disk, name, label)
+    renames.rename(disk, name, :draft, :label)
+  })
+
   Receipt { disk: disk.id, label }
 }
 
@@ -202,6 +221,12 @@ fn write_end(path: Path, at: Size, data: [u8]) {
   file.sync()
 }
 
+// A rename that ran out its timeout may be made at any moment, and would undo a later write.
+fn wait_for_late_rename(disk: SimulatedDisk, name: Name) {
+  id = CopyId { disk: disk.id, name }
+  if Renames.is_under_way(id) { disk.call(() => renames.wait_for(id)) }
+}
+
 // A disk can return with old contents at any time, so its label is checked before each write.
 fn check_label(disk: SimulatedDisk, name: Name, expected: Label) {
   if read_label(disk, name) != expected { fail disk.fault(:wrong_contents) }
@@ -228,6 +253,7 @@ pub fn append(
   // A copy that has gone back isn't written to.
   claim before write_end(_, _, _) { read_label(disk, name) returned some(before) }
 
+  wait_for_late_rename(disk, name)
   check_label(disk, name, before)
   disk.call(() => write_end(path_of(disk, name, :scan), before.contents.length, piece))
   save_label(disk, name, after)
@@ -283,6 +309,7 @@ pub fn catch_up(
     read_label(disk, name) returned some(before) and at >= rest.position()
   }
 
+  wait_for_late_rename(disk, name)
   check_label(disk, name, before)
   write_rest(disk, name, :scan, rest)
   save_label(disk, name, after)
@@ -295,24 +322,26 @@ pub fn replace(disk: SimulatedDisk, name: Name, take whole: Reader, label: Label
 
   // The old copy isn't touched until all of the new one is synced.
   claim before write_end(path, _, _) { path == path_of(disk, name, :new) }
-  claim before io.remove(path, _) { path == path_of(disk, name, :new) }
-  claim before io.rename(_, _, _) { write_rest(disk, name, :new, whole) returned _ }
+  claim before io.remove(path, _) {
+    path == path_of(disk, name, :new) or path == path_of(disk, name, :draft)
+  }
+
+  claim before renames.rename(_, _, _, _) { write_rest(disk, name, :new, whole) returned _ }
 
   // There's no receipt, and no new label, until the new copy has taken its place for good.
-  claim before save_label(_, _, _) {
-    io.rename(path_of(disk, name, :new), path_of(disk, name, :scan), durable: true) returned _
-  }
+  claim before save_label(_, _, _) { renames.rename(disk, name, :new, :scan) returned _ }
 
   claim if succeeds { save_label(disk, name, label) returned result }
   claim if succeeds { result.disk == disk.id and result.label == label }
 
+  wait_for_late_rename(disk, name)
   disk.call(() => io.make_folders(disk.scans_folder()))
   write_rest(disk, name, :new, whole) catch e {
     if e is not Fault(Fault { cause: :stalled, .. }) { discard_new_copy(disk, name) }
     fail e
   }
 
-  disk.call(() => io.rename(path_of(disk, name, :new), path_of(disk, name, :scan)))
+  disk.call(() => renames.rename(disk, name, :new, :scan))
   save_label(disk, name, label)
 }
 

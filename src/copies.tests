@@ -1,8 +1,11 @@
+import cores
 import sim
 import system { FakeDisk }
+import tasks
 import unix { FileControl, FileInfo }
 import ./health { DiskHealth, Health }
 import ./reader { SourcesLost }
+import ./renames { Rename, RenameTable, Renamers }
 import ./retirement { Retirement, Verdicts }
 import ./rounds { RoundState, Rounds }
 import ./stalls { StalledDisks, Stalls }
@@ -11,7 +14,9 @@ with Fs, Disk, FileInfo, FileControl = FakeDisk.new(),
   Stalls = StalledDisks(),
   Health = DiskHealth(),
   Retirement = Verdicts(),
-  Rounds = RoundState()
+  Rounds = RoundState(),
+  Renames = RenameTable(),
+  Renamers = cores.Crew<Rename>.new()
 
 const scan_file = "data/disks/1/scans/hip.scan"
 const label_file = "data/disks/1/scans/hip.label"
@@ -28,6 +33,10 @@ fn disk_with(text: Str) -> SimulatedDisk {
   SimulatedDisk("data", 1, 5s)
 }
 
+fn with_renames<E: Copy>(write: concurrent fn() -> Receipt fails E) -> Receipt {
+  cores.with_threads(Renamers, write, job => renames.carry_out(SimulatedDisk("data", 1, 5s), job))
+}
+
 test "a label reads back, unless any byte of it has changed" (saved: Label, flipped: u8) {
   var file = encode_label(saved)
   expect decode_label(file) == saved
@@ -38,7 +47,7 @@ test "a label reads back, unless any byte of it has changed" (saved: Label, flip
 
 test "a piece that has a receipt survives a power cut" {
   disk = disk_with("abc")
-  receipt = append(disk, "hip", label("abc"), "de", label("abcde"))
+  receipt = with_renames(() => append(disk, "hip", label("abc"), "de", label("abcde")))
   expect receipt.disk == 1 and receipt.label == label("abcde")
 
   Disk.restart(each(0..9))
@@ -49,7 +58,7 @@ test "a piece that has a receipt survives a power cut" {
 test "a piece replaces what a torn write left behind" {
   disk = disk_with("abc")
   Fs.files[scan_file] = copy "abc????".bytes
-  _ = append(disk, "hip", label("abc"), "de", label("abcde"))
+  _ = with_renames(() => append(disk, "hip", label("abc"), "de", label("abcde")))
   expect Fs.files[scan_file] == "abcde"
 }
 
@@ -92,14 +101,16 @@ fn source(stored: Str, text: Str, from: Size) -> Reader {
 test "catching up replaces a copy's end" {
   disk = disk_with(each("abc", "abcX", "abcXXXX"))
   before = read_label(disk, "hip") else panic("it was just written")
-  _ = catch_up(disk, "hip", before, source("abcde", "abcde", from: 3), label("abcde"))
+  _ = with_renames(
+    () => catch_up(disk, "hip", before, source("abcde", "abcde", from: 3), label("abcde"))
+  )
   expect Fs.files[scan_file] == "abcde" and read_label(disk, "hip") == label("abcde")
 }
 
 test "a new copy of several chunks survives a power cut" {
   disk = disk_with("old")
   text = "0123456789".repeat(chunk_size / 4)
-  _ = replace(disk, "hip", source(text, text, from: 0), label(text))
+  _ = with_renames(() => replace(disk, "hip", source(text, text, from: 0), label(text)))
 
   Disk.restart(0)
   expect inspect(disk, "hip", text.size).finding.label == label(text)
@@ -121,6 +132,90 @@ test "a reader moves on to the next copy when one runs out" {
   Fs.files[other_scan_file] = copy "abcde".bytes
   var reader = Reader([short, other_disk()], "hip", Sha256.new(), contents("abcde"))
   expect reader.next_chunk() == "ab" and reader.next_chunk() == "cde" and reader.is_at_end()
+}
+
+// ## Renames that hang
+
+// Runs `work` while each rename takes as long as `delay` says.
+fn with_slow_renames<E: Copy>(
+  delay: concurrent fn(Rename) -> Duration,
+  work: concurrent fn() fails E,
+) {
+  cores.with_threads(Renamers, work, job => {
+    _ = tasks.sleep(delay(job))
+    renames.carry_out(SimulatedDisk("data", job.of.disk, 5s), job)
+  })
+}
+
+fn put_empty_copy(id: DiskId, name: Str) -> Receipt? {
+  disk = SimulatedDisk("data", id, 5s).awaited()
+  scan = Name.of(name) else panic("that's no name")
+  replace(disk, scan, Reader([], scan, Sha256.new(), contents("")), label("")) catch _ {
+    return none
+  }
+}
+
+test "a rename that's made after its timeout doesn't undo what's written next" {
+  disk = disk_with("abc").awaited()
+  late = source("abX", "abX", from: 0)
+  began = Clock.monotonic()
+  with_slow_renames(
+    _ => if Clock.monotonic() - began < 1s { 7s } else { 0s },
+    () => {
+      expect replace(disk, "hip", late, label("abX")) fails Fault { cause: :stalled, .. }
+      _ = replace(disk, "hip", source("abcde", "abcde", from: 0), label("abcde"))
+    },
+  )
+
+  expect Fs.files[scan_file] == "abcde" and read_label(disk, "hip") == label("abcde")
+}
+
+test "a piece isn't written over a label that's still to be renamed" {
+  disk = disk_with("abc").awaited()
+  began = Clock.monotonic()
+  with_slow_renames(
+    _ => if Clock.monotonic() - began < 1s { 7s } else { 0s },
+    () => {
+      expect append(disk, "hip", label("abc"), "de", label("abcde")) fails Fault {
+        cause: :stalled,
+        ..,
+      }
+
+      expect append(disk, "hip", label("abc"), "X", label("abcX")) fails Fault {
+        cause: :wrong_contents,
+        ..,
+      }
+    },
+  )
+
+  expect inspect(disk, "hip", 3).finding.label == label("abcde")
+}
+
+test "one scan's hung rename holds up no other scan, however often it's tried" {
+  with_slow_renames(
+    job => if job.of.name == "hip" { 1h } else { 0s },
+    () => {
+      for _ in 0..20 { expect put_empty_copy(1, "hip") is none }
+
+      expect put_empty_copy(1, "knee") is not none
+    },
+  )
+}
+
+test "a disk whose renames all hang leaves threads for the others, which may need many at once" {
+  with_slow_renames(
+    job => if job.of.disk == 1 { 1h } else { 10ms },
+    () => {
+      expect tasks.map_index(300, at => put_empty_copy(1, "hip-{at}")).all(each => each is none)
+      expect tasks.map_index(50, at => put_empty_copy(2, "hip-{at}")).all(each => each is not none)
+    },
+  )
+}
+
+test "a rename that fails gives no receipt" {
+  Fs.files["{scan_file}/in-the-way"] = []
+  with_slow_renames(_ => 0s, () => { expect put_empty_copy(1, "hip") is none })
+  expect not Fs.files.has(label_file)
 }
 
 // For other modules' tests.

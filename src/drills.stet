@@ -4,6 +4,7 @@ import cores
 import io
 import ./disk { SimulatedDisk }
 import ./refusal { Refusal }
+import ./renames
 
 pub type Drill =
   | stall     // Calls to the disk hang.
@@ -53,6 +54,9 @@ fn take_snapshot(disk: SimulatedDisk, snapshot: Path) {
 fn wipe(disk: SimulatedDisk) {
   discarded: Path = "{disk.folder}/discarded"
   io.remove_tree(discarded)
+
+  // Moving a folder would wait for every rename that's under way, and block this thread meanwhile.
+  renames.wait_for_all()
   if io.exists(disk.scans_folder()) { io.rename(disk.scans_folder(), discarded) }
   io.remove_tree(discarded)
 }

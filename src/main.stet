@@ -1,6 +1,7 @@
 // An upload server that confirms each piece of a scan once several disks hold it. README.md has the
 // protocol.
 import cli
+import cores
 import net
 import system
 import tasks
@@ -13,6 +14,7 @@ import ./health { DiskHealth, Health }
 import ./patrol
 import ./rebuild
 import ./record { Record }
+import ./renames { Rename, RenameTable, Renamers, Renames }
 import ./retirement { Retirement, Verdicts }
 import ./rounds { RoundState, Rounds }
 import ./scan { DiskCount }
@@ -22,13 +24,16 @@ import ./storage { Storage }
 import ./talk
 
 // Apart from the drills and the catalog's store, only the three functions that give receipts can
-// change a file.
+// change a file. Other threads make their renames for them.
+claim never uses Renamers.start except [copies.append, copies.catch_up, copies.replace]
+
 claim never uses files except [
   files.read,
   copies.append,
   copies.catch_up,
   copies.replace,
   drills.run,
+  renames.carry_out,
   saved_state.Store,
   saved_state.Database.open_in,
   saved_state.Database.attend,
@@ -95,6 +100,13 @@ fn serve(options: Options, disks: Storage) {
   if not has_listened { tasks.quit(1) }
 }
 
+fn serve_until_stopped(options: Options, disks: Storage) {
+  database.upkeep().run(() => serve(options, disks))
+
+  // A return would wait for a rename that hangs, though nothing depends on it.
+  if not Renames.is_idle() { tasks.quit(0) }
+}
+
 fn run() {
   system.private_file_modes()  // so that this machine's other users can't read what it saves
   options = read_options()
@@ -103,11 +115,17 @@ fn run() {
   with saved_state.Store = database.open_in("{folder}/catalog"),
       Stalls = StalledDisks(),
       Health = DiskHealth(),
-      Retirement = Verdicts() {
+      Retirement = Verdicts(),
+      Renames = RenameTable(),
+      Renamers = cores.Crew<Rename>.new() {
     catalog.set_required_copies(options.copies)
     rebuild.rebuild_if_needed(disks)
     service.resume(disks)
-    database.upkeep().run(() => serve(options, disks))
+    cores.with_threads(
+      Renamers,
+      () => serve_until_stopped(options, disks),
+      job => renames.carry_out(disks.disk(job.of.disk), job),
+    )
   }
 }
 

@@ -94,7 +94,37 @@ fn hang_in_renames(port: net.Port) {
   })
 }
 
+// The spare hangs as its new copy is put in place. Neither a drill that has to wait for that
+// rename, nor a shutdown, freezes the server.
+fn hang_in_a_replacement(port: net.Port) {
+  server = Server.start(port, "replacement")
+  io.make_folders("replacement/disks/4/scans")
+  tracer = server.hang("/^rename", ["4/scans"])
+  with_connection(port, station => {
+    upload(edit station, "a", "abc")
+    check(ask(edit station, "DISK 1 fail"), "OK")
+    check_time(4s, () => check(put(edit station, "abc", "de"), ok("abcde")))
+    with_connection(port, operator => {
+      operator.send("DISK 1 wipe\n")
+      operator.flush()
+      _ = tasks.sleep(200ms)
+      check_time(3s, () => check_download(edit station, "a", "abcde"))
+    })
+  })
+
+  // Until strace lets go of the thread that hangs, the exit only shows in the main thread's state.
+  _ = Exec.signal(server.process, :term, false)
+  _ = tasks.sleep(6s)
+  if not io.read_text("/proc/{Exec.pid(server.process)}/status").contains("zombie") {
+    panic("the server waited for a rename before it stopped")
+  }
+
+  _ = exec.stop(tracer, :term, 10s)
+  if exec.stop(server.process, :term, 10s) is not :exited(0) { panic("it didn't stop cleanly") }
+}
+
 fn main() {
   port = settings.port("PORT") else panic("PORT isn't set")
   hang_in_renames(port)
+  hang_in_a_replacement(port)
 }
