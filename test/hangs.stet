@@ -123,8 +123,22 @@ fn hang_in_a_replacement(port: net.Port) {
   if exec.stop(server.process, :term, 10s) is not :exited(0) { panic("it didn't stop cleanly") }
 }
 
+fn hang_in_syncs(port: net.Port, disk_count: Int, reply: Str, text: Str, set: Str) {
+  server = Server.start(port, "syncs-{disk_count}", ["--disks", "{disk_count}"])
+  with_connection(port, station => {
+    upload(edit station, "a", "abc")
+    tracer = server.hang("fsync", ["1/scans/a.scan", "2/scans/a.scan", "3/scans/a.scan"])
+    check(put(edit station, "abc", "de"), reply)
+    check(ask(edit station, "STATUS a").cut_last(' ').1 else "", "disks={set}")
+    check_download(edit station, "a", text)
+    _ = exec.stop(tracer, :term, 10s)
+  })
+}
+
 fn main() {
   port = settings.port("PORT") else panic("PORT isn't set")
   hang_in_renames(port)
   hang_in_a_replacement(port)
+  hang_in_syncs(port, disk_count: 6, reply: ok("abcde"), text: "abcde", set: "4,5,6")
+  hang_in_syncs(port, disk_count: 5, reply: "ERR too_few_disks", text: "abc", set: "1,2,3")
 }
