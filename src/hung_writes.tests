@@ -1,9 +1,10 @@
 // Disks that hang whenever a scan's copy is written, though it can still be read. A write takes the
 // file's lock and a read doesn't, so a scene can do that by holding the lock.
 import io
+import random
 import server/scenarios { main_host }
 import ./stalled_disks { with_drills }
-import ./station { download, members, ok, put, upload }
+import ./station { download, drill, members, ok, put, send, upload }
 
 with scenarios
 
@@ -18,7 +19,10 @@ fn with_hung_writes(disks: [Int], scene: fn()) {
 }
 
 fn hold_lock(disk: Int) -> io.File {
-  file = io.open_to_write("data/disks/{disk}/scans/hip.scan")
+  // A disk that has no copy is written to under another name.
+  io.make_folders("data/disks/{disk}/scans")
+  part = if io.exists("data/disks/{disk}/scans/hip.scan") { "scan" } else { "new" }
+  file = io.open_to_write("data/disks/{disk}/scans/hip.{part}")
   file.lock()
   file
 }
@@ -40,6 +44,46 @@ test "with too few spares for that, it's refused for want of disks, and not of a
     with_hung_writes([1, 2, 3], () => {
       expect put("station", "abc", "de") == "ERR too_few_disks"
       expect download() == "abc"
+    })
+  })
+}
+
+// ## Any mix of disks
+
+type Trouble = fine | hangs_on_writes | wipe | fail | stall
+
+test "a request goes through if one copy can be read and enough disks written, and else says which" {
+  set_time_limit(120s)
+  var rng = random.new(u64(each(0..150)))
+  copies = 1 + rng.below(3)
+  disks = List.filled_by(copies + 1 + rng.below(3), at => at + 1)
+  kinds = Trouble.all[..] + [Trouble.fine, :hangs_on_writes, :hangs_on_writes]
+  troubles = disks.map(_ => kinds[rng.below(kinds.size)])
+  can_read = troubles[..copies].any(trouble => trouble is :fine | :hangs_on_writes)
+  writable = disks.filter(disk => troubles[disk - 1] is :fine | :wipe)
+
+  with_drills(["--disks", "{disks.size}", "--copies", "{copies}"], () => {
+    upload("abc")
+    with_hung_writes(disks.filter(disk => troubles[disk - 1] is :hangs_on_writes), () => {
+      for at, trouble in troubles {
+        if trouble is :wipe | :fail | :stall { drill([at + 1], trouble.name) }
+      }
+
+      // A station that's refused tries again, and by then the scan may have no set of disks.
+      is_piece = rng.below(3) > 0
+      for _ in 0..2 {
+        reply = if is_piece { put("station", "abc", "de") } else { send("station", "FINISH") }
+        if not can_read {
+          expect reply == "ERR no_good_copy"
+        } else if writable.size < copies {
+          expect reply == "ERR too_few_disks" and download() == "abc"
+        } else {
+          text = if is_piece { "abcde" } else { "abc" }
+          expect reply == ok(text) and download() == text
+          expect members().size == copies and members().all(disk => writable.has(disk))
+          return
+        }
+      }
     })
   })
 }
