@@ -47,6 +47,7 @@ None.
 - Before a request gets `no_good_copy` or `too_few_disks`, the stalled disks get their full timeout again, and it's tried once more if any has come back. So the request that first meets a stall waits twice before it's refused. The patrol does that once at the end of a round, for all the scans that needed it.
 - A stalled disk is back in use as soon as its `scans` folder can be looked up. So one that only hangs on writes, or on one file, is waited for each time that happens.
 - Such a disk counts as a stall the first time since a start, and after that as a disk that stays as it is. `HEALTH` then says `working`, and no round is due. Otherwise each round that met it would cause another.
+- If a piece hangs on every disk that has a good copy, those are read, and the piece goes on the spares. With too few spares it gets `ERR too_few_disks`.
 - A rename that has run out its timeout may still be made later. Until then that copy isn't written to, and each try waits out the timeout. Seven of them keep a disk from taking any write. Both last until the renames end or the server restarts, even if the disk's folder is swapped.
 - `DISK n wipe` and `rollback` wait until no disk has a rename under way. A drill that itself hangs in a rename still holds up the whole server.
 - If a hung folder never answers and is swapped for another, noticing the new one takes up to a twentieth of the stall, or one timeout if that's longer. Each probe that's given up keeps a thread, so asking more often would use up the machine's threads.

@@ -2,7 +2,7 @@
 // file's lock and a read doesn't, so a scene can do that by holding the lock.
 import io
 import random
-import server/scenarios { main_host }
+import server/scenarios { main_host, write_file }
 import ./stalled_disks { with_drills }
 import ./station { download, drill, members, ok, put, send, upload }
 
@@ -50,7 +50,7 @@ test "with too few spares for that, it's refused for want of disks, and not of a
 
 // ## Any mix of disks
 
-type Trouble = fine | hangs_on_writes | wipe | fail | stall
+type Trouble = fine | hangs_on_writes | wiped | failed | stalled
 
 test "a request goes through if one copy can be read and enough disks written, and else says which" {
   set_time_limit(120s)
@@ -60,13 +60,17 @@ test "a request goes through if one copy can be read and enough disks written, a
   kinds = Trouble.all[..] + [Trouble.fine, :hangs_on_writes, :hangs_on_writes]
   troubles = disks.map(_ => kinds[rng.below(kinds.size)])
   can_read = troubles[..copies].any(trouble => trouble is :fine | :hangs_on_writes)
-  writable = disks.filter(disk => troubles[disk - 1] is :fine | :wipe)
+  writable = disks.filter(disk => troubles[disk - 1] is :fine | :wiped)
 
   with_drills(["--disks", "{disks.size}", "--copies", "{copies}"], () => {
     upload("abc")
     with_hung_writes(disks.filter(disk => troubles[disk - 1] is :hangs_on_writes), () => {
+      // The rest comes all at once, or a round could repair the scan in between.
+      drill(disks.filter(disk => troubles[disk - 1] is :wiped), "wipe")
       for at, trouble in troubles {
-        if trouble is :wipe | :fail | :stall { drill([at + 1], trouble.name) }
+        if trouble is :failed | :stalled {
+          write_file("data/disks/{at + 1}/condition", trouble.name)
+        }
       }
 
       // A station that's refused tries again, and by then the scan may have no set of disks.

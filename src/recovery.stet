@@ -28,8 +28,8 @@ type Plan {
   claim @survivor.contents.are_in(@survivor_hash)
 
 // Returns the hash of the scan's contents, which are all confirmed by then. The caller must have
-// the scan's turn. `faults` are those that it has just met. A disk that stalled isn't waited for
-// again, and one that's failing is replaced if there's another, though it may still be read.
+// the scan's turn. `faults` are those that it has just met. A disk that stalled isn't written to,
+// and is only read if no other has a good copy. One that's failing is replaced if there's another.
 // `found` is a forgotten scan's newest label, which is kept as if the record had confirmed it.
 pub fn recover(disks: Storage, name: Name, faults: [Fault] = [], found: Label? = none) -> Sha256 {
   // The scan's saved record has these contents, on a full set of disks.
@@ -85,7 +85,14 @@ fn survey_and_repair(disks: Storage, name: Name, faults: [Fault], found: Label?)
   }
 
   asked = disks.all_disks().filter(disk => not stalled.has(disk.id))
-  inspections = storage.survey(asked, name, confirmed)
+  var inspections = storage.survey(asked, name, confirmed)
+  answering = inspections.filter_map(each => if each.has_answered { each.finding } else { none })
+  if not inspections.any(each => reconcile.is_good(each.finding, confirmed)) {
+    // Those that stalled may only hang on writes.
+    stalled_disks = disks.all_disks().filter(disk => stalled.has(disk.id))
+    inspections.append(storage.survey(stalled_disks.map(disk => disk.patient()), name, confirmed))
+  }
+
   findings = inspections.map(inspection => inspection.finding)
   service.heed_survey(disks, confirmed, record.disks, findings)
 
@@ -100,13 +107,13 @@ fn survey_and_repair(disks: Storage, name: Name, faults: [Fault], found: Label?)
     and not record.disks.any(disk => failing.has(disk) or out.has(disk))
   if is_healthy { return good.hash }
 
-  answering = inspections.filter_map(each => if each.has_answered { each.finding } else { none })
   usable = answering.count(finding => not out.has(finding.disk))
   if usable < disks.required_copies { fail Refusal.too_few_disks }
 
+  // A source may yet hang when it's written to, which needn't keep it from being read.
   sources = findings
     .filter(finding => reconcile.is_source(finding, confirmed, survivor))
-    .map(finding => disks.disk(finding.disk))
+    .map(finding => disks.disk(finding.disk).patient())
   survivor_hash = Reader(sources, name, good.hash, survivor.contents).into_hash()
   prove confirmed.contents.are_in(good.hash)
   prove survivor.contents.are_in(survivor_hash)
