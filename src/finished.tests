@@ -3,7 +3,7 @@
 import random
 import sha256
 import tasks
-import server/scenarios { kill, remove_file, start, write_file }
+import server/scenarios { kill, remove_file, start, wait, write_file }
 import ./copies
 import ./old_catalog { read_journal, start_with }
 import ./rebuild { lose_catalog }
@@ -193,5 +193,27 @@ test "whatever the disks hold, a finished scan beats its own beginning, and othe
       expect ask("STATUS hip").starts_with("{ok(winner.text)} {finish}")
       expect members().size == 3 and members().all(disk => disks_with(winner.text).has(disk))
     }
+  })
+}
+
+test "a finished copy isn't cut because its disk fails for a moment, at any step of a recovery" {
+  set_time_limit(120s)
+  with_drills(["--disks", "3"], () => {
+    upload("abc")
+    for disk in [1, 3] { Copy { generation: 2, text: "abcd" }.write(disk) }
+
+    Copy { generation: 1, text: "abcdef", is_finished: true }.write(2)
+    delay = 2ms * each(0..40)
+    _ = tasks.all(
+      () => ask("OPEN hip"),
+      () => {
+        wait(delay)
+        write_file("data/disks/2/condition", "failed")
+        wait(4ms)
+        write_file("data/disks/2/condition", "working")
+      },
+    )
+
+    expect ask("OPEN hip") == ok("abcdef")
   })
 }
