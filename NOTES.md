@@ -57,7 +57,8 @@ None.
 - If a finished scan goes on from what a rebuild took, `STATUS` only shows it after the next `OPEN`, `GET` or round. If several do, the newest wins.
 - A rebuild also reads the folders of disks that `--disks` leaves out, so to rebuild without a disk, move its folder away.
 - The server won't rebuild the catalog if a copy without a label has bytes that the newest label doesn't account for, and the log names its scan. Whoever runs the server has to move that copy away if it's wrong, or else move all of the scan's files away and upload it again.
-- An empty scan has no bytes to read, so it can be read back even from a disk that has failed. But a disk on which its files can't be read doesn't count toward a new set, and isn't written to.
+- An empty scan has no bytes to read, so it can be read back even from a disk that has failed.
+- If an error keeps a copy's label or its later bytes from being read, its confirmed bytes can still be used. But its disk only counts toward a new set, and is only written to, if the copy is seen to have no more bytes.
 - A recovery that gets too few copies made gives those the label of the version that they hold, so its generation's number isn't left on them. It can't if the server stops first, or if those disks fail too.
 - The catalog keeps the number from `--copies`, so a start that changes it needs room to save that.
 - A disk's folder can't be a link to a place outside the data folder, or the disk counts as failed. Two that are linked to the same folder aren't noticed, and count as two copies.

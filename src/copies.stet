@@ -27,7 +27,8 @@ pub data Finding {
 pub type Inspection {
   pub readonly finding: Finding,
   pub readonly hash: Sha256,
-  // An empty scan has no bytes to read, so even a disk that has failed has a good copy of it.
+  // It's false if an error may have hidden more than the finding has, so the copy has to stay as it
+  // is. That goes for a disk that has failed, which still has a good copy of an empty scan.
   pub readonly has_answered: Bool,
 }
   claim @finding.start.are_in(@hash)
@@ -179,12 +180,21 @@ pub fn inspect(disk: SimulatedDisk, name: Name, confirmed_length: Size) -> Inspe
   label = read_checked_label(disk, name, hash, confirmed_length) catch Fault(fault) {
     if fault.cause is :stalled { fail fault }
     Log.line("scan {name}: {fault}")
-    has_answered = confirmed_length > 0
+    has_answered = is_seen_to_end(disk, name, hash.size())
     none
   }
 
   finding = Finding { disk: disk.id, start: Contents.of(hash), label }
   Inspection { finding, hash, has_answered }
+}
+
+fn is_seen_to_end(disk: SimulatedDisk, name: Name, at: Size) -> Bool {
+  next = read_chunk(disk, name, at, at + 1) catch Fault(fault) {
+    if fault.cause is :stalled { fail fault }
+    return false
+  }
+
+  next.is_empty()
 }
 
 // Returns the label if it reaches `confirmed_length` and matches the bytes, the first of which are
