@@ -1,4 +1,5 @@
 # Reviews
+Of the bugs below, only 3 is still open.
 
 ## 2027-01-09, at 8c398f1
 All on the built server, with real files. These went right:
