@@ -1,7 +1,7 @@
 # Notes
 
 ## Open questions about the spec
-None.
+- Should a finished scan also win over a newer, unfinished version with exactly its bytes? For now only a shorter one loses. So after a fault of the catalog a finished scan can become unfinished again, with all of its bytes. If it did win, a `FINISH` that was refused but reached one disk could end a scan that a station has since resumed.
 
 ## Rules that must always hold
 1. A piece is confirmed only when the required number of different disks hold it.
@@ -52,7 +52,7 @@ None.
 - `DISK n wipe` and `rollback` wait until no disk has a rename under way. A drill that itself hangs in a rename still holds up the whole server.
 - If a hung folder never answers and is swapped for another, noticing the new one takes up to a twentieth of the stall, or one timeout if that's longer. Each probe that's given up keeps a thread, so asking more often would use up the machine's threads.
 - A disk's stall or failure outlasts a restart. It's kept in the file `disks/N/condition`, and removing that heals the disk.
-- If the catalog goes back while the up-to-date disks are away, the server goes by what it can see. So it sends a shorter scan, and lets a station add other bytes to it, which then win. If the station only adds what the finished scan goes on with, the finished scan wins when it returns, and the station's next request gets `ERR moved` or `ERR finished`. With too few disks for a recovery, an unfinished scan may also be read short.
+- If the catalog goes back while the up-to-date disks are away, the server goes by what it can see. So it sends a shorter scan, and lets a station add other bytes to it, which then win. If it has only added some of what a finished scan goes on with, that scan wins when it returns, and the station's next `PUT` or `FINISH` gets `ERR moved`. With too few disks for a recovery, an unfinished scan may also be read short.
 - A rebuilt catalog takes each scan's newest, longest label that's left as confirmed, though that may be short, unfinished or from an older generation. Its last piece may not have been confirmed, and if that piece's only copy is then lost, the scan is refused. A generation number that no disk remembers may then be given out again.
 - If a finished scan goes on from what a rebuild took, `STATUS` only shows it after the next `OPEN`, `GET` or round. If several do, the newest wins.
 - A rebuild also reads the folders of disks that `--disks` leaves out, so to rebuild without a disk, move its folder away.
