@@ -1,5 +1,5 @@
 // Has strace make one kind of system call hang in the built server, which no scene can do. Each
-// case has its own data, and a timeout of a second.
+// case has its own data, and a timeout of 3 s, which leaves room for other scripts' syncs.
 import codec
 import exec
 import io
@@ -13,7 +13,7 @@ import ./client { ask, check, start_server, with_connection }
 type Server { process: exec.Child, port: net.Port, folder: Text }
 
 fn Server.start(port: net.Port, folder: Str, options: [Text] = []) -> Server {
-  usual: List<Text> = ["--data", "{folder}", "--disk-timeout", "1s"]
+  usual: List<Text> = ["--data", "{folder}", "--disk-timeout", "3s"]
   Server { process: start_server(port, usual + options), port, folder }
 }
 
@@ -65,7 +65,7 @@ fn check_time<E>(limit: Duration, work: fn() fails E) {
 
 // Other connections are served while a piece waits for disk 2, and no other disk is blamed.
 fn serve_others(edit connection: Connection) {
-  for _ in 0..15 {
+  for _ in 0..35 {
     _ = tasks.sleep(100ms)
     check_time(3s, () => {
       health = ask(edit connection, "HEALTH")
@@ -86,7 +86,7 @@ fn hang_in_renames(port: net.Port) {
     upload(edit station, "a", "abc")
     tracer = server.hang("/^rename", ["2/scans"])
     _ = tasks.all(
-      () => check_time(4s, () => check(put(edit station, "abc", "de"), ok("abcde"))),
+      () => check_time(6s, () => check(put(edit station, "abc", "de"), ok("abcde"))),
       () => with_connection(port, other => serve_others(edit other)),
     )
     check(ask(edit station, "STATUS a"), "{ok("abcde")} unfinished generation=2 disks=1,3,4")
@@ -103,7 +103,7 @@ fn hang_in_a_replacement(port: net.Port) {
   with_connection(port, station => {
     upload(edit station, "a", "abc")
     check(ask(edit station, "DISK 1 fail"), "OK")
-    check_time(4s, () => check(put(edit station, "abc", "de"), ok("abcde")))
+    check_time(6s, () => check(put(edit station, "abc", "de"), ok("abcde")))
     with_connection(port, operator => {
       operator.send("DISK 1 wipe\n")
       operator.flush()
