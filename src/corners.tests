@@ -1,27 +1,24 @@
 // Corners of the server's behavior that a reshaping of the code could change unnoticed.
 import io
-import server/scenarios {
-  kill, main_host, read_file, remove_file, run_command, start, wait, write_file,
-}
-import ./old_catalog { read_journal, start_with }
-import ./rebuild { lose_catalog }
-import ./stalled_disks { with_drills }
-import ./station {
-  ask, download, drill, ok, placement, put, repair, retire, scan_file, send, settle, short_scans,
-  state_of, upload, upload_and_finish, usual_settings,
+import server/scenarios { kill, main_host, read_file, run_command, start, wait, write_file }
+import ./helpers/data_folder { lose_catalog, read_journal, scan_file, start_with }
+import ./helpers/scenes { usual_settings, with_drills }
+import ./helpers/station {
+  ask, download, drill, ok, put, repair, retire, send, settle, short_scans, state_of, upload,
+  upload_and_finish,
 }
 
 with scenarios
 
 test "scans whose names end like a copy's files are kept apart, through a rebuild and a round" {
   with_drills(() => {
-    names = ["a", "a.scan", "a.label", "a.new", "a.draft"]
-    for name in names { upload_and_finish(name, name) }
+    scans = ["a", "a.scan", "a.label", "a.new", "a.draft"]
+    for name in scans { upload_and_finish(name, name) }
 
     lose_catalog()
     start([])
     repair()
-    for name in names { expect download(name) == name }
+    for name in scans { expect download(name) == name }
 
     expect short_scans() == ["OK 0"]
   })

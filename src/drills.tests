@@ -1,7 +1,8 @@
 import tasks
 import server/scenarios { checkpoint, kill, start, wait }
-import ./main { with_server }
-import ./station { disks_with, download, drill, ok, placement, put, send, upload }
+import ./helpers/data_folder { disks_with }
+import ./helpers/scenes { with_server }
+import ./helpers/station { download, drill, ok, placement, put, send, upload }
 
 with scenarios
 

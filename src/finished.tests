@@ -3,16 +3,16 @@
 import random
 import sha256
 import tasks
-import server/scenarios { kill, remove_file, start, wait, write_file }
+import server/scenarios { kill, start, wait, write_file }
 import ./copies
-import ./old_catalog { read_journal, start_with }
-import ./rebuild { lose_catalog }
-import ./scan { Contents, Label }
-import ./stalled_disks { with_drills }
-import ./station {
-  ask, disks_with, download, drill, label_file, members, ok, placement, put, repair, retire,
-  scan_file, send, settle, state_of, upload,
+import ./helpers/data_folder {
+  disks_with, label_file, lose_catalog, read_journal, scan_file, start_with,
 }
+import ./helpers/scenes { with_drills }
+import ./helpers/station {
+  ask, download, drill, members, ok, placement, put, repair, retire, send, settle, state_of, upload,
+}
+import ./scan { Contents, Label }
 
 with scenarios
 

@@ -3,17 +3,14 @@ import random
 import sha256
 import sim
 import tasks
-import server/scenarios {
-  checkpoint, kill, main_host, remove_file, set_disk_fault, start, wait, write_file,
-}
+import server/scenarios { checkpoint, kill, remove_file, set_disk_fault, start, wait, write_file }
 import ./copies
-import ./main { with_server }
-import ./old_catalog { read_journal, start_with }
-import ./scan { Contents, Label }
-import ./station {
-  ask, disks_with, download, drill, label_file, ok, put, scan_file, send, upload, upload_and_finish,
-  usual_settings,
+import ./helpers/data_folder {
+  disks_with, files_of, label_file, read_journal, scan_file, start_with,
 }
+import ./helpers/scenes { with_server }
+import ./helpers/station { ask, download, drill, ok, put, send, upload, upload_and_finish }
+import ./scan { Contents, Label }
 
 with scenarios
 
@@ -23,15 +20,6 @@ fn with_patrol(settings: [Text] = [], scene: fn()) {
 }
 
 fn wait_for_rounds(count: Int) { wait(1s * count + 500ms) }
-
-// Every file of the scan, on every disk.
-pub fn files_of(name: Str) -> Map<Text, List<u8>> {
-  main_host().edit_disk(disk => {
-    Map.of_pairs(disk.files.filter_map((path, bytes) => {
-      if path.contains("/scans/{name}.") { (path, bytes) } else { none }
-    }))
-  })
-}
 
 // Finishes "a" and then "b", and stops the server. Returns a catalog that only knows of "a".
 fn forget_b() -> List<u8> {

@@ -1,12 +1,11 @@
 // What the server notices of its disks by itself. The timeout is a second in these scenes.
 import server/scenarios { checkpoint, kill, set_disk_fault, start, wait, write_file }
-import ./main { with_server }
-import ./rounds { damage }
-import ./stalled_disks { Stall, ms_taken, names, with_drills }
-import ./station {
-  ask, drill, label_file, ok, placement, repair, scan_file, settle, short_scans, state_of,
-  upload_and_finish,
+import ./helpers/data_folder { damage, label_file, scan_file }
+import ./helpers/scenes { ms_taken, with_drills, with_server }
+import ./helpers/station {
+  ask, drill, names, ok, placement, repair, settle, short_scans, state_of, upload_and_finish,
 }
+import ./stalled_disks { Stall }
 
 with scenarios
 

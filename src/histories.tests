@@ -5,14 +5,13 @@ import server/scenarios {
   checkpoint, close, kill, power_loss, read_file_bytes, remove_file, set_disk_fault, start,
   start_command, wait, write_file,
 }
-import ./main { with_server }
-import ./model { Disks, Model, Version, all_disks }
-import ./rebuild { lose_catalog }
-import ./slow_patrol { with_slow_patrol }
-import ./station {
-  usual_settings, ask, download, drill, exchange, label_file, ok, put, scan_file, send, short_scans,
-  wait_until_idle,
+import ./helpers/data_folder { label_file, lose_catalog, scan_file }
+import ./helpers/scenes { usual_settings, with_server }
+import ./helpers/slow_patrol { with_slow_patrol }
+import ./helpers/station {
+  ask, download, drill, exchange, ok, put, send, short_scans, wait_until_idle,
 }
+import ./model { Disks, Model, Version, all_disks }
 
 with scenarios
 

@@ -2,13 +2,13 @@
 import random
 import tasks
 import server/scenarios { kill, set_disk_fault, wait }
-import ./main { with_server }
-import ./old_catalog { read_journal, start_with }
-import ./stalled_disks { Stall, ms_taken, names, with_drills }
-import ./station {
-  ask, drill, label_file, members, ok, placement, put, repair, scan_file, send, short_scans, upload,
+import ./helpers/data_folder { label_file, read_journal, scan_file, start_with }
+import ./helpers/scenes { ms_taken, with_drills, with_server }
+import ./helpers/station {
+  ask, drill, members, names, ok, placement, put, repair, send, short_scans, upload,
   upload_and_finish,
 }
+import ./stalled_disks { Stall }
 
 with scenarios
 

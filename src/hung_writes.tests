@@ -3,8 +3,8 @@
 import io
 import random
 import server/scenarios { main_host, write_file }
-import ./stalled_disks { with_drills }
-import ./station { download, drill, members, ok, put, send, upload }
+import ./helpers/scenes { with_drills }
+import ./helpers/station { download, drill, members, ok, put, send, upload }
 
 with scenarios
 

@@ -107,7 +107,9 @@ fn serve_until_stopped(options: Options, disks: Storage) {
   if not Renames.is_idle() { tasks.quit(0) }
 }
 
-fn run() {
+// This is apart from `main` so that a test can run it with another provider of Rounds, as
+// helpers/slow_patrol.tests does.
+pub fn run() {
   system.private_file_modes()  // so that this machine's other users can't read what it saves
   options = read_options()
   folder = options.data.path()
@@ -131,6 +133,6 @@ fn run() {
 
 // The exit code is 2 for a bad option, 3 if the data is in use, 4 if the catalog is damaged, and 1
 // for any other failure.
-fn main() {
+pub fn main() {
   with Rounds = RoundState() { run() }
 }

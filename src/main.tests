@@ -4,20 +4,11 @@ import server/scenarios {
   checkpoint, close, power_loss, run_command, send_sigterm, set_disk_fault, start, wait,
   write_bytes, write_bytes_until, write_file,
 }
-import ./station {
-  checksum, disks_with, download, drill, ok, placement, put, scan_file, send, upload,
-  usual_settings,
-}
+import ./helpers/data_folder { disks_with, scan_file }
+import ./helpers/scenes { usual_settings, with_server }
+import ./helpers/station { checksum, download, drill, ok, placement, put, send, upload }
 
 with scenarios
-
-pub fn with_server(settings: [Text] = [], scene: fn()) {
-  all_settings = usual_settings + settings
-  scenarios.run(main, settings: all_settings.map(setting => setting[..]), scene)
-}
-
-// All of main, apart from its provider of Rounds.
-pub fn run_server() { run() }
 
 test "a scan that was never opened is missing" {
   with_server(() => {

@@ -2,8 +2,9 @@
 // they were told, and what's in the disks' files.
 import server/scenarios { read_file_bytes }
 import ./copies
+import ./helpers/data_folder { label_file, scan_file }
+import ./helpers/station { ask, ok }
 import ./scan { Label }
-import ./station { ask, label_file, ok, scan_file }
 
 pub const all_disks: List<Int> = [1, 2, 3, 4, 5]
 

@@ -1,24 +1,11 @@
 // A catalog that opens without complaint, but has forgotten its latest changes.
 import tasks
-import server/scenarios { kill, read_file_bytes, start, write_file }
-import ./main { with_server }
-import ./station { ask, download, drill, ok, put, send, upload }
+import server/scenarios { kill }
+import ./helpers/data_folder { read_journal, start_with }
+import ./helpers/scenes { with_server }
+import ./helpers/station { ask, download, drill, ok, put, send, upload }
 
 with scenarios
-
-const journal_file = "data/catalog/state.1"
-
-// The store keeps zeros after its changes, as room for more.
-pub fn read_journal() -> List<u8> {
-  file = read_file_bytes(journal_file) else panic("the catalog has no journal")
-  copy file[..(file.find_last_where(byte => byte != 0) else panic("it's blank")) + 1]
-}
-
-// After a crash, the store can't tell a journal that has lost its end from one that ended there.
-pub fn start_with(journal: [u8], settings: [Text] = []) {
-  write_file(journal_file, journal)
-  start(settings)
-}
 
 fn restart_with(journal: [u8]) {
   kill()

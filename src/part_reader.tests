@@ -3,12 +3,12 @@ import system { FakeDisk }
 import unix { FileControl, FileInfo }
 import ./disk { SimulatedDisk }
 import ./health { DiskHealth, Health }
+import ./helpers/data_folder { scan_file }
 import ./reader { SourcesLost }
 import ./retirement { Retirement, Verdicts }
 import ./rounds { RoundState, Rounds }
 import ./scan { Contents }
 import ./stalls { StalledDisks, Stalls }
-import ./station { scan_file }
 
 with Fs, Disk, FileInfo, FileControl = FakeDisk.new(),
   Stalls = StalledDisks(),

@@ -3,9 +3,9 @@ import codec
 import sha256
 import tasks
 import server/scenarios { close, kill, wait, write_bytes, write_bytes_until, write_file }
-import ./main { with_server }
-import ./old_catalog { read_journal, start_with }
-import ./station { drill, exchange, ok, put, scan_file, send, upload, upload_and_finish }
+import ./helpers/data_folder { read_journal, scan_file, start_with }
+import ./helpers/scenes { with_server }
+import ./helpers/station { drill, exchange, ok, put, send, upload, upload_and_finish }
 
 with scenarios
 

@@ -1,7 +1,8 @@
 import tasks
 import server/scenarios { checkpoint, wait, write_file }
-import ./main { with_server }
-import ./station { ask, disks_with, download, drill, ok, placement, put, scan_file, send, upload }
+import ./helpers/data_folder { disks_with, scan_file }
+import ./helpers/scenes { with_server }
+import ./helpers/station { download, drill, ok, placement, put, send, upload }
 
 with scenarios
 

@@ -1,18 +1,9 @@
-import server/scenarios { checkpoint, kill, main_host, remove_file, run_command, start, write_file }
-import ./main { with_server }
-import ./station {
-  ask, disks_with, download, drill, label_file, ok, placement, put, scan_file, send, upload,
-  usual_settings,
-}
+import server/scenarios { kill, remove_file, run_command, start, write_file }
+import ./helpers/data_folder { disks_with, label_file, lose_catalog, scan_file }
+import ./helpers/scenes { usual_settings, with_server }
+import ./helpers/station { ask, download, drill, ok, placement, put, send, upload }
 
 with scenarios
-
-pub fn lose_catalog() {
-  kill()
-  for path in main_host().edit_disk(disk => disk.files.keys()) {
-    if path.starts_with("data/catalog/") { remove_file(path) }
-  }
-}
 
 // Disk 1 is left in generation 1 with "abc", and disks 2 to 4 have "abcd" in generation 2.
 fn upload_in_two_generations() {

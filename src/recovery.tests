@@ -3,10 +3,9 @@ import tasks
 import server/scenarios {
   becomes_true, checkpoint, kill, power_loss, remove_file, set_disk_fault, start, wait, write_file,
 }
-import ./main { with_server }
-import ./station {
-  ask, disks_with, download, drill, label_file, ok, placement, put, scan_file, send, upload,
-}
+import ./helpers/data_folder { disks_with, label_file, scan_file }
+import ./helpers/scenes { with_server }
+import ./helpers/station { ask, download, drill, ok, placement, put, send, upload }
 
 with scenarios
 

@@ -2,11 +2,10 @@
 // disks are away. Those return in the end, and the scan has to be as they left it.
 import random
 import server/scenarios { becomes_true, kill, remove_file, set_disk_fault, start, wait, write_file }
-import ./old_catalog { read_journal, start_with }
-import ./rebuild { lose_catalog }
-import ./stalled_disks { with_drills }
-import ./station {
-  ask, disks_with, download, drill, label_file, ok, put, repair, send, settle, short_scans, upload,
+import ./helpers/data_folder { disks_with, label_file, lose_catalog, read_journal, start_with }
+import ./helpers/scenes { with_drills }
+import ./helpers/station {
+  ask, download, drill, ok, put, repair, send, settle, short_scans, upload,
 }
 
 with scenarios

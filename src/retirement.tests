@@ -3,14 +3,14 @@ import tasks
 import server/scenarios {
   becomes_true, consistently, kill, remove_file, set_disk_fault, start, wait, write_file,
 }
-import ./forgotten { files_of }
-import ./old_catalog { read_journal, start_with }
-import ./slow_patrol { with_slow_patrol }
-import ./stalled_disks { with_drills }
-import ./station {
-  ask, disks_with, download, drill, label_file, members, ok, placement, put, put_back, repair,
-  retire, scan_file, send, settle, short_scans, state_of, upload, upload_and_finish,
-  wait_until_idle,
+import ./helpers/data_folder {
+  disks_with, files_of, label_file, read_journal, scan_file, start_with,
+}
+import ./helpers/scenes { with_drills }
+import ./helpers/slow_patrol { with_slow_patrol }
+import ./helpers/station {
+  ask, download, drill, members, ok, placement, put, put_back, repair, retire, send, settle,
+  short_scans, state_of, upload, upload_and_finish, wait_until_idle,
 }
 
 with scenarios

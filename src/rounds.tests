@@ -1,17 +1,10 @@
 // Rounds of the patrol that are asked for, and what they report.
 import server/scenarios { checkpoint, kill, set_disk_fault, start, wait, write_file }
-import ./main { with_server }
-import ./old_catalog { read_journal, start_with }
-import ./station {
-  ask, disks_with, drill, ok, placement, put, repair, scan_file, send, short_scans, upload,
-  upload_and_finish, wait_until_idle,
-}
+import ./helpers/data_folder { damage, disks_with, read_journal, scan_file, start_with }
+import ./helpers/scenes { with_server }
+import ./helpers/station { ask, repair, short_scans, upload, upload_and_finish, wait_until_idle }
 
 with scenarios
-
-pub fn damage(name: Str) {
-  for disk in [1, 2, 3] { write_file(scan_file(disk, name), "###") }
-}
 
 test "REPAIR starts a round at once, and needs no drills" {
   with_server(() => {

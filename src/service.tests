@@ -1,14 +1,12 @@
 // Taking a disk out of service, and putting it back.
 import tasks
 import server/scenarios { kill, power_loss, set_disk_fault, start, wait, write_bytes }
-import ./forgotten { files_of }
-import ./main { with_server }
-import ./rebuild { lose_catalog }
-import ./slow_patrol { with_slow_patrol }
-import ./stalled_disks { ms_taken, with_drills }
-import ./station {
-  ask, disks_with, download, drill, members, ok, placement, put, put_back, retire, send, settle,
-  state_of, upload, upload_and_finish, usual_settings,
+import ./helpers/data_folder { disks_with, files_of, lose_catalog }
+import ./helpers/scenes { ms_taken, usual_settings, with_drills, with_server }
+import ./helpers/slow_patrol { with_slow_patrol }
+import ./helpers/station {
+  ask, download, drill, members, ok, placement, put, put_back, retire, send, settle, state_of,
+  upload, upload_and_finish,
 }
 
 with scenarios

@@ -3,35 +3,19 @@ import tasks
 import server/scenarios {
   checkpoint, set_disk_fault, wait, write_bytes, write_bytes_until, write_file,
 }
-import ./main { with_server }
-import ./station {
-  ask, download, drill, ok, placement, put, scan_file, send, upload, upload_and_finish,
+import ./helpers/data_folder { scan_file }
+import ./helpers/scenes { ms_taken, timeout_ms, with_drills, with_server }
+import ./helpers/station {
+  ask, download, drill, names, ok, placement, put, send, upload, upload_and_finish,
 }
 
 with scenarios
-
-const timeout_ms = 1000
-
-pub fn with_drills(settings: [Text] = [], scene: fn()) {
-  drill_settings: List<Text> = ["--drills", "--disk-timeout", "{timeout_ms}ms"]
-  with_server(drill_settings + settings, scene)
-}
-
-pub fn ms_taken(work: fn()) -> Int {
-  since = checkpoint()
-  work()
-  checkpoint().at - since.at
-}
 
 // Unlike `download`, this returns as soon as the last byte has come.
 fn expect_to_read(text: Str, name: Str) {
   due = "{ok(text)}\n{text}"
   reply = write_bytes_until("station", "GET {name}\n", 1m, reply => reply.bytes().size >= due.size)
   expect reply.bytes() == due
-}
-
-pub fn names(prefix: Str, count: Size) -> List<Text> {
-  List.filled_by(count, at => "{prefix}-{at}")
 }
 
 test "the patrol doesn't wait for a stalled disk at every scan" {

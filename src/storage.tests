@@ -1,10 +1,10 @@
 import system { FakeDisk }
 import unix { FileControl, FileInfo }
 import ./health { DiskHealth, Health }
+import ./record
 import ./retirement { Retirement, Verdicts }
 import ./rounds { RoundState, Rounds }
 import ./stalls { StalledDisks }
-import ./record
 
 with Fs, Disk, FileInfo, FileControl = FakeDisk.new(),
   Stalls = StalledDisks(),

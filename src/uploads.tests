@@ -1,8 +1,9 @@
 // Disks that go wrong in the middle of an upload.
 import tasks
 import server/scenarios { checkpoint, power_loss, set_disk_fault, wait, write_file }
-import ./main { with_server }
-import ./station { disks_with, download, drill, ok, placement, put, send, upload }
+import ./helpers/data_folder { disks_with }
+import ./helpers/scenes { with_server }
+import ./helpers/station { download, drill, ok, placement, put, send, upload }
 
 with scenarios
 

@@ -1,11 +1,7 @@
-// Helpers for scenes, which run the real main on a simulated network, file system and clock.
+// The requests that stations and operators send in a scene.
 import codec
 import sha256
-import server/scenarios {
-  becomes_true, close, read_file_bytes, wait, write_bytes, write_bytes_until,
-}
-
-pub const usual_settings: List<Text> = ["--listen", "127.0.0.1:8090", "--data", "data"]
+import server/scenarios { becomes_true, close, wait, write_bytes, write_bytes_until }
 
 // Sends a request on the named connection, which stays open. Returns the reply's line, which is
 // empty if there wasn't one.
@@ -57,16 +53,6 @@ pub fn checksum(text: Str) -> Text { codec.hex(sha256.sha256(text)) }
 // The reply which says that `text` is confirmed.
 pub fn ok(text: Str) -> Text { "OK {text.size} {checksum(text)}" }
 
-// Most scenes have one scan, which is called "hip".
-pub fn scan_file(disk: Int, name: Str = "hip") -> Text { "data/disks/{disk}/scans/{name}.scan" }
-
-pub fn label_file(disk: Int, name: Str = "hip") -> Text { "data/disks/{disk}/scans/{name}.label" }
-
-// The disks whose file is exactly `text`.
-pub fn disks_with(text: Str) -> List<Int> {
-  [1, 2, 3, 4, 5].filter(disk => read_file_bytes(scan_file(disk)) is some(file) and file == text)
-}
-
 // The end of the scan's status, as in "generation=1 disks=1,2,3".
 pub fn placement(name: Str = "hip") -> Text {
   ask("STATUS {name}").words().list().last_items(2).join(" ")
@@ -107,3 +93,8 @@ pub fn state_of(disk: Int) -> Text {
 pub fn retire(disk: Int) { expect ask("RETIRE {disk}") == "OK" }
 
 pub fn put_back(disk: Int) { expect ask("RETURN {disk}") == "OK" }
+
+// Names for `count` scans.
+pub fn names(prefix: Str, count: Size) -> List<Text> {
+  List.filled_by(count, at => "{prefix}-{at}")
+}

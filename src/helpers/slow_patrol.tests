@@ -1,9 +1,9 @@
 // The server with a patrol that hasn't got round to the scans yet, as when it has very many. Its
 // rounds only come on schedule, so it's the requests that meet each fault.
 import server/scenarios
-import ./main { run_server }
-import ./rounds { RoundState, Rounds, ShortScan }
-import ./station { usual_settings }
+import ../main { run }
+import ../rounds { RoundState, Rounds, ShortScan }
+import ./scenes { usual_settings }
 
 with scenarios
 
@@ -24,7 +24,7 @@ ScheduledRounds is Rounds {
 }
 
 fn main() {
-  with Rounds = ScheduledRounds { state: RoundState() } { run_server() }
+  with Rounds = ScheduledRounds { state: RoundState() } { run() }
 }
 
 pub fn with_slow_patrol(settings: [Text], scene: fn()) {
