@@ -1,10 +1,5 @@
-import sha256
-import ./scan { Contents, DiskId }
-
-fn version(generation: Size, text: Str, is_finished: Bool = false) -> Label {
-  contents = Contents { length: text.size, checksum: sha256.sha256(text) }
-  Label { generation, contents, is_finished }
-}
+import ./helpers/versions { label_of }
+import ./scan { DiskId }
 
 // A record whose generation has been formed on `disks`.
 fn formed(
@@ -13,11 +8,11 @@ fn formed(
   disks: [DiskId] = [1, 2, 3],
   is_finished: Bool = false,
 ) -> Record {
-  record.record_with(version(generation, text, is_finished), disks, generation)
+  record.record_with(label_of(text, generation, is_finished), disks, generation)
 }
 
 // A record that has "abc" from generation 2, and has given out the number `next`.
-fn forming(next: Size) -> Record { record.record_with(version(2, "abc"), [], next) }
+fn forming(next: Size) -> Record { record.record_with(label_of("abc", generation: 2), [], next) }
 
 fn catalog_with(record: Record?) -> Catalog {
   var catalog = Catalog { is_complete: true }
@@ -80,14 +75,14 @@ test "a generation's number is saved before it's used, and is never given out ag
 }
 
 test "a finished scan that was forgotten can be added at any time, but not with a set of disks" {
-  found = Record.from_label(version(2, "abc", is_finished: true))
+  found = Record.from_label(label_of("abc", generation: 2, is_finished: true))
   expect judge(none, found) == ""
   expect judge(Record.new(), found) == too_few_disks
   expect judge(none, formed(2, "abc", is_finished: true)) == reused_number
 }
 
 test "only a rebuild can add an unfinished scan that already has bytes" {
-  found = Record.from_label(version(2, "abc"))
+  found = Record.from_label(label_of("abc", generation: 2))
   expect judge(none, Record.new().begin_generation(0)) == ""
   expect judge(none, found) == too_few_disks
   expect judge(none, formed(1, "abc")) == reused_number

@@ -4,6 +4,7 @@ import system { FakeDisk }
 import tasks
 import unix { FileControl, FileInfo }
 import ./health { DiskHealth, Health }
+import ./helpers/versions { contents_of, label_of }
 import ./reader { SourcesLost }
 import ./renames { Rename, RenameTable, Renamers }
 import ./retirement { Retirement, Verdicts }
@@ -21,15 +22,9 @@ with Fs, Disk, FileInfo, FileControl = FakeDisk.new(),
 const scan_file = "data/disks/1/scans/hip.scan"
 const label_file = "data/disks/1/scans/hip.label"
 
-fn contents(text: Str) -> Contents {
-  Contents { length: text.size, checksum: sha256.sha256(text) }
-}
-
-fn label(text: Str) -> Label { Label { generation: 1, contents: contents(text) } }
-
 fn disk_with(text: Str) -> SimulatedDisk {
   Fs.files[scan_file] = copy text.bytes
-  Fs.files[label_file] = encode_label(label(text))
+  Fs.files[label_file] = encode_label(label_of(text))
   SimulatedDisk("data", 1, 5s)
 }
 
@@ -47,43 +42,44 @@ test "a label reads back, unless any byte of it has changed" (saved: Label, flip
 
 test "a piece that has a receipt survives a power cut" {
   disk = disk_with("abc")
-  receipt = with_renames(() => append(disk, "hip", label("abc"), "de", label("abcde")))
-  expect receipt.disk == 1 and receipt.label == label("abcde")
+  receipt = with_renames(() => append(disk, "hip", label_of("abc"), "de", label_of("abcde")))
+  expect receipt.disk == 1 and receipt.label == label_of("abcde")
 
   Disk.restart(each(0..9))
   expect inspect(disk, "hip", 3).finding
-    == Finding { disk: 1, start: contents("abc"), label: label("abcde") }
+    == Finding { disk: 1, start: contents_of("abc"), label: label_of("abcde") }
 }
 
 test "a piece replaces what a torn write left behind" {
   disk = disk_with("abc")
   Fs.files[scan_file] = copy "abc????".bytes
-  _ = with_renames(() => append(disk, "hip", label("abc"), "de", label("abcde")))
+  _ = with_renames(() => append(disk, "hip", label_of("abc"), "de", label_of("abcde")))
   expect Fs.files[scan_file] == "abcde"
 }
 
 test "a copy that has gone back gets no piece" {
   disk = disk_with("a")
-  expect append(disk, "hip", label("abc"), "de", label("abcde")) fails Fault {
+  expect append(disk, "hip", label_of("abc"), "de", label_of("abcde")) fails Fault {
     cause: :wrong_contents,
     ..,
   }
 
   // Here only the bytes have gone back.
-  Fs.files[label_file] = encode_label(label("abc"))
-  expect append(disk, "hip", label("abc"), "de", label("abcde")) fails Fault { .. }
+  Fs.files[label_file] = encode_label(label_of("abc"))
+  expect append(disk, "hip", label_of("abc"), "de", label_of("abcde")) fails Fault { .. }
   expect Fs.files[scan_file] == "a"
 }
 
 test "a label isn't believed unless the bytes match it" {
   disk = disk_with("abcde")
   Fs.files[scan_file] = copy each("abcd", "abcdX").bytes
-  expect inspect(disk, "hip", 3).finding == Finding { disk: 1, start: contents("abc"), label: none }
+  expect inspect(disk, "hip", 3).finding
+    == Finding { disk: 1, start: contents_of("abc"), label: none }
 }
 
 test "a disk without a copy has no bytes" {
   expect inspect(SimulatedDisk("data", 2, 5s), "hip", 3).finding
-    == Finding { disk: 2, start: contents(""), label: none }
+    == Finding { disk: 2, start: contents_of(""), label: none }
 }
 
 const other_scan_file = "data/disks/2/scans/hip.scan"
@@ -95,25 +91,25 @@ fn source(stored: Str, text: Str, from: Size) -> Reader {
   Fs.files[other_scan_file] = copy stored.bytes
   var hash = Sha256.new()
   hash.add(text[..from])
-  Reader([other_disk()], "hip", hash, contents(text))
+  Reader([other_disk()], "hip", hash, contents_of(text))
 }
 
 test "catching up replaces a copy's end" {
   disk = disk_with(each("abc", "abcX", "abcXXXX"))
   before = read_label(disk, "hip") else panic("it was just written")
   _ = with_renames(
-    () => catch_up(disk, "hip", before, source("abcde", "abcde", from: 3), label("abcde"))
+    () => catch_up(disk, "hip", before, source("abcde", "abcde", from: 3), label_of("abcde"))
   )
-  expect Fs.files[scan_file] == "abcde" and read_label(disk, "hip") == label("abcde")
+  expect Fs.files[scan_file] == "abcde" and read_label(disk, "hip") == label_of("abcde")
 }
 
 test "a new copy of several chunks survives a power cut" {
   disk = disk_with("old")
   text = "0123456789".repeat(chunk_size / 4)
-  _ = with_renames(() => replace(disk, "hip", source(text, text, from: 0), label(text)))
+  _ = with_renames(() => replace(disk, "hip", source(text, text, from: 0), label_of(text)))
 
   Disk.restart(0)
-  expect inspect(disk, "hip", text.size).finding.label == label(text)
+  expect inspect(disk, "hip", text.size).finding.label == label_of(text)
 }
 
 test "a source that has changed doesn't replace what a disk had" {
@@ -122,15 +118,15 @@ test "a source that has changed doesn't replace what a disk had" {
     disk,
     "hip",
     source(each("abX", "ab"), "abc", from: 0),
-    label("abc"),
+    label_of("abc"),
   ) fails SourcesLost {}
-  expect Fs.files[scan_file] == "old" and read_label(disk, "hip") == label("old")
+  expect Fs.files[scan_file] == "old" and read_label(disk, "hip") == label_of("old")
 }
 
 test "a reader moves on to the next copy when one runs out" {
   short = disk_with("ab")
   Fs.files[other_scan_file] = copy "abcde".bytes
-  var reader = Reader([short, other_disk()], "hip", Sha256.new(), contents("abcde"))
+  var reader = Reader([short, other_disk()], "hip", Sha256.new(), contents_of("abcde"))
   expect reader.next_chunk() == "ab" and reader.next_chunk() == "cde" and reader.is_at_end()
 }
 
@@ -150,7 +146,7 @@ fn with_slow_renames<E: Copy>(
 fn put_empty_copy(id: DiskId, name: Str) -> Receipt? {
   disk = SimulatedDisk("data", id, 5s).awaited()
   scan = Name.of(name) else panic("that's no name")
-  replace(disk, scan, Reader([], scan, Sha256.new(), contents("")), label("")) catch _ {
+  replace(disk, scan, Reader([], scan, Sha256.new(), contents_of("")), label_of("")) catch _ {
     return none
   }
 }
@@ -162,12 +158,12 @@ test "a rename that's made after its timeout doesn't undo what's written next" {
   with_slow_renames(
     _ => if Clock.monotonic() - began < 1s { 7s } else { 0s },
     () => {
-      expect replace(disk, "hip", late, label("abX")) fails Fault { cause: :stalled, .. }
-      _ = replace(disk, "hip", source("abcde", "abcde", from: 0), label("abcde"))
+      expect replace(disk, "hip", late, label_of("abX")) fails Fault { cause: :stalled, .. }
+      _ = replace(disk, "hip", source("abcde", "abcde", from: 0), label_of("abcde"))
     },
   )
 
-  expect Fs.files[scan_file] == "abcde" and read_label(disk, "hip") == label("abcde")
+  expect Fs.files[scan_file] == "abcde" and read_label(disk, "hip") == label_of("abcde")
 }
 
 test "a piece isn't written over a label that's still to be renamed" {
@@ -176,19 +172,19 @@ test "a piece isn't written over a label that's still to be renamed" {
   with_slow_renames(
     _ => if Clock.monotonic() - began < 1s { 7s } else { 0s },
     () => {
-      expect append(disk, "hip", label("abc"), "de", label("abcde")) fails Fault {
+      expect append(disk, "hip", label_of("abc"), "de", label_of("abcde")) fails Fault {
         cause: :stalled,
         ..,
       }
 
-      expect append(disk, "hip", label("abc"), "X", label("abcX")) fails Fault {
+      expect append(disk, "hip", label_of("abc"), "X", label_of("abcX")) fails Fault {
         cause: :wrong_contents,
         ..,
       }
     },
   )
 
-  expect inspect(disk, "hip", 3).finding.label == label("abcde")
+  expect inspect(disk, "hip", 3).finding.label == label_of("abcde")
 }
 
 test "one scan's hung rename holds up no other scan, however often it's tried" {

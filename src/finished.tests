@@ -1,18 +1,15 @@
 // A finished scan meets a newer generation, which began while its disks were away and the catalog
 // had gone back.
 import random
-import sha256
 import tasks
 import server/scenarios { kill, start, wait, write_file }
-import ./copies
 import ./helpers/data_folder {
-  disks_with, label_file, lose_catalog, read_journal, scan_file, start_with,
+  StoredCopy, disks_with, lose_catalog, read_journal, scan_file, start_with,
 }
 import ./helpers/scenes { with_drills }
 import ./helpers/station {
   ask, download, drill, members, ok, placement, put, repair, retire, send, settle, state_of, upload,
 }
-import ./scan { Contents, Label }
 
 with scenarios
 
@@ -122,28 +119,21 @@ test "a retired disk that returns with the finished scan is needed again" {
 
 // ## Any versions on any disks
 
-data Copy { generation: Size, text: Text, is_finished: Bool = false }
-
 const texts: List<Text> = ["", "abc", "abcd", "abcxy", "abcdef", "abcdefg"]
 
-fn Copy.rank(self) -> (Int, Int, Bool) { (@generation, @text.size, @is_finished) }
-
-fn Copy.write(self, disk: Int) {
-  contents = Contents { length: @text.size, checksum: sha256.sha256(@text) }
-  label = Label { generation: @generation, contents, is_finished: @is_finished }
-  write_file(scan_file(disk), @text)
-  write_file(label_file(disk), copies.file_for(label))
+fn rank(held: StoredCopy) -> (Int, Int, Bool) {
+  (held.generation, held.text.size, held.is_finished)
 }
 
 // The newest version wins, unless it's an unfinished beginning of a finished one.
-fn due_winner(intact: [Copy]) -> Copy {
-  newest = intact.max_by(each => each.rank()) else panic("there's no copy")
+fn due_winner(intact: [StoredCopy]) -> StoredCopy {
+  newest = intact.max_by(each => rank(each)) else panic("there's no copy")
   if newest.is_finished { return newest }
   whole = intact.filter(each => {
     each.is_finished and each.text != newest.text and each.text.starts_with(newest.text)
   })
 
-  whole.max_by(each => each.rank()) else newest
+  whole.max_by(each => rank(each)) else newest
 }
 
 type CatalogState = forgotten | remembers_empty | remembers_abc | lost
@@ -159,16 +149,16 @@ test "whatever the disks hold, a finished scan beats its own beginning, and othe
     if state is :lost { lose_catalog() } else { kill() }
 
     choices = texts.filter(text => text.starts_with(confirmed))
-    var held = List<Copy>()
+    var held = List<StoredCopy>()
     for disk in 1..=5 {
       text = choices[rng.below(choices.size)]
-      held.push(Copy { generation: 1 + rng.below(3), text, is_finished: rng.below(3) == 0 })
+      held.push(StoredCopy { generation: 1 + rng.below(3), text, is_finished: rng.below(3) == 0 })
       held[disk - 1].write(disk)
     }
 
     // A damaged copy has no say. One with the newest label would hold the scan up instead.
     at = rng.below(5)
-    if not held[at].text.is_empty() and held.any(other => other.rank() > held[at].rank()) {
+    if not held[at].text.is_empty() and held.any(other => rank(other) > rank(held[at])) {
       damaged = held.remove(at).text
       write_file(scan_file(at + 1), "{damaged.first_bytes(damaged.size - 1)}#")
     }
@@ -200,9 +190,9 @@ test "a finished copy isn't cut because its disk fails for a moment, at any step
   set_time_limit(120s)
   with_drills(["--disks", "3"], () => {
     upload("abc")
-    for disk in [1, 3] { Copy { generation: 2, text: "abcd" }.write(disk) }
+    for disk in [1, 3] { StoredCopy { generation: 2, text: "abcd" }.write(disk) }
 
-    Copy { generation: 1, text: "abcdef", is_finished: true }.write(2)
+    StoredCopy { generation: 1, text: "abcdef", is_finished: true }.write(2)
     delay = 2ms * each(0..40)
     _ = tasks.all(
       () => ask("OPEN hip"),

@@ -1,16 +1,13 @@
 // Scans that are on the disks, but not in the catalog. Nobody opens or reads them until the end.
 import random
-import sha256
 import sim
 import tasks
 import server/scenarios { checkpoint, kill, remove_file, set_disk_fault, start, wait, write_file }
-import ./copies
 import ./helpers/data_folder {
-  disks_with, files_of, label_file, read_journal, scan_file, start_with,
+  StoredCopy, disks_with, files_of, read_journal, scan_file, start_with,
 }
 import ./helpers/scenes { with_server }
 import ./helpers/station { ask, download, drill, ok, put, send, upload, upload_and_finish }
-import ./scan { Contents, Label }
 
 with scenarios
 
@@ -86,15 +83,13 @@ test "a forgotten scan waits while a whole set of disks is away" {
 
 // ## Any copies on any disks
 
-data Version { generation: Size, text: Text, is_finished: Bool = false }
-
 // What the disks might hold of one upload, from oldest to newest. "XXXX" was never confirmed.
-const versions: List<Version> = [
-  Version { generation: 1, text: "abc" },
-  Version { generation: 1, text: "abcXXXX" },
-  Version { generation: 2, text: "abcd" },
-  Version { generation: 2, text: "abcde" },
-  Version { generation: 2, text: "abcde", is_finished: true },
+const versions: List<StoredCopy> = [
+  StoredCopy { generation: 1, text: "abc" },
+  StoredCopy { generation: 1, text: "abcXXXX" },
+  StoredCopy { generation: 2, text: "abcd" },
+  StoredCopy { generation: 2, text: "abcde" },
+  StoredCopy { generation: 2, text: "abcde", is_finished: true },
 ]
 
 // One disk's share of the scan "hip". Its label is a position in `versions`.
@@ -107,10 +102,7 @@ fn Share.whole(disk: Int, version: Size) -> Share {
 fn Share.write(self) {
   write_file("data/disks/{@disk}/condition", @condition)
   if not @text.is_empty() { write_file(scan_file(@disk), @text) }
-  version = versions[@label else return]
-  contents = Contents { length: version.text.size, checksum: sha256.sha256(version.text) }
-  label = Label { generation: version.generation, contents, is_finished: version.is_finished }
-  write_file(label_file(@disk), copies.file_for(label))
+  if @label is some(version) { versions[version].write_label(@disk) }
 }
 
 fn draw_share(edit rng: random.Rng, disk: Int) -> Share {
@@ -131,7 +123,7 @@ fn draw_share(edit rng: random.Rng, disk: Int) -> Share {
 }
 
 // The version that the patrol has to take up, if any. It can't use the disks after `in_use`.
-fn due_version(shares: [Share], in_use: Int) -> Version? {
+fn due_version(shares: [Share], in_use: Int) -> StoredCopy? {
   readable = shares.filter(share => share.condition == "working")
   if shares.size - readable.size >= 3 { return none }
   newest = try readable.filter_map(share => share.label).max()
@@ -152,7 +144,7 @@ fn due_version(shares: [Share], in_use: Int) -> Version? {
   if version.is_finished or is_explained { version } else { none }
 }
 
-fn expect_on_a_full_set(version: Version) {
+fn expect_on_a_full_set(version: StoredCopy) {
   status = ask("STATUS hip")
   state = if version.is_finished { "finished" } else { "unfinished" }
   expect status.starts_with("{ok(version.text)} {state}")

@@ -4,10 +4,10 @@ import unix { FileControl, FileInfo }
 import ./disk { SimulatedDisk }
 import ./health { DiskHealth, Health }
 import ./helpers/data_folder { scan_file }
+import ./helpers/versions { contents_of }
 import ./reader { SourcesLost }
 import ./retirement { Retirement, Verdicts }
 import ./rounds { RoundState, Rounds }
-import ./scan { Contents }
 import ./stalls { StalledDisks, Stalls }
 
 with Fs, Disk, FileInfo, FileControl = FakeDisk.new(),
@@ -27,8 +27,7 @@ fn reader_of(stored: Str) -> Reader {
     Fs.files[scan_file(source.id)] = copy stored.first_bytes(size).bytes
   }
 
-  contents = Contents { length: confirmed.size, checksum: sha256.sha256(confirmed) }
-  Reader(sources, "hip", Sha256.new(), contents)
+  Reader(sources, "hip", Sha256.new(), contents_of(confirmed))
 }
 
 fn PartReader.read_into(edit self, edit received: List<u8>) {

@@ -1,7 +1,9 @@
 import server/scenarios { kill, remove_file, run_command, start, write_file }
 import ./helpers/data_folder { disks_with, label_file, lose_catalog, scan_file }
 import ./helpers/scenes { usual_settings, with_server }
-import ./helpers/station { ask, download, drill, ok, placement, put, send, upload }
+import ./helpers/station {
+  ask, download, drill, leave_a_longer_copy_behind, ok, placement, put, send, upload,
+}
 
 with scenarios
 
@@ -97,20 +99,9 @@ test "a rebuild doesn't go back to an older label while a copy without one has m
   })
 }
 
-// Disk 1 is left in generation 1 with "abcXXXX", and disks 2 to 4 have "abcd" in generation 2.
-fn leave_a_longer_copy_behind() {
-  upload("abc")
-  drill([2, 3, 4, 5], "fail")
-  expect put("station", "abc", "XXXX") == "ERR too_few_disks"
-  drill([1], "fail")
-  drill([2, 3, 4, 5], "heal")
-  expect put("station", "abc", "d") == ok("abcd")
-  drill([1], "heal")
-}
-
 test "a rebuild takes a newer generation over a longer copy" {
   with_server(["--drills"], () => {
-    leave_a_longer_copy_behind()
+    leave_a_longer_copy_behind(next_piece: "d")
     lose_catalog()
     start([])
     expect download() == "abcd"
@@ -119,7 +110,7 @@ test "a rebuild takes a newer generation over a longer copy" {
 
 test "a rebuild doesn't let a longer, older copy overrule one that has lost its label" {
   with_server(["--drills"], () => {
-    leave_a_longer_copy_behind()
+    leave_a_longer_copy_behind(next_piece: "d")
     for disk in [2, 3, 4] { write_file(label_file(disk), "nonsense") }
 
     lose_catalog()

@@ -1,19 +1,12 @@
-import sha256
-import ./scan { Contents }
-
-fn contents(text: Str) -> Contents {
-  Contents { length: text.size, checksum: sha256.sha256(text) }
-}
-
-fn version(generation: Size, text: Str) -> Label { Label { generation, contents: contents(text) } }
+import ./helpers/versions { contents_of, label_of }
 
 // These tests have confirmed "abc" in generation 2.
-fn confirmed() -> Label { version(2, "abc") }
+fn confirmed() -> Label { label_of("abc", generation: 2) }
 
 // An intact copy, as `copies.inspect` would report it.
 fn found(disk: DiskId, generation: Size, text: Str) -> Finding {
-  label: Label? = if text.size >= 3 { version(generation, text) } else { none }
-  Finding { disk, start: contents(text.first_bytes(3)), label }
+  label: Label? = if text.size >= 3 { label_of(text, generation) } else { none }
+  Finding { disk, start: contents_of(text.first_bytes(3)), label }
 }
 
 // The order in which the disks answer mustn't matter.
@@ -25,8 +18,8 @@ fn survivor_of(findings: [Finding]) -> Label? {
 
 test "the longest copy of the newest generation survives" {
   expect survivor_of([found(1, 2, "abc"), found(2, 2, "abcde"), found(3, 2, "abcd")])
-    == version(2, "abcde")
-  expect survivor_of([found(1, 2, "abcde"), found(2, 3, "abcd")]) == version(3, "abcd")
+    == label_of("abcde", generation: 2)
+  expect survivor_of([found(1, 2, "abcde"), found(2, 3, "abcd")]) == label_of("abcd", generation: 3)
 }
 
 test "older copies lose, however long and however many they are" {
@@ -67,11 +60,21 @@ test "the disks that need the least copying are tried first, unless they're fail
     found(4, 2, "abc"),
     found(5, 2, "abcd"),
   ]
-  ranked =
-    rank_candidates(findings, confirmed(), version(2, "abcd"), members: [2, 4, 5], failing: [])
+  ranked = rank_candidates(
+    findings,
+    confirmed(),
+    label_of("abcd", generation: 2),
+    members: [2, 4, 5],
+    failing: [],
+  )
   expect ranked.map(finding => finding.disk) == [5, 4, 3, 2, 1]
 
-  demoted =
-    rank_candidates(findings, confirmed(), version(2, "abcd"), members: [2, 4, 5], failing: [5])
+  demoted = rank_candidates(
+    findings,
+    confirmed(),
+    label_of("abcd", generation: 2),
+    members: [2, 4, 5],
+    failing: [5],
+  )
   expect demoted.map(finding => finding.disk) == [4, 3, 2, 1, 5]
 }

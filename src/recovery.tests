@@ -5,7 +5,9 @@ import server/scenarios {
 }
 import ./helpers/data_folder { disks_with, label_file, scan_file }
 import ./helpers/scenes { with_server }
-import ./helpers/station { ask, download, drill, ok, placement, put, send, upload }
+import ./helpers/station {
+  ask, download, drill, leave_a_longer_copy_behind, ok, placement, put, send, upload,
+}
 
 with scenarios
 
@@ -151,19 +153,9 @@ test "two old copies that agree don't shorten a scan whose good copy is out of r
   })
 }
 
-// Disk 1 is left in generation 1 with "abcXXXX", and generation 2 starts at "abc".
-fn leave_disk_1_behind() {
-  upload("abc")
-  write_to_only(1, "abc", "XXXX")
-  drill([1], "fail")
-  expect send("station", "OPEN hip") == ok("abc")
-  expect placement() == "generation=2 disks=2,3,4"
-  drill([1], "heal")
-}
-
 test "a longer copy from an older generation doesn't overrule a newer one" {
   with_server(["--drills"], () => {
-    leave_disk_1_behind()
+    leave_a_longer_copy_behind()
     expect put("station", "abc", "d") == ok("abcd")
     drill([2, 3], "fail")
     crash()
@@ -174,7 +166,7 @@ test "a longer copy from an older generation doesn't overrule a newer one" {
 
 test "an older generation has no say even when it has the only copy" {
   with_server(["--drills"], () => {
-    leave_disk_1_behind()
+    leave_a_longer_copy_behind()
     drill([2, 3, 4], "wipe")
     crash()
     expect send("resumed", "OPEN hip") == ok("abc")
@@ -184,7 +176,7 @@ test "an older generation has no say even when it has the only copy" {
 
 test "a member that goes back to a longer, older copy doesn't count for the next piece" {
   with_server(["--drills"], () => {
-    leave_disk_1_behind()
+    leave_a_longer_copy_behind()
     drill([1], "snapshot")
     expect put("station", "abc", "d") == ok("abcd")
     drill([4], "fail")

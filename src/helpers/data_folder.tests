@@ -1,5 +1,7 @@
 // Looks at a scene's files, and changes them behind the server's back.
 import server/scenarios { kill, main_host, read_file_bytes, remove_file, start, write_file }
+import ../copies
+import ./versions { label_of }
 
 // Most scenes have one scan, which is called "hip".
 pub fn scan_file(disk: Int, name: Str = "hip") -> Text { "data/disks/{disk}/scans/{name}.scan" }
@@ -23,6 +25,18 @@ pub fn files_of(name: Str) -> Map<Text, List<u8>> {
 // Damages every copy of a scan that is on disks 1, 2 and 3.
 pub fn damage(name: Str) {
   for disk in [1, 2, 3] { write_file(scan_file(disk, name), "###") }
+}
+
+// A version of "hip", for a test to put straight on a disk.
+pub data StoredCopy { generation: Size, text: Text, is_finished: Bool = false }
+
+pub fn StoredCopy.write(self, disk: Int) {
+  write_file(scan_file(disk), @text)
+  @write_label(disk)
+}
+
+pub fn StoredCopy.write_label(self, disk: Int) {
+  write_file(label_file(disk), copies.file_for(label_of(@text, @generation, @is_finished)))
 }
 
 // ## The catalog

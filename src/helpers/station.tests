@@ -98,3 +98,22 @@ pub fn put_back(disk: Int) { expect ask("RETURN {disk}") == "OK" }
 pub fn names(prefix: Str, count: Size) -> List<Text> {
   List.filled_by(count, at => "{prefix}-{at}")
 }
+
+// Leaves "abcXXXX" on disk 1, in generation 1. Disks 2 to 4 go on from "abc" in generation 2, which
+// is started by the station's next piece, or by an OPEN if it has none.
+pub fn leave_a_longer_copy_behind(next_piece: Str = "") {
+  upload("abc")
+  drill([2, 3, 4, 5], "fail")
+  expect put("station", "abc", "XXXX") == "ERR too_few_disks"
+  drill([1], "fail")
+  drill([2, 3, 4, 5], "heal")
+  reply = if next_piece.is_empty() {
+    send("station", "OPEN hip")
+  } else {
+    put("station", "abc", next_piece)
+  }
+
+  expect reply == ok("abc{next_piece}")
+  expect placement() == "generation=2 disks=2,3,4"
+  drill([1], "heal")
+}
