@@ -4,6 +4,7 @@ import system { FakeDisk }
 import tasks
 import unix { FileControl, FileInfo }
 import ./health { DiskHealth, Health }
+import ./helpers/data_folder { obstacle_for }
 import ./helpers/versions { contents_of, label_of }
 import ./reader { SourcesLost }
 import ./renames { Rename, RenameTable, Renamers }
@@ -209,7 +210,7 @@ test "a disk whose renames all hang leaves threads for the others, which may nee
 }
 
 test "a rename that fails gives no receipt" {
-  Fs.files["{scan_file}/in-the-way"] = []
+  Fs.files[obstacle_for(scan_file)] = []
   with_slow_renames(_ => 0s, () => { expect put_empty_copy(1, "hip") is none })
   expect not Fs.files.has(label_file)
 }

@@ -4,7 +4,8 @@ import random
 import tasks
 import server/scenarios { kill, start, wait, write_file }
 import ./helpers/data_folder {
-  StoredCopy, disks_with, lose_catalog, read_journal, scan_file, start_with,
+  StoredCopy, disks_with, lose_catalog, new_file, obstruct, read_journal, scan_file, set_condition,
+  start_with,
 }
 import ./helpers/scenes { with_drills }
 import ./helpers/station {
@@ -110,7 +111,7 @@ test "a retired disk that returns with the finished scan is needed again" {
 
     // Disk 5 can't take the finished scan, so there's no full set for it.
     drill([5], "wipe")
-    write_file("data/disks/5/scans/hip.new/in-the-way", "")
+    obstruct(new_file(5))
     drill([2], "heal")
     settle()
     expect state_of(2) == "retiring"
@@ -198,9 +199,9 @@ test "a finished copy isn't cut because its disk fails for a moment, at any step
       () => ask("OPEN hip"),
       () => {
         wait(delay)
-        write_file("data/disks/2/condition", "failed")
+        set_condition(2, "failed")
         wait(4ms)
-        write_file("data/disks/2/condition", "working")
+        set_condition(2, "working")
       },
     )
 

@@ -4,7 +4,8 @@ import sim
 import tasks
 import server/scenarios { checkpoint, kill, remove_file, set_disk_fault, start, wait, write_file }
 import ./helpers/data_folder {
-  StoredCopy, disks_with, files_of, read_journal, scan_file, start_with,
+  StoredCopy, condition_file, disks_with, files_of, read_journal, scan_file, set_condition,
+  start_with,
 }
 import ./helpers/scenes { with_server }
 import ./helpers/station { ask, download, drill, ok, put, send, upload, upload_and_finish }
@@ -66,7 +67,7 @@ test "a forgotten scan waits while a whole set of disks is away" {
     expect send("station", "FINISH") == ok("abcdef")
     drill([2, 3, 4], "fail")
     kill()
-    remove_file("data/disks/1/condition")
+    remove_file(condition_file(1))
 
     files = files_of("b")
     start_with(journal)
@@ -100,7 +101,7 @@ fn Share.whole(disk: Int, version: Size) -> Share {
 }
 
 fn Share.write(self) {
-  write_file("data/disks/{@disk}/condition", @condition)
+  set_condition(@disk, @condition)
   if not @text.is_empty() { write_file(scan_file(@disk), @text) }
   if @label is some(version) { versions[version].write_label(@disk) }
 }
@@ -201,7 +202,7 @@ test "a forgotten scan doesn't go back to an older copy if its good one is lost 
     leave_one_good_copy(newest)
     set_disk_fault(:slow(50ms), optional: true)  // The first step comes before any sync.
     wait(1s + 25ms + 100ms * each(0..8))
-    write_file("data/disks/4/condition", "failed")
+    set_condition(4, "failed")
     wait(10s)
 
     // Unless the newest version got onto another disk in time, the older ones are still there.
@@ -246,7 +247,7 @@ test "with too few disks for a full set, a forgotten scan is only recorded if it
     kill()
     version = versions[each(3, 4)]
     Share.whole(1, if version.is_finished { 4 } else { 3 }).write()
-    write_file("data/disks/3/condition", each("failed", "stalled"))
+    set_condition(3, each("failed", "stalled"))
     start([])
     wait(6s)
     expect ask("STATUS hip")

@@ -1,11 +1,11 @@
 // What the server notices of its disks by itself. The timeout is a second in these scenes.
-import server/scenarios { checkpoint, kill, set_disk_fault, start, wait, write_file }
-import ./helpers/data_folder { damage, label_file, scan_file }
+import server/scenarios { checkpoint, kill, start, wait }
+import ./helpers/data_folder { damage, label_file, obstruct, set_condition }
 import ./helpers/scenes { ms_taken, with_drills, with_server }
 import ./helpers/station {
   ask, drill, names, ok, placement, repair, settle, short_scans, state_of, upload_and_finish,
 }
-import ./stalled_disks { Stall }
+import ./helpers/troubles { Trouble, whole_disk_stalls }
 
 with scenarios
 
@@ -14,8 +14,6 @@ test "HEALTH gives each disk in order, and needs no drills" {
     expect ask("HEALTH") == "OK idle 1=working 2=working 3=working"
   })
 }
-
-fn set_condition(disk: Int, condition: Str) { write_file("data/disks/{disk}/condition", condition) }
 
 test "any change in a disk's condition shows within three timeouts, with no station connected" {
   with_drills(() => {
@@ -31,7 +29,7 @@ test "any change in a disk's condition shows within three timeouts, with no stat
 
 test "a disk whose files really hang shows as stalled until they answer" {
   with_drills(() => {
-    stall = each(Stall.all)
+    stall = each(whole_disk_stalls)
     stall.begin(4)
     wait(each(3s, 40s))
     expect state_of(4) == "stalled"
@@ -56,7 +54,7 @@ test "what a request has met shows at once, without waiting for the next probe" 
 
 test "an error on one file doesn't make a disk failed" {
   with_drills(() => {
-    write_file("{label_file(1)}/in-the-way", "")
+    obstruct(label_file(1))
     expect ask("OPEN hip") == ok("")
     expect state_of(1) == "working"
   })
@@ -124,27 +122,13 @@ fn rounds_during(scene: fn()) -> Int {
   since.log_lines().count(line => line.contains("scan lost: the patrol couldn't"))
 }
 
-type Trouble = failed | stalled | hung_disk | hung_file | bad_file
-
-fn Trouble.begin(self) {
-  match self {
-    :failed | :stalled => set_condition(4, @name)
-    :hung_disk => Stall.hung_disk.begin(4)
-    :hung_file => {
-      write_file(scan_file(4), "")
-      set_disk_fault(:stalled(scan_file(4)))
-    }
-    :bad_file => write_file("{scan_file(4)}/in-the-way", "")
-  }
-}
-
 test "a disk that stays as it is causes no more rounds, however often it's met" {
   set_time_limit(120s)
   with_drills(() => {
     for name in ["hip", "lost"] { upload_and_finish("abc", name) }
 
     damage("lost")
-    each(Trouble.all).begin()
+    each(Trouble.failed, :stalled, :hung_disk, :hung_file, :bad_file).begin(4)
     repair()
     settle()
     expect rounds_during(() => {
@@ -162,7 +146,7 @@ test "a disk that stays as it is causes no more rounds, however often it's met" 
 test "a disk that hangs on one file shows as working, though it's waited for each time" {
   with_drills(() => {
     upload_and_finish("abc")
-    Trouble.hung_file.begin()
+    Trouble.hung_file.begin(4)
     for _ in 0..3 {
       expect ms_taken(() => { expect ask("OPEN hip") == ok("abc") }) >= 1000
       settle()

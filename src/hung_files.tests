@@ -8,7 +8,7 @@ import ./helpers/station {
   ask, drill, members, names, ok, placement, put, repair, send, short_scans, upload,
   upload_and_finish,
 }
-import ./stalled_disks { Stall }
+import ./helpers/troubles { whole_disk_stalls }
 
 with scenarios
 
@@ -95,7 +95,7 @@ test "a disk that stalls altogether costs the round that meets it one wait, howe
     for name in names("hip", 20) { upload_and_finish("abc", name) }
 
     wait(3s * each(0..5))
-    each(Stall.all).begin(1)
+    each(whole_disk_stalls).begin(1)
     expect ms_taken(repair) < 35_000  // The repairs themselves take about 3 s.
     expect short_scans() == ["OK 0"]
   })

@@ -1,31 +1,11 @@
-// Disks that hang whenever a scan's copy is written, though it can still be read. A write takes the
-// file's lock and a read doesn't, so a scene can do that by holding the lock.
-import io
+// Disks that hang whenever a scan's copy is written, though it can still be read.
 import random
-import server/scenarios { main_host, write_file }
+import server/scenarios
 import ./helpers/scenes { with_drills }
 import ./helpers/station { download, drill, members, ok, put, send, upload }
+import ./helpers/troubles { Trouble, with_hung_writes }
 
 with scenarios
-
-fn with_hung_writes(disks: [Int], scene: fn()) {
-  main_host().run_function(() => {
-    locked = disks.map(disk => hold_lock(disk) catch e { panic("{e}") })
-    scene()
-    for file in locked {
-      file.unlock() catch e { panic("{e}") }
-    }
-  })
-}
-
-fn hold_lock(disk: Int) -> io.File {
-  // A disk that has no copy is written to under another name.
-  io.make_folders("data/disks/{disk}/scans")
-  part = if io.exists("data/disks/{disk}/scans/hip.scan") { "scan" } else { "new" }
-  file = io.open_to_write("data/disks/{disk}/scans/hip.{part}")
-  file.lock()
-  file
-}
 
 test "a piece is confirmed on the spares if all of its disks hang on writes" {
   (copies, spares): (Int, List<Int>) = each((3, [4, 5, 6]), (1, [2]))
@@ -50,27 +30,27 @@ test "with too few spares for that, it's refused for want of disks, and not of a
 
 // ## Any mix of disks
 
-type Trouble = fine | hangs_on_writes | wiped | failed | stalled
+// What happens to a disk just before the request.
+type Fate = fine | hangs_on_writes | wiped | away(Trouble)
 
 test "a request goes through if one copy can be read and enough disks written, and else says which" {
   set_time_limit(120s)
   var rng = random.new(u64(each(0..150)))
   copies = 1 + rng.below(3)
   disks = List.filled_by(copies + 1 + rng.below(3), at => at + 1)
-  kinds = Trouble.all[..] + [Trouble.fine, :hangs_on_writes, :hangs_on_writes]
-  troubles = disks.map(_ => kinds[rng.below(kinds.size)])
-  can_read = troubles[..copies].any(trouble => trouble is :fine | :hangs_on_writes)
-  writable = disks.filter(disk => troubles[disk - 1] is :fine | :wiped)
+  once: List<Fate> = [:fine, :hangs_on_writes, :wiped, :away(:failed), :away(:stalled)]
+  kinds = once + [Fate.fine, :hangs_on_writes, :hangs_on_writes]
+  fates = disks.map(_ => kinds[rng.below(kinds.size)])
+  can_read = fates[..copies].any(fate => fate is :fine | :hangs_on_writes)
+  writable = disks.filter(disk => fates[disk - 1] is :fine | :wiped)
 
   with_drills(["--disks", "{disks.size}", "--copies", "{copies}"], () => {
     upload("abc")
-    with_hung_writes(disks.filter(disk => troubles[disk - 1] is :hangs_on_writes), () => {
+    with_hung_writes(disks.filter(disk => fates[disk - 1] is :hangs_on_writes), () => {
       // The rest comes all at once, or a round could repair the scan in between.
-      drill(disks.filter(disk => troubles[disk - 1] is :wiped), "wipe")
-      for at, trouble in troubles {
-        if trouble is :failed | :stalled {
-          write_file("data/disks/{at + 1}/condition", trouble.name)
-        }
+      drill(disks.filter(disk => fates[disk - 1] is :wiped), "wipe")
+      for at, fate in fates {
+        if fate is :away(trouble) { trouble.begin(at + 1) }
       }
 
       // A station that's refused tries again, and by then the scan may have no set of disks.

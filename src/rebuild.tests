@@ -1,5 +1,5 @@
 import server/scenarios { kill, remove_file, run_command, start, write_file }
-import ./helpers/data_folder { disks_with, label_file, lose_catalog, scan_file }
+import ./helpers/data_folder { condition_file, disks_with, label_file, lose_catalog, scan_file }
 import ./helpers/scenes { usual_settings, with_server }
 import ./helpers/station {
   ask, download, drill, leave_a_longer_copy_behind, ok, placement, put, send, upload,
@@ -53,7 +53,7 @@ test "the catalog isn't rebuilt without one of the disks" {
     lose_catalog()
     expect_not_to_start("until every disk answers")
 
-    remove_file("data/disks/5/condition")
+    remove_file(condition_file(5))
     start([])
     expect ask("OPEN hip") == ok("abc")
   })

@@ -3,7 +3,9 @@ import tasks
 import server/scenarios {
   becomes_true, checkpoint, kill, power_loss, remove_file, set_disk_fault, start, wait, write_file,
 }
-import ./helpers/data_folder { disks_with, label_file, scan_file }
+import ./helpers/data_folder {
+  condition_file, disks_with, label_file, obstruct, scan_file, set_condition,
+}
 import ./helpers/scenes { with_server }
 import ./helpers/station {
   ask, download, drill, leave_a_longer_copy_behind, ok, placement, put, send, upload,
@@ -54,7 +56,7 @@ test "if the longest copy is lost while it's being spread, the confirmed bytes a
     upload("abc")
     write_to_only(1, "abc", "de")
     crash()
-    expect open_during(500ms, () => write_file("data/disks/1/condition", "failed")) == ok("abc")
+    expect open_during(500ms, () => set_condition(1, "failed")) == ok("abc")
     expect placement().ends_with("disks=2,3,4")
   })
 }
@@ -68,8 +70,8 @@ test "whichever disk goes wrong at any step of a recovery, a good copy on anothe
 
     disk = each(1, 2, 3)
     (file, text) = each(
-      ("data/disks/{disk}/condition", "failed"),
-      ("data/disks/{disk}/condition", "stalled"),
+      (condition_file(disk), "failed"),
+      (condition_file(disk), "stalled"),
       (scan_file(disk), "ab"),
       (scan_file(disk), "aXcde"),
     )
@@ -89,9 +91,9 @@ test "a recovery gives up on a source that goes wrong each time it's copied from
     reply = open_during(500ms, () => {
       for _ in 0..7 {
         since = checkpoint()
-        write_file("data/disks/1/condition", "stalled")
+        set_condition(1, "stalled")
         expect becomes_true(1m, () => since.was_logged("lost the copies"))
-        write_file("data/disks/1/condition", "working")
+        set_condition(1, "working")
         wait(500ms)
       }
     })
@@ -131,7 +133,7 @@ test "a copy is still good if its label can't be read" {
     upload("abc")
     drill([1, 2], "wipe")
     remove_file(label_file(3))
-    write_file("{label_file(3)}/in-the-way", "")
+    obstruct(label_file(3))
     expect ask("OPEN hip") == ok("abc")
     expect placement() == "generation=2 disks=1,2,4"
   })

@@ -1,12 +1,13 @@
 // Requests and rounds that find too few disks, while the catalog has gone back and the up-to-date
 // disks are away. Those return in the end, and the scan has to be as they left it.
 import random
-import server/scenarios { becomes_true, kill, remove_file, set_disk_fault, start, wait, write_file }
+import server/scenarios { becomes_true, kill, remove_file, set_disk_fault, start, wait }
 import ./helpers/data_folder { disks_with, label_file, lose_catalog, read_journal, start_with }
 import ./helpers/scenes { with_drills }
 import ./helpers/station {
   ask, download, drill, ok, put, repair, send, settle, short_scans, upload,
 }
+import ./helpers/troubles { Trouble }
 
 with scenarios
 
@@ -54,15 +55,7 @@ test "rounds that find too few disks don't erase a scan that the catalog remembe
 // ## Any refusal
 
 // How a disk lets a recovery down. The last kind only shows once the others have been written to.
-type Outage = failed | stalled | takes_no_copy
-
-fn Outage.path(self, disk: Int) -> Text {
-  if self is :takes_no_copy {
-    "data/disks/{disk}/scans/hip.new/in-the-way"
-  } else {
-    "data/disks/{disk}/condition"
-  }
-}
+const outages: List<Trouble> = [:failed, :stalled, :takes_no_copy]
 
 // Uploads "abc" and then "def", and returns the journal from before one of the requests. Disk 1
 // takes a snapshot at the same point.
@@ -97,18 +90,18 @@ test "however an OPEN or a round comes to have too few disks, it costs the scan 
     kill()
 
     // Just two disks are left that can take a copy, and neither is up to date.
-    var outages = List<(Int, Outage)>()
+    var troubled = List<(Int, Trouble)>()
     for disk in 1..=3 {
-      if disk != 1 or not has_old_disk { outages.push((disk, Outage.all[rng.below(2)])) }
+      if disk != 1 or not has_old_disk { troubled.push((disk, outages[rng.below(2)])) }
     }
 
     var spares: List<Int> = [4, 5, 6]
     rng.shuffle(edit spares)
-    for disk in spares.first_items(4 - outages.size) {
-      outages.push((disk, Outage.all[rng.below(3)]))
+    for disk in spares.first_items(4 - troubled.size) {
+      troubled.push((disk, outages[rng.below(3)]))
     }
 
-    for (disk, outage) in outages { write_file(outage.path(disk), outage.name) }
+    for (disk, trouble) in troubled { trouble.begin(disk) }
 
     start_with(journal)
     for _ in 0..1 + rng.below(3) {
@@ -124,7 +117,7 @@ test "however an OPEN or a round comes to have too few disks, it costs the scan 
 
     // The disks all return at once, since a round that found three would go on without the rest.
     if rng.below(3) == 0 { lose_catalog() } else { kill() }
-    for (disk, outage) in outages { remove_file(outage.path(disk)) }
+    for (disk, trouble) in troubled { trouble.end(disk) }
 
     start([])
     if rng.below(2) == 0 { expect ask("OPEN hip") == ok("abcdef") }
@@ -141,18 +134,18 @@ test "nor does a recovery that loses its third disk while it's writing to the ot
     expect put("station", "abc", "def") == ok("abcdef")
     drill([1], "rollback")
     kill()
-    for disk in [2, 3] { write_file(Outage.failed.path(disk), "failed") }
+    for disk in [2, 3] { Trouble.failed.begin(disk) }
 
     // The round that follows the start puts "abc" on disks 1, 4 and 5, in that order.
     set_disk_fault(:slow(20ms))
     start_with(journal)
     wait(40ms * each(0..8))
-    write_file(Outage.failed.path(5), "failed")
+    Trouble.failed.begin(5)
     settle()
     expect short_scans() == ["OK 1", "hip too_few_disks"]
 
     kill()
-    for disk in [2, 3, 5] { remove_file(Outage.failed.path(disk)) }
+    for disk in [2, 3, 5] { Trouble.failed.end(disk) }
 
     start([])
     repair()
@@ -171,19 +164,19 @@ test "nor does one that loses its source as well, and starts over" {
 
     // Disk 1 has the only good copy, and takes no new one. Disk 4 is the first that does.
     remove_file(label_file(1))
-    write_file(Outage.takes_no_copy.path(1), "")
-    for disk in [2, 3] { write_file(Outage.failed.path(disk), "failed") }
+    Trouble.takes_no_copy.begin(1)
+    for disk in [2, 3] { Trouble.failed.begin(disk) }
 
     set_disk_fault(:slow(200ms))
     start_with(journal)
     expect becomes_true(1m, () => disks_with("abc") == [1, 4])
-    for disk in [1, 6] { write_file(Outage.failed.path(disk), "failed") }
+    for disk in [1, 6] { Trouble.failed.begin(disk) }
 
     settle()
     expect short_scans() == ["OK 1", "hip too_few_disks"]
 
     kill()
-    for disk in [1, 2, 3, 6] { remove_file(Outage.failed.path(disk)) }
+    for disk in [1, 2, 3, 6] { Trouble.failed.end(disk) }
 
     start([])
     repair()

@@ -4,7 +4,8 @@ import server/scenarios {
   becomes_true, consistently, kill, remove_file, set_disk_fault, start, wait, write_file,
 }
 import ./helpers/data_folder {
-  disks_with, files_of, label_file, read_journal, scan_file, start_with,
+  disks_with, files_of, label_file, new_file, obstruct, read_journal, scan_file, set_condition,
+  start_with,
 }
 import ./helpers/scenes { with_drills }
 import ./helpers/slow_patrol { with_slow_patrol }
@@ -192,7 +193,7 @@ test "when even a spare fails or stalls, a disk isn't retired until a round begu
     if each(true, false) { begin_slow_round() }
     condition = each("failed", "stalled")
     expect_another_round_first(() => {
-      write_file("data/disks/5/condition", condition)
+      set_condition(5, condition)
       expect becomes_true(3s, () => state_of(5) == condition)
     })
   })
@@ -225,7 +226,7 @@ test "a disk isn't retired once any request has seen that a scan needs it" {
     expect state_of(1) == "retired"
 
     // No other disk can take a copy, though none has failed.
-    for disk in [2, 3, 4, 5] { write_file("data/disks/{disk}/scans/hip.new/in-the-way", "") }
+    for disk in [2, 3, 4, 5] { obstruct(new_file(disk)) }
 
     match each(0..4) {
       0 => { expect download() == "abc" }
@@ -345,7 +346,7 @@ test "a retired disk that comes back with a forgotten scan is retiring until tha
     // The round has this to repair before it gets to the forgotten scan.
     write_file(scan_file(2, "a"), "")
     set_disk_fault(:slow(300ms))
-    write_file("data/disks/1/condition", "working")
+    set_condition(1, "working")
     wait(1s)
     expect state_of(1) == "retiring"
     expect becomes_true(1m, () => state_of(1) == "retired")
@@ -356,7 +357,7 @@ test "a retired disk that comes back with a forgotten scan is retiring until tha
 test "a round doesn't overlook a forgotten scan that a station comes upon meanwhile" {
   with_drills(() => {
     forget_b_on_disk_1("defg")
-    for disk in [2, 3, 4, 5] { write_file("data/disks/{disk}/scans/b.new/in-the-way", "") }
+    for disk in [2, 3, 4, 5] { obstruct(new_file(disk, "b")) }
 
     set_disk_fault(:slow(300ms))
     retire(1)

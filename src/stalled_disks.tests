@@ -3,11 +3,12 @@ import tasks
 import server/scenarios {
   checkpoint, set_disk_fault, wait, write_bytes, write_bytes_until, write_file,
 }
-import ./helpers/data_folder { scan_file }
+import ./helpers/data_folder { scan_file, set_condition }
 import ./helpers/scenes { ms_taken, timeout_ms, with_drills, with_server }
 import ./helpers/station {
   ask, download, drill, names, ok, placement, put, send, upload, upload_and_finish,
 }
+import ./helpers/troubles { whole_disk_stalls }
 
 with scenarios
 
@@ -82,22 +83,6 @@ test "a disk that answers again gets new scans" {
 
 // ## Any stall
 
-// A disk can be stalled by a drill, or its files can really hang.
-pub type Stall = by_drill | hung_disk | hung_scans
-
-pub fn Stall.begin(self, disk: Int) {
-  write_file("data/disks/{disk}/scans/README", "")  // Only a folder that exists can hang.
-  match self {
-    :by_drill => drill([disk], "stall")
-    :hung_disk => set_disk_fault(:stalled("data/disks/{disk}"))
-    :hung_scans => set_disk_fault(:stalled("data/disks/{disk}/scans"))
-  }
-}
-
-pub fn Stall.end(self, disk: Int) {
-  if self is :by_drill { drill([disk], "heal") } else { set_disk_fault(:ok) }
-}
-
 type Request = open_new | open_old | put | finish | get
 
 // Sends the request about "hip", which the station has open with "abc". Returns the reply's line.
@@ -129,7 +114,7 @@ test "once a disk has run out its timeout, no request waits for it, however long
   set_time_limit(120s)
   with_drills(() => {
     upload("abc")
-    each(Stall.all).begin(each(1, 3, 5))
+    each(whole_disk_stalls).begin(each(1, 3, 5))
     notice_stalls()
     wait(each(0s, 1500ms, 40s))
 
@@ -154,7 +139,7 @@ test "a disk that stalls at any step of a recovery is only waited for once" {
       },
       () => {
         wait(delay)
-        write_file("data/disks/{disk}/condition", "stalled")
+        set_condition(disk, "stalled")
       },
     )
   })
@@ -163,7 +148,7 @@ test "a disk that stalls at any step of a recovery is only waited for once" {
 test "a disk that answers again is back in use within one timeout, however long it was stalled" {
   with_drills(() => {
     upload("abc")
-    stall = each(Stall.all)
+    stall = each(whole_disk_stalls)
     stall.begin(1)
     notice_stalls()
     wait(each(0s, 300ms, 1700ms, 2m))
@@ -213,7 +198,7 @@ test "before any request is refused, a stalled disk gets its full timeout, and i
       () => request.send(),
       () => {
         wait(heals_after)
-        write_file("data/disks/{disk}/condition", "working")
+        set_condition(disk, "working")
       },
     )
     expect reply == request.due_reply()

@@ -1,7 +1,7 @@
 // Disks that go wrong in the middle of an upload.
 import tasks
-import server/scenarios { checkpoint, power_loss, set_disk_fault, wait, write_file }
-import ./helpers/data_folder { disks_with }
+import server/scenarios { checkpoint, power_loss, set_disk_fault, wait }
+import ./helpers/data_folder { disks_with, new_file, obstruct }
 import ./helpers/scenes { with_server }
 import ./helpers/station { download, drill, ok, placement, put, send, upload }
 
@@ -28,7 +28,7 @@ test "two disks can be replaced at once, and a replacement that fails is passed 
   with_server(["--drills", "--disks", "6"], () => {
     upload("abc")
     drill([1, 2], "fail")
-    write_file("data/disks/4/scans/hip.new/in-the-way", "")
+    obstruct(new_file(4))
     expect put("station", "abc", "d") == ok("abcd")
     expect placement() == "generation=2 disks=3,5,6"
   })

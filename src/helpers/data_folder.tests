@@ -8,6 +8,18 @@ pub fn scan_file(disk: Int, name: Str = "hip") -> Text { "data/disks/{disk}/scan
 
 pub fn label_file(disk: Int, name: Str = "hip") -> Text { "data/disks/{disk}/scans/{name}.label" }
 
+pub fn new_file(disk: Int, name: Str = "hip") -> Text { "data/disks/{disk}/scans/{name}.new" }
+
+pub fn condition_file(disk: Int) -> Text { "data/disks/{disk}/condition" }
+
+// Unlike a drill, this takes no time, and works while the server is stopped.
+pub fn set_condition(disk: Int, condition: Str) { write_file(condition_file(disk), condition) }
+
+// A file here makes `path` a folder, so that it can't be read, written or replaced as a file.
+pub fn obstacle_for(path: Str) -> Text { "{path}/in-the-way" }
+
+pub fn obstruct(path: Str) { write_file(obstacle_for(path), "") }
+
 // The disks whose file is exactly `text`.
 pub fn disks_with(text: Str) -> List<Int> {
   [1, 2, 3, 4, 5].filter(disk => read_file_bytes(scan_file(disk)) is some(file) and file == text)
