@@ -42,6 +42,7 @@ type History {
   scans: List<Model>,
   stations: List<Station> = [],  // Those that have a scan open, and aren't in a request.
   connections: Int = 0,
+  power_cuts: Int = 0,
   disks: Disks = Disks {},
   // Whether rounds start by themselves. Each is then waited for, so that replies can be foretold.
   has_prompt_patrol: Bool,
@@ -241,6 +242,7 @@ fn History.restart(edit self) {
 
 fn History.crash(edit self) {
   power_loss()
+  @power_cuts += 1
   @restart()
 }
 
@@ -261,6 +263,7 @@ fn History.crash_in_request(edit self) {
     },
   )
   set_disk_fault(:ok)
+  if loses_power { @power_cuts += 1 }
   @restart()
   if reply.starts_with("OK") {
     expect reply == request.due_reply(@scans[request.station.scan], none)
@@ -371,10 +374,13 @@ fn History.misbehave(edit self, faults: [Fault]) {
 // ## Playing
 
 // Whatever the server does, a disk that had a scan's confirmed bytes still has them, and one that's
-// out of service isn't changed.
+// out of service isn't changed. Only a power cut may take bytes, and only those of a disk outside
+// the set that were never synced.
 fn History.take_step(edit self) {
   texts = @scans.map(scan => scan.confirmed.text)
   holders = @scans.map(scan => scan.holders(all_disks, scan.confirmed.text))
+  unsynced = @scans.map(scan => scan.unsynced_holders())
+  power_cuts = @power_cuts
   untouched = @files_out_of_service()
   match @rng.below(20) {
     0 => @crash()
@@ -386,7 +392,10 @@ fn History.take_step(edit self) {
     else => @make_request()
   }
 
-  for at, scan in @scans { expect scan.holders(holders[at], texts[at]) == holders[at] }
+  for at, scan in @scans {
+    due = holders[at].filter(disk => @power_cuts == power_cuts or not unsynced[at].has(disk))
+    expect scan.holders(due, texts[at]) == due
+  }
 
   expect @files_out_of_service() == untouched
 }
@@ -424,6 +433,12 @@ test "that holds too when disks are retired and returned, and no request writes 
   set_time_limit(120s)
   seed = u64(each(200..260))
   with_slow_patrol(options(), () => play_history(seed, retires_disks: true))
+}
+
+// A kill leaves "ab" unsynced on disk 1, which is then replaced. The other disks confirm "a", so
+// disk 1 happens to have all of the scan, until the power fails.
+test "a power cut may take what a disk that has left the set never synced" {
+  with_slow_patrol(options(), () => play_history(478, retires_disks: true))
 }
 
 test "in any history, each change to a disk is followed by a round, whose report is right" {

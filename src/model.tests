@@ -1,6 +1,6 @@
 // Judges what the server says about one scan. It knows only what the stations have sent, what
 // they were told, and what's in the disks' files.
-import server/scenarios { read_file_bytes }
+import server/scenarios { main_host, read_file_bytes }
 import ./copies
 import ./helpers/data_folder { label_file, scan_file }
 import ./helpers/station { ask, ok }
@@ -37,6 +37,21 @@ fn Model.bytes_on(self, disk: Int) -> List<u8> { read_file_bytes(scan_file(disk,
 // Those of `disks` that have all of `text`.
 pub fn Model.holders(self, disks: [Int], text: Str) -> List<Int> {
   disks.filter(disk => @bytes_on(disk).starts_with(text))
+}
+
+// The disks outside the set that have all of the confirmed bytes, but would lose some in a power
+// cut. A disk of the set has no such excuse.
+pub fn Model.unsynced_holders(self) -> List<Int> {
+  text = @confirmed.text
+  others = @holders(all_disks, text).filter(disk => not @members.has(disk))
+  if text.is_empty() or others.is_empty() { return [] }
+  main_host().edit_disk(machine => {
+    var after_cut = machine.at_snapshot()
+    after_cut.restart(0)
+    others.filter(disk => {
+      not (after_cut.files.get(scan_file(disk, @name)) is some(file) and file.starts_with(text))
+    })
+  })
 }
 
 // An empty scan has no bytes to read, so even a disk that fails at once has all of them.
