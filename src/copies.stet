@@ -19,26 +19,26 @@ pub type Receipt { pub readonly disk: DiskId, pub readonly label: Label }
 pub data Finding {
   disk: DiskId,
   // The copy's bytes up to the confirmed length, or all of them if it has fewer.
-  start: Contents,
+  prefix: Contents,
   // Its label, if that reaches the confirmed length and matches its bytes.
   label: Label?,
 }
 
 pub type Inspection {
   pub readonly finding: Finding,
-  pub readonly hash: Sha256,
-  // It's false if an error may have hidden more than the finding has, so the copy has to stay as it
-  // is. That goes for a disk that has failed, which still has a good copy of an empty scan.
-  pub readonly has_answered: Bool,
+  pub readonly hash: Sha256,  // Of the finding's prefix.
+  // It's false if an error may have hidden more than the finding has. That goes for a disk that has
+  // failed, which still has a good copy of an empty scan.
+  pub readonly may_overwrite: Bool,
 }
-  claim @finding.start.are_in(@hash)
+  claim @finding.prefix.are_in(@hash)
 
 // The files of a copy. NAME.new takes the place of NAME.scan once it's complete, and NAME.draft
 // that of NAME.label.
-pub type Part = scan | label | new | draft
+pub type CopyFile = scan | label | new | draft
 
-pub fn path_of(disk: SimulatedDisk, name: Name, part: Part) -> Path {
-  "{disk.scans_folder()}/{name}.{part.name}"
+pub fn path_of(disk: SimulatedDisk, name: Name, file: CopyFile) -> Path {
+  "{disk.scans_folder()}/{name}.{file.name}"
 }
 
 // ## Labels
@@ -114,7 +114,7 @@ pub fn list_scans(disk: SimulatedDisk) -> Set<Name> {
 }
 
 pub fn has_any_file(disk: SimulatedDisk, name: Name) -> Bool {
-  disk.call(() => Part.all.any(part => io.exists(path_of(disk, name, part))))
+  disk.call(() => CopyFile.all.any(file => io.exists(path_of(disk, name, file))))
 }
 
 pub fn has_bytes(disk: SimulatedDisk, name: Name) -> Bool {
@@ -167,7 +167,7 @@ pub fn inspect(disk: SimulatedDisk, name: Name, confirmed_length: Size) -> Inspe
   // It only reports bytes that the file has, and a label only if the file has all that it says.
   claim every stored: List<u8> {
     if succeeds and holds(disk, name, stored) {
-      result.finding.start.is_start_of(stored)
+      result.finding.prefix.is_start_of(stored)
         and if result.finding.label is some(label) { label.contents.is_start_of(stored) }
     }
   }
@@ -176,16 +176,16 @@ pub fn inspect(disk: SimulatedDisk, name: Name, confirmed_length: Size) -> Inspe
   hash_up_to(disk, name, edit hash, confirmed_length)
 
   // A copy whose confirmed bytes can be read is good, even if the rest of it can't.
-  var has_answered = true
+  var may_overwrite = true
   label = read_checked_label(disk, name, hash, confirmed_length) catch Fault(fault) {
     if fault.cause is :stalled { fail fault }
     Log.line("scan {name}: {fault}")
-    has_answered = is_seen_to_end(disk, name, hash.size())
+    may_overwrite = is_seen_to_end(disk, name, hash.size())
     none
   }
 
-  finding = Finding { disk: disk.id, start: Contents.of(hash), label }
-  Inspection { finding, hash, has_answered }
+  finding = Finding { disk: disk.id, prefix: Contents.of(hash), label }
+  Inspection { finding, hash, may_overwrite }
 }
 
 fn is_seen_to_end(disk: SimulatedDisk, name: Name, at: Size) -> Bool {
@@ -198,16 +198,16 @@ fn is_seen_to_end(disk: SimulatedDisk, name: Name, at: Size) -> Bool {
 }
 
 // Returns the label if it reaches `confirmed_length` and matches the bytes, the first of which are
-// already in `start`.
+// already in `prefix_hash`.
 fn read_checked_label(
   disk: SimulatedDisk,
   name: Name,
-  start: Sha256,
+  prefix_hash: Sha256,
   confirmed_length: Size,
 ) -> Label? {
   label = try read_label(disk, name)
   if label.contents.length < confirmed_length { return none }
-  var hash = copy start
+  var hash = copy prefix_hash
   hash_up_to(disk, name, edit hash, label.contents.length)
   if Contents.of(hash) == label.contents { label } else { none }
 }
@@ -270,7 +270,7 @@ pub fn append(
 }
 
 // Makes what's left in `source` the end of the file, starting at the reader's position.
-fn write_rest(disk: SimulatedDisk, name: Name, part: Part, take source: Reader) {
+fn write_rest(disk: SimulatedDisk, name: Name, file: CopyFile, take source: Reader) {
   // It reads to the end, and each chunk is then synced in its place.
   claim if succeeds {
     any Reader.next_chunk(reader) returned _ {
@@ -280,13 +280,13 @@ fn write_rest(disk: SimulatedDisk, name: Name, part: Part, take source: Reader) 
 
   claim if succeeds {
     after Reader.next_chunk(reader) returned chunk {
-      write_end(path_of(disk, name, part), reader.position() - chunk.size, chunk) returned _
+      write_end(path_of(disk, name, file), reader.position() - chunk.size, chunk) returned _
     }
   }
 
   // Nothing else is written.
   claim before write_end(path, at, data) {
-    path == path_of(disk, name, part)
+    path == path_of(disk, name, file)
       and (last Reader.next_chunk returned chunk and data == chunk)
       and any Reader.next_chunk(reader) returned _ { at + data.size == reader.position() }
   }
@@ -294,7 +294,7 @@ fn write_rest(disk: SimulatedDisk, name: Name, part: Part, take source: Reader) 
   loop {
     at = source.position()
     chunk = source.next_chunk()
-    disk.call(() => write_end(path_of(disk, name, part), at, chunk))
+    disk.call(() => write_end(path_of(disk, name, file), at, chunk))
     if source.is_at_end() { return }
   }
 }

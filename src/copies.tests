@@ -48,7 +48,7 @@ test "a piece that has a receipt survives a power cut" {
 
   Disk.restart(each(0..9))
   expect inspect(disk, "hip", 3).finding
-    == Finding { disk: 1, start: contents_of("abc"), label: label_of("abcde") }
+    == Finding { disk: 1, prefix: contents_of("abc"), label: label_of("abcde") }
 }
 
 test "a piece replaces what a torn write left behind" {
@@ -75,12 +75,12 @@ test "a label isn't believed unless the bytes match it" {
   disk = disk_with("abcde")
   Fs.files[scan_file] = copy each("abcd", "abcdX").bytes
   expect inspect(disk, "hip", 3).finding
-    == Finding { disk: 1, start: contents_of("abc"), label: none }
+    == Finding { disk: 1, prefix: contents_of("abc"), label: none }
 }
 
 test "a disk without a copy has no bytes" {
   expect inspect(SimulatedDisk("data", 2, 5s), "hip", 3).finding
-    == Finding { disk: 2, start: contents_of(""), label: none }
+    == Finding { disk: 2, prefix: contents_of(""), label: none }
 }
 
 const other_scan_file = "data/disks/2/scans/hip.scan"

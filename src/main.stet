@@ -24,9 +24,7 @@ import ./storage { Storage }
 import ./talk
 
 // Apart from the drills and the catalog's store, only the three functions that give receipts can
-// change a file. Other threads make their renames for them.
-claim never uses Renamers.start except [copies.append, copies.catch_up, copies.replace]
-
+// change a file. Other threads make their renames for them, in `carry_out`.
 claim never uses files except [
   files.read,
   copies.append,
@@ -39,6 +37,9 @@ claim never uses files except [
   saved_state.Database.attend,
   system.private_file_modes,
 ]
+
+// Nothing else can have those threads make a rename.
+claim never uses Renamers.start except [copies.append, copies.catch_up, copies.replace]
 
 // Only `serve` confirms anything. The number of copies that it asks for, and that the catalog
 // checks for, is the one from --copies.
@@ -122,7 +123,7 @@ pub fn run() {
       Renamers = cores.Crew<Rename>.new() {
     catalog.set_required_copies(options.copies)
     rebuild.rebuild_if_needed(disks)
-    service.resume(disks)
+    service.ask_for_round_if_any_is_out(disks)
     cores.with_threads(
       Renamers,
       () => serve_until_stopped(options, disks),

@@ -2,25 +2,25 @@
 // the rest too, and keeps the part's last byte back until the checksum is known to be right.
 import ./reader { Reader }
 
-// The part is the bytes from `start` up to `end`.
+// The part is the bytes from `offset` up to `end`.
 pub type PartReader {
   pub readonly whole: Reader,
-  pub readonly start: Size,
+  pub readonly offset: Size,
   pub readonly end: Size,
   last_byte: u8? = none,
   // Only for proofs: all the chunks that it has given out.
   pub readonly given: ProofOnly<List<u8>> = proof_only([]),
 }
-  claim @start <= @end <= @whole.expected.length
+  claim @offset <= @end <= @whole.expected.length
   claim @whole.given.size == @whole.position() <= @whole.expected.length
 
 // Whether it has given out what it has read of the part, apart from a last byte that it's keeping
 // back. That holds until a read fails.
 pub spec fn PartReader.is_in_step(self) -> Bool {
-  if @start < @end <= @whole.position() < @whole.expected.length {
-    @given == @whole.given[@start..@end - 1] and @last_byte == @whole.given[@end - 1]
+  if @offset < @end <= @whole.position() < @whole.expected.length {
+    @given == @whole.given[@offset..@end - 1] and @last_byte == @whole.given[@end - 1]
   } else {
-    @given == @whole.given[min(@start, @whole.given.size)..min(@end, @whole.given.size)]
+    @given == @whole.given[min(@offset, @whole.given.size)..min(@end, @whole.given.size)]
       and @last_byte is none
   }
 }
@@ -35,15 +35,15 @@ pub fn PartReader.of(take whole: Reader, offset: Size, size: Size?) -> PartReade
   }
 
   left = try Size.of(whole.expected.length - offset)
-  PartReader { whole, start: offset, end: offset + min(size else left, left) }
+  PartReader { whole, offset: offset, end: offset + min(size else left, left) }
 }
 
 pub spec fn PartReader.is_part_asked_for(self, offset: Int, size: Size?) -> Bool {
   length = @whole.expected.length
-  @start == offset and @end == if size is some(most) { min(offset + most, length) } else { length }
+  @offset == offset and @end == if size is some(most) { min(offset + most, length) } else { length }
 }
 
-pub fn PartReader.is_empty(self) -> Bool { @start == @end }
+pub fn PartReader.is_empty(self) -> Bool { @offset == @end }
 
 pub fn PartReader.is_at_end(self) -> Bool { @whole.is_at_end() }
 
@@ -51,21 +51,22 @@ pub fn PartReader.is_at_end(self) -> Bool { @whole.is_at_end() }
 pub fn PartReader.next_chunk(edit self) -> List<u8> {
   proved require @is_in_step()
 
-  claim @start == old @start and @end == old @end
-  claim @whole.expected == old @whole.expected and identical(@whole.start, old @whole.start)
+  claim @offset == old @offset and @end == old @end
+  claim @whole.expected == old @whole.expected
+    and identical(@whole.initial_hash, old @whole.initial_hash)
   claim if succeeds { @given == old @given + result and @is_in_step() }
 
   // It never goes past the part's end, or the scan's, and only gets to the former after the check.
-  claim @start + @given.size <= @end <= @whole.expected.length
-  claim if succeeds and not @is_empty() { (@start + @given.size == @end) == @is_at_end() }
-  claim if succeeds and @is_at_end() and @whole.start.has_input([]) {
-    @whole.expected.describes(@whole.given) and @given == @whole.given[@start..@end]
+  claim @offset + @given.size <= @end <= @whole.expected.length
+  claim if succeeds and not @is_empty() { (@offset + @given.size == @end) == @is_at_end() }
+  claim if succeeds and @is_at_end() and @whole.initial_hash.has_input([]) {
+    @whole.expected.describes(@whole.given) and @given == @whole.given[@offset..@end]
   }
 
   at = @whole.position()
   var chunk = @whole.next_chunk()
   chunk.truncate(max(@end - at, 0))
-  chunk.remove_range(0, (@start - at).clamp(0, chunk.size))
+  chunk.remove_range(0, (@offset - at).clamp(0, chunk.size))
 
   if @whole.is_at_end() {
     if @last_byte.take() is some(byte) { chunk.push(byte) }

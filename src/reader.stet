@@ -14,12 +14,12 @@ pub type Reader {
   hash: Sha256,
   pub readonly expected: Contents,
   // Only for proofs: the hash that it started with, and all the chunks that it has given out.
-  pub readonly start: ProofOnly<Sha256>,
+  pub readonly initial_hash: ProofOnly<Sha256>,
   pub readonly given: ProofOnly<List<u8>> = proof_only([]),
 }
-  claim @hash.size() == @start.size() + @given.size
+  claim @hash.size() == @initial_hash.size() + @given.size
   claim every skipped: List<u8> {
-    if @start.has_input(skipped) { @hash.has_input(skipped + @given) }
+    if @initial_hash.has_input(skipped) { @hash.has_input(skipped + @given) }
   }
 
 // Starts after the bytes that `hash` already holds.
@@ -29,7 +29,7 @@ pub fn Reader.new(
   take hash: Sha256,
   expected: Contents,
 ) -> Reader {
-  Reader { sources: copy sources, name, start: proof_only(hash), hash, expected }
+  Reader { sources: copy sources, name, initial_hash: proof_only(hash), hash, expected }
 }
 
 pub fn Reader.position(self) -> Size { @hash.size() }
@@ -39,14 +39,14 @@ pub fn Reader.is_at_end(self) -> Bool { @position() >= @expected.length }
 // Returns the next chunk, which is empty at the end. The last one is only given out if the checksum
 // is right, so nobody gets a whole scan that's wrong.
 pub fn Reader.next_chunk(edit self) -> List<u8> {
-  claim @expected == old @expected and identical(@start, old @start)
+  claim @expected == old @expected and identical(@initial_hash, old @initial_hash)
   claim if succeeds { @given == old @given + result }
   claim @position() <= max((old self).position(), @expected.length)
 
   // Whatever the disks returned, the chunks end in the right length and checksum.
   claim if succeeds and @is_at_end() {
     every skipped: List<u8> {
-      if @start.has_input(skipped) { @expected.describes(skipped + @given) }
+      if @initial_hash.has_input(skipped) { @expected.describes(skipped + @given) }
     }
   }
 

@@ -87,11 +87,11 @@ fn newest_labels(disks: Storage) -> Map<Name, Label> {
 // Whether the version with this label begins with all the bytes of the copy on `disk`.
 pub fn accounts_for(disks: [SimulatedDisk], name: Name, label: Label, disk: SimulatedDisk) -> Bool {
   // Reading one more byte shows whether the copy is longer.
-  found = copies.inspect(disk, name, label.contents.length + 1).finding.start
+  found = copies.inspect(disk, name, label.contents.length + 1).finding.prefix
   if found == label.contents { return true }
   for other in disks {
     finding = copies.inspect(other, name, found.length).finding
-    if finding.label == label and finding.start == found { return true }
+    if finding.label == label and finding.prefix == found { return true }
   }
 
   false

@@ -4,7 +4,7 @@ import ./copies { Finding }
 import ./scan { DiskId, Label }
 
 // A copy is good if it has all of the confirmed bytes, whatever its label says.
-pub fn is_good(finding: Finding, confirmed: Label) -> Bool { finding.start == confirmed.contents }
+pub fn is_good(finding: Finding, confirmed: Label) -> Bool { finding.prefix == confirmed.contents }
 
 // Newer generations come first, and then longer copies.
 pub fn outranks(label: Label, other: Label) -> Bool {
@@ -21,7 +21,7 @@ pub fn outranks(label: Label, other: Label) -> Bool {
 // can supply the confirmed bytes, but only has a say in what follows through `find_completion`.
 pub fn choose_survivor(confirmed: Label, findings: [Finding]) -> Label? {
   // One good copy is enough, and nothing less will do.
-  claim (result is not none) == findings.any(finding => finding.start == confirmed.contents)
+  claim (result is not none) == findings.any(finding => finding.prefix == confirmed.contents)
 
   claim if result is some(survivor) {
     survivor.contents.length >= confirmed.contents.length
@@ -38,14 +38,14 @@ pub fn choose_survivor(confirmed: Label, findings: [Finding]) -> Label? {
 
   // Anything that goes beyond what's confirmed is on a good copy.
   claim if result is some(survivor) and survivor != confirmed {
-    findings.any(finding => finding.start == confirmed.contents and finding.label == survivor)
+    findings.any(finding => finding.prefix == confirmed.contents and finding.label == survivor)
   }
 
   // No good copy of an unfinished scan loses to an older one, or to a shorter one of its own
   // generation.
   claim if result is some(survivor) and not confirmed.is_finished {
     every finding in findings {
-      if finding.start == confirmed.contents
+      if finding.prefix == confirmed.contents
           and finding.label is some(label)
           and (label.contents == confirmed.contents
             or label.contents.length > confirmed.contents.length) {
@@ -83,13 +83,13 @@ pub fn find_completion(version: Label, findings: [Finding]) -> Label? {
     whole.is_finished
       and not version.is_finished
       and whole.contents.length > version.contents.length
-      and findings.any(finding => finding.label == whole and finding.start == version.contents)
+      and findings.any(finding => finding.label == whole and finding.prefix == version.contents)
   }
 
   // No finished copy that goes on from the version is overlooked, or loses to an older one.
   claim if not version.is_finished {
     every finding in findings {
-      if finding.start == version.contents
+      if finding.prefix == version.contents
           and finding.label is some(label)
           and label.is_finished
           and label.contents.length > version.contents.length {
@@ -126,7 +126,7 @@ pub fn find_longer(confirmed: Label, findings: [Finding]) -> Label? {
 // Whether a copy has all of the survivor's bytes, so that others can be brought up to date from it.
 pub fn is_source(finding: Finding, confirmed: Label, survivor: Label) -> Bool {
   // A source has the confirmed bytes, and a checked label for any that go beyond them.
-  claim if result { finding.start == confirmed.contents }
+  claim if result { finding.prefix == confirmed.contents }
   claim if result and survivor.contents != confirmed.contents {
     finding.label is some(label) and label.contents == survivor.contents
   }

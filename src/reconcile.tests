@@ -6,7 +6,7 @@ fn confirmed() -> Label { label_of("abc", generation: 2) }
 // An intact copy, as `copies.inspect` would report it.
 fn found(disk: DiskId, generation: Size, text: Str) -> Finding {
   label: Label? = if text.size >= 3 { label_of(text, generation) } else { none }
-  Finding { disk, start: contents_of(text.first_bytes(3)), label }
+  Finding { disk, prefix: contents_of(text.first_bytes(3)), label }
 }
 
 // The order in which the disks answer mustn't matter.

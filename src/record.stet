@@ -30,7 +30,7 @@ pub fn Record.from_label(label: Label) -> Record {
 
 // Whether a longer label shows that this record is out of date. Otherwise the label may just be for
 // a piece that wasn't confirmed.
-pub fn Record.has_forgotten(self, longer: Label) -> Bool {
+pub fn Record.is_outdated_by(self, longer: Label) -> Bool {
   require longer.contents.length > @confirmed.contents.length
 
   longer.is_finished  // Only confirmed bytes are ever finished.

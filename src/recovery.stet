@@ -86,7 +86,7 @@ fn survey_and_repair(disks: Storage, name: Name, faults: [Fault], found: Label?)
 
   asked = disks.all_disks().filter(disk => not stalled.has(disk.id))
   var inspections = storage.survey(asked, name, confirmed)
-  answering = inspections.filter_map(each => if each.has_answered { each.finding } else { none })
+  answering = inspections.filter_map(each => if each.may_overwrite { each.finding } else { none })
   if not inspections.any(each => reconcile.is_good(each.finding, confirmed)) {
     // Those that stalled may only hang on writes.
     stalled_disks = disks.all_disks().filter(disk => stalled.has(disk.id))
@@ -238,12 +238,12 @@ fn bring_up_to_date(disk: SimulatedDisk, finding: Finding, plan: Plan, label: La
 
   // A copy is only kept in place if it has the confirmed bytes, and those are never cut or written.
   claim before copies.catch_up(_, _, _, rest, _) {
-    finding.start == plan.confirmed.contents and rest.position() >= plan.confirmed.contents.length
+    finding.prefix == plan.confirmed.contents and rest.position() >= plan.confirmed.contents.length
   }
 
   // The copying starts from bytes that this disk was found to have.
   claim before copies.catch_up(_, _, before, rest, _) {
-    finding.start.are_in(rest.start) or before.contents.are_in(rest.start)
+    finding.prefix.are_in(rest.initial_hash) or before.contents.are_in(rest.initial_hash)
   }
 
   kept = reconcile.bytes_to_keep(finding, plan.confirmed, plan.survivor) else {
@@ -251,13 +251,13 @@ fn bring_up_to_date(disk: SimulatedDisk, finding: Finding, plan: Plan, label: La
     return copies.replace(disk, plan.name, whole, label)
   }
 
-  start = if kept == label.contents.length { plan.survivor_hash } else { plan.confirmed_hash }
+  kept_hash = if kept == label.contents.length { plan.survivor_hash } else { plan.confirmed_hash }
   before = finding.label else panic("only a copy with a label is kept")
   copies.catch_up(
     disk,
     plan.name,
     before,
-    Reader(plan.sources, plan.name, start, label.contents),
+    Reader(plan.sources, plan.name, kept_hash, label.contents),
     label,
   )
 }

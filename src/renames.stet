@@ -3,14 +3,14 @@
 import cores
 import io
 import tasks
-import ./copies { Part, path_of }
+import ./copies { CopyFile, path_of }
 import ./disk { SimulatedDisk }
 import ./scan { DiskId, Name, max_disks }
 
 // One disk's copy of a scan. It has one rename at a time.
 pub data CopyId { disk: DiskId, name: Name }
 
-pub data Rename { of: CopyId, from: Part, to: Part }
+pub data Rename { of: CopyId, from: CopyFile, to: CopyFile }
 
 pub locked port Renamers = cores.Crew<Rename>
 
@@ -52,7 +52,7 @@ pub fn RenameTable.take_outcome(edit self, id: CopyId) -> Outcome? { @outcomes.s
 
 // Renames a file that has been synced, and makes its new name durable. If time runs out first, the
 // rename may still be made later.
-pub fn rename(disk: SimulatedDisk, name: Name, from: Part, to: Part) {
+pub fn rename(disk: SimulatedDisk, name: Name, from: CopyFile, to: CopyFile) {
   // The name is only synced once a thread has been given this rename, and has reported it made.
   spec id = CopyId { disk: disk.id, name }
   claim before io.sync_parent(_) {

@@ -112,7 +112,7 @@ test "a scan that's short only holds up the disks that may have a file of it" {
     match each("fail", "stall", "scan", "label", "new") {
       "fail" => drill([5], "fail")
       "stall" => drill([5], "stall")
-      part => write_file("data/disks/5/scans/b.{part}", "")
+      suffix => write_file("data/disks/5/scans/b.{suffix}", "")
     }
 
     repair()

@@ -33,7 +33,7 @@ pub fn heed_survey(disks: Storage, confirmed: Label, members: [DiskId], findings
   has_its_set = not members.is_empty() and members.all(id => good.has(id))
   if has_its_set or confirmed.contents.length == 0 { return }
 
-  blank = findings.filter(finding => finding.start.length == 0).map(finding => finding.disk)
+  blank = findings.filter(finding => finding.prefix.length == 0).map(finding => finding.disk)
   heed_copies(
     disks,
     good,
@@ -47,6 +47,6 @@ pub fn heed_copies(disks: Storage, take good: List<DiskId>, take holders: List<D
 }
 
 // A restart may have come before the scans had moved.
-pub fn resume(disks: Storage) {
+pub fn ask_for_round_if_any_is_out(disks: Storage) {
   if catalog.out_of_service().any(id => id <= disks.disk_count) { Rounds.ask() }
 }

@@ -170,7 +170,9 @@ fn send_scan(
 
 fn send_chunks(edit connection: listener.Connection, edit part: PartReader)
     fails listener.EndReason {
-  proved require part.whole.start.has_input([]) and part.given.is_empty() and part.is_in_step()
+  proved require part.whole.initial_hash.has_input([])
+    and part.given.is_empty()
+    and part.is_in_step()
 
   // It sends each of the reader's chunks once, in order, and nothing else.
   claim before listener.Connection.send(_, bytes) {
@@ -185,7 +187,7 @@ fn send_chunks(edit connection: listener.Connection, edit part: PartReader)
   // Unless the connection is cut, those add up to that part of the whole scan.
   claim if succeeds {
     (old part).whole.expected.describes(part.whole.given)
-      and part.given == part.whole.given[(old part).start..(old part).end]
+      and part.given == part.whole.given[(old part).offset..(old part).end]
   }
 
   loop {

@@ -200,6 +200,6 @@ fn update_record(disks: Storage, name: Name, found: Label) {
 
   // A piece that was never confirmed mustn't keep a reader from the bytes that were.
   _ = recovery.recover(disks, name) catch Refusal(reason) {
-    if record.has_forgotten(found) { fail reason }
+    if record.is_outdated_by(found) { fail reason }
   }
 }
