@@ -82,7 +82,7 @@ pub fn take_up(disks: Storage, name: Name) {
   newest = labels.newest else catalog.find(name)?.confirmed else fail LeftAlone.no_label
 
   if newest.is_finished {
-    inspections = storage.survey(disks.all_disks(), name, newest)
+    inspections = storage.inspect_all(disks.all_disks(), name, newest)
     if not inspections.any(each => reconcile.is_good(each.finding, newest)) {
       fail Refusal.no_good_copy
     }

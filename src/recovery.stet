@@ -11,21 +11,7 @@ import ./refusal { Refusal }
 import ./scan { DiskId, Label, Name }
 import ./service
 import ./storage { Storage }
-
-// What a survey decided, and where the other disks can get it from.
-type Plan {
-  name: Name,
-  confirmed: Label,
-  survivor: Label,
-  newest_generation: Size,  // Of any good copy. A finished survivor may be from an older one.
-  sources: List<SimulatedDisk>,
-  confirmed_hash: Sha256,
-  survivor_hash: Sha256,
-}
-  claim @survivor.contents == @confirmed.contents
-    or @survivor.contents.length > @confirmed.contents.length
-  claim @confirmed.contents.are_in(@confirmed_hash)
-  claim @survivor.contents.are_in(@survivor_hash)
+import ./survey { Choice, Survey, SurveyOutdated }
 
 // Returns the hash of the scan's contents, which are all confirmed by then. The caller must have
 // the scan's turn. `faults` are those that it has just met. A disk that stalled isn't written to,
@@ -37,7 +23,7 @@ pub fn recover(disks: Storage, name: Name, faults: [Fault] = [], found: Label? =
 
   // Each disk may be lost once as a source. Any more would keep the scan's turn for too long.
   for _ in 0..=disks.disk_count {
-    return survey_and_repair(disks, name, faults, found) catch SourcesLost(_) {
+    return try_to_recover(disks, name, faults, found) catch SourcesLost(_) | SurveyOutdated(_) {
       Log.line("scan {name}: lost the copies that it was being restored from")
       continue
     }
@@ -54,7 +40,7 @@ spec fn is_on_a_full_set(disks: Storage, name: Name, hash: Sha256) -> Bool {
   }
 }
 
-fn survey_and_repair(disks: Storage, name: Name, faults: [Fault], found: Label?) -> Sha256 {
+fn try_to_recover(disks: Storage, name: Name, faults: [Fault], found: Label?) -> Sha256 {
   claim if succeeds { is_on_a_full_set(disks, name, result) }
 
   // A new generation starts from the survivor that was chosen for the record that it replaces, or
@@ -74,76 +60,44 @@ fn survey_and_repair(disks: Storage, name: Name, faults: [Fault], found: Label?)
       }
   }
 
-  stalled = faults.filter(fault => fault.cause is :stalled).map(fault => fault.disk)
-  failing = failing_disks(faults)
+  // A disk that has just hung is never a candidate for the new set.
+  claim before start_generation(_, _, _, candidates) {
+    every finding in candidates {
+      every fault in faults { fault.disk != finding.disk or fault.cause is not :stalled }
+    }
+  }
 
   record = catalog.find(name) else Record.new()
-  confirmed = if found is some(label) and label.may_follow(record.confirmed) {
-    label
-  } else {
-    record.confirmed
+  survey = Survey(disks, name, take_as_confirmed(record, found), hung_disks(faults))
+  service.heed_survey(disks, survey.confirmed, record.disks, survey.findings())
+  choice = survey.choose(disks)
+
+  failing = failing_disks(faults)
+  if choice.survivor == record.confirmed and has_healthy_set(disks, record, survey, failing) {
+    prove choice.confirmed.contents == record.confirmed.contents
+    return choice.confirmed_hash
   }
 
-  asked = disks.all_disks().filter(disk => not stalled.has(disk.id))
-  var inspections = storage.survey(asked, name, confirmed)
-  answering = inspections.filter_map(each => if each.may_overwrite { each.finding } else { none })
-  if not inspections.any(each => reconcile.is_good(each.finding, confirmed)) {
-    // Those that stalled may only hang on writes.
-    stalled_disks = disks.all_disks().filter(disk => stalled.has(disk.id))
-    inspections.append(storage.survey(stalled_disks.map(disk => disk.patient()), name, confirmed))
-  }
+  writable = survey.writable()
+  if count_in_service(writable) < disks.required_copies { fail Refusal.too_few_disks }
 
-  findings = inspections.map(inspection => inspection.finding)
-  service.heed_survey(disks, confirmed, record.disks, findings)
-
-  newest = reconcile.choose_survivor(confirmed, findings) else fail Refusal.no_good_copy
-  finished = findings.filter(finding => reconcile.completes(finding, confirmed))
-  survivor = reconcile.find_completion(newest, compare(disks, name, finished, newest)) else newest
-  good = inspections.first_where(each => reconcile.is_good(each.finding, confirmed))
-    else panic("a version only survives on a good copy")
-  out = catalog.out_of_service()
-  is_healthy = survivor == record.confirmed
-    and has_full_set(record, findings, disks.required_copies)
-    and not record.disks.any(disk => failing.has(disk) or out.has(disk))
-  if is_healthy { return good.hash }
-
-  usable = answering.count(finding => not out.has(finding.disk))
-  if usable < disks.required_copies { fail Refusal.too_few_disks }
-
-  // A source may yet hang when it's written to, which needn't keep it from being read.
-  sources = findings
-    .filter(finding => reconcile.is_source(finding, confirmed, survivor))
-    .map(finding => disks.disk(finding.disk).patient())
-  survivor_hash = Reader(sources, name, good.hash, survivor.contents).into_hash()
-  prove confirmed.contents.are_in(good.hash)
-  prove survivor.contents.are_in(survivor_hash)
-  plan = Plan {
-    name,
-    confirmed,
-    survivor,
-    newest_generation: newest.generation,
-    sources,
-    confirmed_hash: good.hash,
-    survivor_hash,
-  }
-
-  candidates = reconcile.rank_candidates(answering, confirmed, survivor, record.disks, failing)
+  plan = Plan(disks, survey, choice)
+  candidates =
+    reconcile.rank_candidates(writable, plan.confirmed, plan.survivor, record.disks, failing)
   start_generation(disks, record, plan, candidates)
   plan.survivor_hash
 }
 
-// A survey only compares copies with the confirmed bytes, and `version` may have more. So this
-// inspects those that might complete it again. One that has changed mustn't be taken for a loser.
-fn compare(disks: Storage, name: Name, finished: [Finding], version: Label) -> List<Finding> {
-  if version.is_finished { return [] }
+fn take_as_confirmed(record: Record, found: Label?) -> Label {
+  if found is some(label) and label.may_follow(record.confirmed) { label } else { record.confirmed }
+}
 
-  finished.filter_map(finding => {
-    label = try finding.label
-    if label.contents.length <= version.contents.length { return none }
-    again = storage.survey([disks.disk(finding.disk)], name, version).first()?.finding
-    if again?.label != label { fail SourcesLost {} }
-    again
-  })
+fn hung_disks(faults: [Fault]) -> List<DiskId> {
+  claim every fault in faults {
+    if fault.cause is :stalled { result.has(fault.disk) }
+  }
+
+  faults.filter(fault => fault.cause is :stalled).map(fault => fault.disk)
 }
 
 // A disk that only had the wrong contents gets one chance to be brought up to date.
@@ -156,11 +110,58 @@ pub fn failing_disks(faults: [Fault]) -> List<DiskId> {
     .map(fault => fault.disk)
 }
 
-// Whether each disk of the current generation holds just what's confirmed.
-fn has_full_set(record: Record, findings: [Finding], required_copies: Size) -> Bool {
-  record.disks.size == required_copies and record.disks.all(disk => {
+// Whether the current generation can go on: it has a full set of disks, each of which holds just
+// what's confirmed, is in service and isn't failing.
+fn has_healthy_set(disks: Storage, record: Record, survey: Survey, failing: [DiskId]) -> Bool {
+  findings = survey.findings()
+  out = catalog.out_of_service()
+  record.disks.size == disks.required_copies and record.disks.all(disk => {
     findings.any(finding => finding.disk == disk and finding.label == record.confirmed)
+      and not out.has(disk)
+      and not failing.has(disk)
   })
+}
+
+fn count_in_service(findings: [Finding]) -> Size {
+  out = catalog.out_of_service()
+  findings.count(finding => not out.has(finding.disk))
+}
+
+// ## Starting a generation
+
+// What a survey decided, and where the other disks can get it from.
+type Plan {
+  name: Name,
+  confirmed: Label,
+  survivor: Label,
+  newest_generation: Size,  // Of any good copy. A finished survivor may be from an older one.
+  sources: List<SimulatedDisk>,
+  confirmed_hash: Sha256,
+  survivor_hash: Sha256,
+}
+  claim @survivor.contents == @confirmed.contents
+    or @survivor.contents.length > @confirmed.contents.length
+  claim @confirmed.contents.are_in(@confirmed_hash)
+  claim @survivor.contents.are_in(@survivor_hash)
+
+// Reads any bytes that the survivor has beyond the confirmed ones, to get its hash.
+fn Plan.new(disks: Storage, survey: Survey, choice: Choice) -> Plan {
+  Choice { confirmed, confirmed_hash, survivor, newest_generation } = choice
+
+  // A source may yet hang when it's written to, which needn't keep it from being read.
+  sources = survey.findings()
+    .filter(finding => reconcile.is_source(finding, confirmed, survivor))
+    .map(finding => disks.disk(finding.disk).patient())
+  survivor_hash = Reader(sources, survey.name, confirmed_hash, survivor.contents).into_hash()
+  Plan {
+    name: survey.name,
+    confirmed,
+    survivor,
+    newest_generation,
+    sources,
+    confirmed_hash,
+    survivor_hash,
+  }
 }
 
 // Puts the survivor on the first candidates in service that will take it, and confirms it there.

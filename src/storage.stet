@@ -77,7 +77,7 @@ pub fn Storage.with_second_chance<R: Owned, E>(
 }
 
 // Inspects a scan on all of `disks` at once, and leaves out those that fail.
-pub fn survey(disks: [SimulatedDisk], name: Name, confirmed: Label) -> List<Inspection> {
+pub fn inspect_all(disks: [SimulatedDisk], name: Name, confirmed: Label) -> List<Inspection> {
   inspections = tasks.map(disks, disk => try_to_inspect(disk, name, confirmed))
   inspections.filter_map(inspection => inspection)
 }

@@ -15,7 +15,7 @@ with Fs, Disk, FileInfo, FileControl = FakeDisk.new(),
 test "a second chance asks a disk that has answered, though others keep giving up on it" {
   answered = Storage("data", 5s, 3, 3).with_second_chance(asked => {
     Stalls.add(1)
-    inspections = survey(asked.all_disks(), "hip", record.Record.new().confirmed)
+    inspections = inspect_all(asked.all_disks(), "hip", record.Record.new().confirmed)
     if inspections.size < 3 { fail Refusal.too_few_disks }
     inspections.map(inspection => inspection.finding.disk)
   })

@@ -187,7 +187,7 @@ fn find_reader(disks: Storage, name: Name) -> Reader {
 fn look_up(disks: Storage, name: Name) -> (Record?, List<Finding>) {
   record = catalog.find(name)
   known = record else Record.new()
-  inspections = storage.survey(disks.all_disks(), name, known.confirmed)
+  inspections = storage.inspect_all(disks.all_disks(), name, known.confirmed)
   findings = inspections.map(inspection => inspection.finding)
   service.heed_survey(disks, known.confirmed, known.disks, findings)
   (record, findings)
