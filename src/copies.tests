@@ -10,11 +10,9 @@ import ./reader { SourcesLost }
 import ./renames { Rename, RenameTable, Renamers }
 import ./retirement { Retirement, Verdicts }
 import ./rounds { RoundState, Rounds }
-import ./stalls { StalledDisks, Stalls }
 
 with Fs, Disk, FileInfo, FileControl = FakeDisk.new(),
-  Stalls = StalledDisks(),
-  Health = DiskHealth(),
+  Health = DiskHealth(3),
   Retirement = Verdicts(),
   Rounds = RoundState(),
   Renames = RenameTable(),
@@ -145,7 +143,7 @@ fn with_slow_renames<E: Copy>(
 }
 
 fn put_empty_copy(id: DiskId, name: Str) -> Receipt? {
-  disk = SimulatedDisk("data", id, 5s).awaited()
+  disk = SimulatedDisk("data", id, 5s).insisting()
   scan = Name.of(name) else panic("that's no name")
   replace(disk, scan, Reader([], scan, Sha256.new(), contents_of("")), label_of("")) catch _ {
     return none
@@ -153,7 +151,7 @@ fn put_empty_copy(id: DiskId, name: Str) -> Receipt? {
 }
 
 test "a rename that's made after its timeout doesn't undo what's written next" {
-  disk = disk_with("abc").awaited()
+  disk = disk_with("abc").insisting()
   late = source("abX", "abX", from: 0)
   began = Clock.monotonic()
   with_slow_renames(
@@ -168,7 +166,7 @@ test "a rename that's made after its timeout doesn't undo what's written next" {
 }
 
 test "a piece isn't written over a label that's still to be renamed" {
-  disk = disk_with("abc").awaited()
+  disk = disk_with("abc").insisting()
   began = Clock.monotonic()
   with_slow_renames(
     _ => if Clock.monotonic() - began < 1s { 7s } else { 0s },

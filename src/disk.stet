@@ -7,30 +7,43 @@ import ./refusal { Refusal }
 import ./retirement { Retirement }
 import ./rounds { Rounds }
 import ./scan { DiskId }
-import ./stalls { Stalls }
+
+// What a call does if its disk has stalled (health.stet). It may first wait for the next probe, if
+// there's any doubt that the whole disk hangs. If the stall is still on, the call fails at once,
+// unless it tries anyway and gives the disk its full timeout.
+pub table OnStall   | waits_for_probe: Bool | tries_anyway: Bool {
+  skip              | false                 | false
+  insist            | false                 | true
+  probe_then_skip   | true                  | false
+  probe_then_insist | true                  | true
+}
 
 pub type SimulatedDisk {
   pub readonly id: DiskId,
   pub readonly folder: Path,
   timeout: Duration,
-  is_awaited: Bool = false,
-  is_patient: Bool = false,
-  is_left_out: Bool = false,
+  on_stall: OnStall,
 }
 
-pub fn SimulatedDisk.new(data: Path, id: DiskId, timeout: Duration) -> SimulatedDisk {
-  SimulatedDisk { id, folder: "{data}/disks/{id}", timeout }
+pub fn SimulatedDisk.new(
+  data: Path,
+  id: DiskId,
+  timeout: Duration,
+  on_stall: OnStall = :skip,
+) -> SimulatedDisk {
+  SimulatedDisk { id, folder: "{data}/disks/{id}", timeout, on_stall }
 }
 
-// The same disk, but its calls get their full timeout even if it's known to have stalled.
-pub fn SimulatedDisk.awaited(self) -> SimulatedDisk { SimulatedDisk { ..self, is_awaited: true } }
+// The same disk, for a caller that can't do without it.
+pub fn SimulatedDisk.insisting(self) -> SimulatedDisk {
+  SimulatedDisk { ..self, on_stall: :insist }
+}
 
-// The same disk, but a hang on one file, or on writes, isn't enough to go on without it. After a
-// timeout in which it still answered probes, its calls wait for the next one.
-pub fn SimulatedDisk.patient(self) -> SimulatedDisk { SimulatedDisk { ..self, is_patient: true } }
-
-// The same disk, as one that --disks leaves out. It's only probed once a call has met a fault.
-pub fn SimulatedDisk.left_out(self) -> SimulatedDisk { SimulatedDisk { ..self, is_left_out: true } }
+// The same disk, for a caller that can still use it if it only hangs on writes or on another file.
+pub fn SimulatedDisk.probing_first(self) -> SimulatedDisk {
+  on_stall: OnStall = if @on_stall.tries_anyway { :probe_then_insist } else { :probe_then_skip }
+  SimulatedDisk { ..self, on_stall }
+}
 
 pub fn SimulatedDisk.scans_folder(self) -> Path { "{@folder}/scans" }
 
@@ -82,8 +95,8 @@ pub fn SimulatedDisk.fault(self, take cause: Cause) -> Fault { Fault { disk: @id
 // Runs `work` on this disk's files. It all has to fit in one time limit, so work on a whole scan
 // takes a call for each chunk. A shutdown isn't the disk's fault, so that fails with `busy`.
 pub fn SimulatedDisk.call<R: Owned>(self, work: concurrent fn() -> R fails io.Error) -> R {
-  if @is_patient { stalls.wait_out_doubt(@id, @timeout) }
-  if @has_stalled() and not @is_awaited { fail @fault(:stalled) }
+  if @on_stall.waits_for_probe { health.wait_out_doubt(@id, @timeout) }
+  if @has_stalled() and not @on_stall.tries_anyway { fail @fault(:stalled) }
 
   @attempt(work) catch Fault(fault) {
     // An error may be about just one file, so a probe decides whether the disk has failed.
@@ -113,25 +126,19 @@ fn SimulatedDisk.attempt<R: Owned>(self, work: concurrent fn() -> R fails io.Err
 const stall_noticed = tasks.Notify.new()
 
 // Whether it has run out its timeout, and hasn't answered a probe since.
-pub fn SimulatedDisk.has_stalled(self) -> Bool { Stalls.has(@id) }
-
-// If the whole disk has stalled, a probe has been waiting for over half of the call's timeout.
-fn SimulatedDisk.probe_interval(self) -> Duration { @timeout / 2 }
+pub fn SimulatedDisk.has_stalled(self) -> Bool { Health.has_stalled(@id) }
 
 // Any change calls for a round, since scans may have lost a copy, or may now have room for one.
-fn SimulatedDisk.see(self, condition: Condition) {
-  if not Health.see(@id, condition) or @is_left_out { return }
+fn SimulatedDisk.report_change(self, condition: Condition) {
+  if Health.is_left_out(@id) { return }
   if condition is not :working { Retirement.note_fault(@id) }
   Rounds.ask()
 }
 
 fn SimulatedDisk.give_up(self) {
-  now = Clock.monotonic()
-  Stalls.add(@id)
-  if not @is_left_out and not Health.has_answered_since(@id, now - @timeout) { Stalls.confirm(@id) }
+  has_changed = Health.note_timeout(@id, Clock.monotonic(), @timeout)
   stall_noticed.wake_all()
-  overdue = now - @probe_interval() / 2
-  if Health.blame_for_timeout(@id, overdue) { @see(:stalled) }
+  if has_changed { @report_change(:stalled) }
 }
 
 // Gives the disk its full timeout, and puts it back in use if it answers. An error is an answer
@@ -139,12 +146,8 @@ fn SimulatedDisk.give_up(self) {
 pub fn SimulatedDisk.probe(self) -> Bool {
   Health.begin_probe(@id, Clock.monotonic())
   condition = @look_up_scans()
-  @see(condition)
-  if condition is :stalled { return false }
-
-  Health.note_answer(@id, Clock.monotonic())
-  Stalls.remove(@id)
-  true
+  if Health.end_probe(@id, condition, Clock.monotonic()) { @report_change(condition) }
+  condition is not :stalled
 }
 
 fn SimulatedDisk.look_up_scans(self) -> Condition {
@@ -158,9 +161,10 @@ fn SimulatedDisk.look_up_scans(self) -> Condition {
 // Probes the disk now and then, and keeps a probe waiting whenever it has stalled, so that no
 // request has to find out when it's back. Runs until it's canceled.
 pub fn SimulatedDisk.watch(self) {
-  pause = if @is_left_out { forever } else { @probe_interval() }
+  is_left_out = Health.is_left_out(@id)
+  pause = if is_left_out { forever } else { health.probe_interval(@timeout) }
   while not tasks.is_canceled() {
-    if not @is_left_out or @has_stalled() {
+    if not is_left_out or @has_stalled() {
       @probe_until_answered() catch Refusal(_) { return }
     }
 

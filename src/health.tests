@@ -183,3 +183,26 @@ test "a disk that --disks leaves out causes no round" {
     expect_no_round_yet()
   })
 }
+
+// ## What a timeout says of the whole disk
+
+// Disk 1 last answered a probe at `answered`, and has had one waiting since `probed`. Returns what
+// is made of a call that runs out its timeout of 4 s at 10 s: the condition, and whether in doubt.
+fn judge_timeout(answered: Duration, probed: Duration?, has_hung: Bool) -> (Condition, Bool) {
+  zero = Clock.monotonic()
+  var disks = DiskHealth(1)
+  if has_hung { _ = disks.note_timeout(1, zero, 4s) }
+  _ = disks.end_probe(1, :working, zero + answered)
+  if probed is some(since) { disks.begin_probe(1, zero + since) }
+  _ = disks.note_timeout(1, zero + 10s, 4s)
+  expect disks.has_stalled(1)
+  (disks.condition(1), disks.is_in_doubt(1))
+}
+
+test "HEALTH takes less evidence of a stall than the patrol does" {
+  has_hung = each(true, false)
+  expect judge_timeout(answered: 5s, probed: 7s, has_hung: has_hung) == (:stalled, false)
+  expect judge_timeout(answered: 7s, probed: 9s, has_hung: has_hung) == (:stalled, true)
+  expect judge_timeout(answered: 9s, probed: none, has_hung: has_hung)
+    == (if has_hung { Condition.working } else { :stalled }, true)
+}

@@ -19,7 +19,6 @@ import ./retirement { Retirement, Verdicts }
 import ./rounds { RoundState, Rounds }
 import ./scan { DiskCount }
 import ./service
-import ./stalls { StalledDisks, Stalls }
 import ./storage { Storage }
 import ./talk
 
@@ -116,8 +115,7 @@ pub fn run() {
   folder = options.data.path()
   disks = Storage(folder, options.disk_timeout, options.disks, options.copies)
   with saved_state.Store = database.open_in("{folder}/catalog"),
-      Stalls = StalledDisks(),
-      Health = DiskHealth(),
+      Health = DiskHealth(options.disks),
       Retirement = Verdicts(),
       Renames = RenameTable(),
       Renamers = cores.Crew<Rename>.new() {

@@ -8,11 +8,9 @@ import ./helpers/versions { contents_of }
 import ./reader { SourcesLost }
 import ./retirement { Retirement, Verdicts }
 import ./rounds { RoundState, Rounds }
-import ./stalls { StalledDisks, Stalls }
 
 with Fs, Disk, FileInfo, FileControl = FakeDisk.new(),
-  Stalls = StalledDisks(),
-  Health = DiskHealth(),
+  Health = DiskHealth(3),
   Retirement = Verdicts(),
   Rounds = RoundState()
 

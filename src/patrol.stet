@@ -12,7 +12,6 @@ import ./retirement { Retirement }
 import ./rounds { Rounds, ShortScan }
 import ./scan { Name }
 import ./service
-import ./stalls { Stalls }
 import ./storage { Storage }
 import ./uploads
 
@@ -60,7 +59,7 @@ fn may_have_a_file(disk: SimulatedDisk, name: Name) -> Bool {
 data Failure { name: Name, reason: Text, is_for_want_of_disks: Bool }
 
 fn check_all(disks: Storage, unrecorded: Set<Name>) -> List<Failure> {
-  returns = Stalls.return_count()
+  returns = Health.return_count()
   var failures = Map<Name, Failure>(), previous: Text = ""
   while catalog.name_after(previous) is some(name) {
     if check(disks, name) is some(failure) { failures[name] = failure }
@@ -79,7 +78,7 @@ fn check_all(disks: Storage, unrecorded: Set<Name>) -> List<Failure> {
 fn give_second_chance(disks: Storage, take failures: List<Failure>, returns: u64) -> List<Failure> {
   if not failures.any(failure => failure.is_for_want_of_disks) { return failures }
   _ = disks.wait_for_stalled()
-  if Stalls.return_count() == returns { return failures }
+  if Health.return_count() == returns { return failures }
   failures.filter_map(failure => {
     if failure.is_for_want_of_disks { check(disks, failure.name) } else { failure }
   })

@@ -151,7 +151,7 @@ fn Plan.new(disks: Storage, survey: Survey, choice: Choice) -> Plan {
   // A source may yet hang when it's written to, which needn't keep it from being read.
   sources = survey.findings()
     .filter(finding => reconcile.is_source(finding, confirmed, survivor))
-    .map(finding => disks.disk(finding.disk).patient())
+    .map(finding => disks.disk(finding.disk).probing_first())
   survivor_hash = Reader(sources, survey.name, confirmed_hash, survivor.contents).into_hash()
   Plan {
     name: survey.name,

@@ -43,7 +43,7 @@ pub fn heed_survey(disks: Storage, confirmed: Label, members: [DiskId], findings
 
 pub fn heed_copies(disks: Storage, take good: List<DiskId>, take holders: List<DiskId>) {
   sighting = Sighting { good, holders, required: disks.required_copies }
-  if Retirement.note_copies(sighting, disks.is_for_patrol) { Rounds.ask() }
+  if Retirement.note_copies(sighting, disks.is_for_patrol()) { Rounds.ask() }
 }
 
 // A restart may have come before the scans had moved.

@@ -1,19 +1,33 @@
 // All of the server's disks, and how many of them have to hold a piece.
 import tasks
 import ./copies { Inspection }
-import ./disk { Fault, SimulatedDisk }
+import ./disk { Fault, OnStall, SimulatedDisk }
+import ./health { Health }
 import ./refusal { Refusal }
 import ./scan { DiskCount, DiskId, Label, Name, max_disks }
-import ./stalls { Stalls }
+
+// Who is using the disks, which decides what's done about one that has stalled.
+type Caller =
+  | request
+  | second_chance(answered: List<DiskId>)  // A request that's being tried again.
+  | patrol
+
+fn Caller.on_stall(self, id: DiskId) -> OnStall {
+  match self {
+    :request => :skip
+    // These are asked even if another request has given up on them again meanwhile.
+    :second_chance(answered) => if answered.has(id) { :insist } else { :skip }
+    // A round meets the scans in the same order each time, so a hang on one mustn't cost the next.
+    :patrol => :probe_then_skip
+  }
+}
 
 pub type Storage {
   folder: Path,
   disk_timeout: Duration,
   pub readonly disk_count: DiskCount,
   pub readonly required_copies: DiskCount,
-  // These disks are waited for even if they're known to have stalled.
-  awaited: List<DiskId> = [],
-  pub readonly is_for_patrol: Bool = false,
+  caller: Caller = :request,
 }
 
 pub fn Storage.new(
@@ -27,15 +41,12 @@ pub fn Storage.new(
   Storage { folder, disk_timeout, disk_count, required_copies }
 }
 
-pub fn Storage.for_patrol(self) -> Storage { Storage { ..self, is_for_patrol: true } }
+pub fn Storage.for_patrol(self) -> Storage { Storage { ..self, caller: :patrol } }
+
+pub fn Storage.is_for_patrol(self) -> Bool { @caller is :patrol }
 
 pub fn Storage.disk(self, id: DiskId) -> SimulatedDisk {
-  var disk = SimulatedDisk(@folder, id, @disk_timeout)
-
-  // A round meets the scans in the same order each time, so a hang on one mustn't cost the next.
-  if @is_for_patrol { disk = disk.patient() }
-  if id > @disk_count { return disk.left_out() }
-  if @awaited.has(id) { disk.awaited() } else { disk }
+  SimulatedDisk(@folder, id, @disk_timeout, @caller.on_stall(id))
 }
 
 pub fn Storage.all_disks(self) -> List<SimulatedDisk> {
@@ -65,14 +76,12 @@ pub fn Storage.with_second_chance<R: Owned, E>(
   self,
   request: fn(Storage) -> R fails E | Refusal,
 ) -> R {
-  returns = Stalls.return_count()
+  returns = Health.return_count()
   request(self) catch Refusal(reason) {
     if not reason.is_for_want_of_disks() { fail reason }
-    awaited = @wait_for_stalled()
-    if Stalls.return_count() == returns { fail reason }
-
-    // These are asked even if another request has given up on them again meanwhile.
-    request(Storage { ..self, awaited })
+    answered = @wait_for_stalled()
+    if Health.return_count() == returns { fail reason }
+    request(Storage { ..self, caller: :second_chance(answered) })
   }
 }
 

@@ -19,7 +19,8 @@ pub fn Survey.new(disks: Storage, name: Name, confirmed: Label, take hung: List<
   others = disks.all_disks().filter(disk => not hung.has(disk.id))
   var inspections = storage.inspect_all(others, name, confirmed)
   if not inspections.any(each => reconcile.is_good(each.finding, confirmed)) {
-    last_resort = disks.all_disks().filter(disk => hung.has(disk.id)).map(disk => disk.patient())
+    last_resort =
+      disks.all_disks().filter(disk => hung.has(disk.id)).map(disk => disk.probing_first())
     inspections.append(storage.inspect_all(last_resort, name, confirmed))
   }
 

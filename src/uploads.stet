@@ -178,7 +178,7 @@ fn find_reader(disks: Storage, name: Name) -> Reader {
   // A download can't start over, so it waits for a source that has stalled if it has no other.
   sources = findings
     .filter(finding => reconcile.is_good(finding, record.confirmed))
-    .map(finding => disks.disk(finding.disk).awaited())
+    .map(finding => disks.disk(finding.disk).insisting())
   if sources.is_empty() { fail Refusal.no_good_copy }
   Reader(sources, name, Sha256.new(), record.confirmed.contents)
 }
