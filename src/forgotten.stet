@@ -4,21 +4,21 @@ import tasks
 import ./catalog
 import ./copies
 import ./disk { Fault, SimulatedDisk }
-import ./rebuild
+import ./labels { Doubt }
 import ./reconcile
 import ./recovery
 import ./refusal { Refusal }
 import ./scan { DiskId, Label, Name }
 import ./storage { Storage }
 
-pub type LeftAlone = disks_away(Size) | no_label | unexplained_copy(DiskId)
+pub type LeftAlone = disks_away(Size) | in_doubt(Doubt)
 
 pub LeftAlone is Shown {
   fn text(self) -> LogLine {
     match self {
       :disks_away(count) => "it isn't in the catalog, and {count} disks don't answer"
-      :no_label => "it isn't in the catalog, and has no label on any disk that answers"
-      :unexplained_copy(disk) =>
+      :in_doubt(:no_label) => "it isn't in the catalog, and has no label on any disk that answers"
+      :in_doubt(:unexplained_copy(disk)) =>
         "it isn't in the catalog, and has bytes on disk {disk} that no label accounts for"
     }
   }
@@ -60,7 +60,9 @@ fn try_to_list(disk: SimulatedDisk) -> Set<Name>? {
   }
 }
 
-// A take-up that's cut short may leave a record that has confirmed nothing.
+// A scan is forgotten if it has no record, or one that has confirmed nothing, which a take-up
+// that's cut short may leave. A record that has only missed some changes is out of date, and any
+// recovery mends that.
 pub fn is_forgotten(name: Name) -> Bool {
   catalog.find(name) is not some(record) or record.confirmed.generation == 0
 }
@@ -73,13 +75,14 @@ pub fn take_up(disks: Storage, name: Name) {
     found is some(label) and is_safe_to_keep(disks, name, label)
   }
 
-  labels = read_labels(disks, name)
+  seen = labels.read_one(disks, name)
 
   // A whole set of disks could have all of the newest labels.
-  if labels.disks_away >= disks.required_copies { fail LeftAlone.disks_away(labels.disks_away) }
+  if seen.disks_away >= disks.required_copies { fail LeftAlone.disks_away(seen.disks_away) }
 
   // A first OPEN that was refused leaves a record, and may leave no label.
-  newest = labels.newest else catalog.find(name)?.confirmed else fail LeftAlone.no_label
+  newest =
+    seen.newest.get(name) else catalog.find(name)?.confirmed else fail LeftAlone.in_doubt(:no_label)
 
   if newest.is_finished {
     inspections = storage.inspect_all(disks.all_disks(), name, newest)
@@ -89,10 +92,9 @@ pub fn take_up(disks: Storage, name: Name) {
 
     catalog.add_finished(name, newest)
   } else {
-    // As in a rebuild, a copy that has lost its label may be the newest.
-    for disk in labels.unlabeled {
-      if not rebuild.accounts_for(labels.answering, name, newest, disk) {
-        fail LeftAlone.unexplained_copy(disk.id)
+    for (_, id) in seen.unlabeled {
+      if seen.doubt_about(disks.disk(id), name, newest) is some(doubt) {
+        fail LeftAlone.in_doubt(doubt)
       }
     }
   }
@@ -101,54 +103,9 @@ pub fn take_up(disks: Storage, name: Name) {
 }
 
 spec fn is_safe_to_keep(disks: Storage, name: Name, label: Label) -> Bool {
-  any read_labels(_, asked) returned labels {
+  any labels.read_one(_, asked) returned seen {
     asked == name
-      and labels.disks_away < disks.required_copies
-      and (labels.newest is none or labels.newest == label)
+      and seen.disks_away < disks.required_copies
+      and (seen.newest.get(name) is none or seen.newest.get(name) == label)
   }
-}
-
-// No label of the scan that has been read is newer than this, or longer in the same generation.
-spec fn is_newest(name: Name, best: Label?) -> Bool {
-  every copies.read_label(_, asked) returned found {
-    if asked == name and found is some(label) {
-      best is some(newest)
-        and (newest.generation > label.generation
-          or (newest.generation == label.generation
-            and newest.contents.length >= label.contents.length))
-    }
-  }
-}
-
-type Labels {
-  newest: Label? = none,
-  answering: List<SimulatedDisk> = [],
-  unlabeled: List<SimulatedDisk> = [],  // Those that have bytes, but no label.
-  disks_away: Size = 0,
-}
-
-// These aren't checked against their bytes, since a damaged copy's label still says what was there.
-// A disk that --disks leaves out may have the newest.
-fn read_labels(disks: Storage, name: Name) -> Labels {
-  claim if succeeds { is_newest(name, result.newest) }
-
-  var labels = Labels {}
-  for disk in disks.all_possible_disks() {
-    {
-      if copies.read_label(disk, name) is some(label) {
-        if labels.newest is not some(best) or reconcile.outranks(label, best) {
-          labels.newest = label
-        }
-      } else if copies.has_bytes(disk, name) {
-        labels.unlabeled.push(disk)
-      }
-
-      labels.answering.push(disk)
-    } catch Fault(fault) {
-      Log.line("scan {name}: {fault}")
-      labels.disks_away += 1
-    }
-  }
-
-  labels
 }
