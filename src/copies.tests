@@ -8,8 +8,8 @@ import ./helpers/data_folder { obstacle_for }
 import ./helpers/versions { contents_of, label_of }
 import ./reader { SourcesLost }
 import ./renames { Rename, RenameTable, Renamers }
-import ./retirement { Retirement, Verdicts }
 import ./rounds { RoundState, Rounds }
+import ./verdicts { Retirement, Verdicts }
 
 with Fs, Disk, FileInfo, FileControl = FakeDisk.new(),
   Health = DiskHealth(3),

@@ -4,9 +4,9 @@ import io
 import tasks
 import ./health { Health }
 import ./refusal { Refusal }
-import ./retirement { Retirement }
 import ./rounds { Rounds }
 import ./scan { DiskId }
+import ./verdicts { Retirement }
 
 // What a call does if its disk has stalled (health.stet). It may first wait for the next probe, if
 // there's any doubt that the whole disk hangs. If the stall is still on, the call fails at once,

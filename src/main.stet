@@ -15,12 +15,12 @@ import ./patrol
 import ./rebuild
 import ./record { Record }
 import ./renames { Rename, RenameTable, Renamers, Renames }
-import ./retirement { Retirement, Verdicts }
 import ./rounds { RoundState, Rounds }
 import ./scan { DiskCount }
 import ./service
 import ./storage { Storage }
 import ./talk
+import ./verdicts { Retirement, Verdicts }
 
 // Apart from the drills and the catalog's store, only the three functions that give receipts can
 // change a file. Other threads make their renames for them, in `carry_out`.

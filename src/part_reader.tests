@@ -6,8 +6,8 @@ import ./health { DiskHealth, Health }
 import ./helpers/data_folder { scan_file }
 import ./helpers/versions { contents_of }
 import ./reader { SourcesLost }
-import ./retirement { Retirement, Verdicts }
 import ./rounds { RoundState, Rounds }
+import ./verdicts { Retirement, Verdicts }
 
 with Fs, Disk, FileInfo, FileControl = FakeDisk.new(),
   Health = DiskHealth(3),

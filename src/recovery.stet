@@ -8,8 +8,8 @@ import ./reader { Reader, SourcesLost }
 import ./reconcile
 import ./record { Record }
 import ./refusal { Refusal }
+import ./retirement
 import ./scan { DiskId, Label, Name }
-import ./service
 import ./storage { Storage }
 import ./survey { Choice, Survey, SurveyOutdated }
 
@@ -69,7 +69,7 @@ fn try_to_recover(disks: Storage, name: Name, faults: [Fault], found: Label?) ->
 
   record = catalog.find(name) else Record.new()
   survey = Survey(disks, name, take_as_confirmed(record, found), hung_disks(faults))
-  service.heed_survey(disks, survey.confirmed, record.disks, survey.findings())
+  retirement.heed_findings(disks, survey.confirmed, record.disks, survey.findings())
   choice = survey.choose(disks)
 
   failing = failing_disks(faults)

@@ -1,129 +1,66 @@
-// Decides which of the disks that are out of service are safe to pull. A restart forgets it all.
-import ./scan { DiskCount, DiskId }
+// Decides when a disk that's out of service is safe to pull. Rounds and requests report here
+// what they see of the scans. verdicts.stet remembers what follows from that, and is also told when
+// a disk fails, stalls or is put back in service.
+import tasks
+import ./copies { Finding }
+import ./disk { Fault, SimulatedDisk }
+import ./forgotten { Search }
+import ./health { Health }
+import ./reconcile
+import ./refusal { Refusal }
+import ./rounds { Rounds, ShortScan }
+import ./scan { DiskId, Label, Name }
+import ./service
+import ./storage { Storage }
+import ./verdicts { Retirement, Sighting }
 
-pub locked port Retirement = Verdicts {
-  is_retired,
-  begin_round,
-  finish_round,
-  note_fault,
-  note_copies,
-  note_in_service,
+// ## Granting `retired`
+
+// Returns the disks that the round may retire.
+pub fn begin_round(disks: Storage) -> List<DiskId> {
+  out = service.disks_out(disks)
+  Retirement.begin_round(out)
+  out
 }
 
-// What has just been seen of one scan.
-pub data Sighting {
-  good: List<DiskId>,     // These have all of it.
-  holders: List<DiskId>,  // These have some of it, or didn't say.
-  required: DiskCount,
+// Retires those of `out` that no scan needs, unless something has held them back meanwhile. A round
+// that's cut short by a shutdown retires none.
+pub fn finish_round(disks: Storage, out: [DiskId], search: Search, short: [ShortScan]) {
+  needed = out.filter(id => {
+    may_hide_scans = search.unlisted.has(id) and Health.condition(id) is :working
+    may_hide_scans or short.any(scan => may_have_a_file(disks.disk(id), scan.name))
+  })
+
+  if tasks.is_canceled() { fail Refusal.busy }
+  if Retirement.finish_round(needed) { Rounds.ask() }
 }
 
-// What one round of the patrol can say.
-type Verdict {
-  out: Set<DiskId> = Set(),     // These have been out of service ever since it began.
-  needed: Set<DiskId> = Set(),  // It can't say that these are safe to pull.
+fn may_have_a_file(disk: SimulatedDisk, name: Name) -> Bool {
+  copies.has_any_file(disk, name) catch Fault(_) { true }
 }
 
-fn Verdict.clears(self, id: DiskId) -> Bool { @out.has(id) and not @needed.has(id) }
+// ## Taking it back
 
-// The round may have counted a copy on any disk that it doesn't have as out.
-fn Verdict.note_fault(edit self, id: DiskId) {
-  if not @out.has(id) { @needed.add_all(@out) }
+// A disk that has a forgotten scan is needed until the round has moved that.
+pub fn heed_search(disks: Storage, search: Search) { note_needed(disks, search.holders()) }
+
+// A disk is needed if these findings show that a scan can't do without it. `members` are its set.
+pub fn heed_findings(disks: Storage, confirmed: Label, members: [DiskId], findings: [Finding]) {
+  // If the catalog has gone back, these may be the only copies of bytes that were confirmed.
+  ahead = findings.filter(finding => reconcile.find_longer(confirmed, [finding]) is not none)
+  note_needed(disks, ahead.map(finding => finding.disk))
+
+  // A whole set is no news. If it has a disk that's out, a round has yet to move it, or couldn't.
+  good = findings.filter(finding => reconcile.is_good(finding, confirmed)).map(each => each.disk)
+  has_its_set = not members.is_empty() and members.all(id => good.has(id))
+  if has_its_set or confirmed.contents.length == 0 { return }
+
+  blank = findings.filter(finding => finding.prefix.length == 0).map(finding => finding.disk)
+  holders = disks.all_disks().map(disk => disk.id).filter(id => not blank.has(id))
+  sighting = Sighting { good, holders, required: disks.required_copies }
+  if Retirement.note_copies(sighting, disks.is_for_patrol()) { Rounds.ask() }
 }
 
-// Returns whether that takes back a disk that was clear.
-fn Verdict.note_copies(edit self, sighting: Sighting) -> Bool {
-  if sighting.good.count(id => not @out.has(id)) >= sighting.required { return false }
-  was_clear = sighting.holders.any(id => @clears(id))
-  @needed.extend(sighting.holders)
-  was_clear
-}
-
-// `running` has no disks between rounds.
-pub type Verdicts { last: Verdict, running: Verdict }
-
-pub fn Verdicts.new() -> Verdicts {
-  claim every id: DiskId { result.holds_back(id) }
-
-  Verdicts { last: Verdict {}, running: Verdict {} }
-}
-
-pub fn Verdicts.is_retired(self, id: DiskId) -> Bool { @last.clears(id) }
-
-// Whether the running round could still end by retiring this disk.
-spec fn Verdicts.may_retire(self, id: DiskId) -> Bool { @running.clears(id) }
-
-spec fn Verdicts.holds_back(self, id: DiskId) -> Bool {
-  not @is_retired(id) and not @may_retire(id)
-}
-
-// No disk has come any closer to being retired.
-spec fn Verdicts.frees_nothing(self, before: Verdicts) -> Bool {
-  every id: DiskId {
-    (if @is_retired(id) { before.is_retired(id) }) and if @may_retire(id) { before.may_retire(id) }
-  }
-}
-
-pub fn Verdicts.begin_round(edit self, out: [DiskId]) {
-  claim every id: DiskId {
-    @is_retired(id) == (old self).is_retired(id) and @may_retire(id) == out.has(id)
-  }
-
-  @running = Verdict { out: Set.of(out) }
-}
-
-// `needed` are the disks that may have a file of a scan which the round left short. Returns
-// whether a disk is only held up by what happened meanwhile, so that another round may clear it.
-pub fn Verdicts.finish_round(edit self, needed: [DiskId]) -> Bool {
-  claim every id: DiskId {
-    @is_retired(id) == ((old self).may_retire(id) and not needed.has(id)) and not @may_retire(id)
-  }
-
-  is_unsettled = @running.out.any(id => @running.needed.has(id) and not needed.has(id))
-  @running.needed.extend(needed)
-  @last = replace(edit @running, Verdict {})
-  is_unsettled
-}
-
-// The disk has been seen to fail or stall.
-pub fn Verdicts.note_fault(edit self, id: DiskId) {
-  claim @frees_nothing(old self)
-
-  // A round that may have counted on it retires no disk.
-  claim if not (old @last).out.has(id) {
-    every other: DiskId { not @is_retired(other) }
-  }
-
-  claim if not (old @running).out.has(id) {
-    every other: DiskId { not @may_retire(other) }
-  }
-
-  @last.note_fault(id)
-  @running.note_fault(id)
-}
-
-// Returns whether that calls for another round. What the running round sees for itself doesn't, as
-// it goes on to repair the scan, or else to report it.
-pub fn Verdicts.note_copies(edit self, sighting: Sighting, is_by_patrol: Bool) -> Bool {
-  claim @frees_nothing(old self)
-
-  // No disk is safe to pull while it may hold a scan that has too few good copies without it.
-  claim every id in sighting.holders {
-    if sighting.good.count(other => other != id) < sighting.required {
-      not @is_retired(id) and (is_by_patrol or not @may_retire(id))
-    }
-  }
-
-  was_retired = @last.note_copies(sighting)
-  if is_by_patrol { return false }
-
-  _ = @running.note_copies(sighting)
-  was_retired
-}
-
-pub fn Verdicts.note_in_service(edit self, id: DiskId) {
-  claim @frees_nothing(old self) and @holds_back(id)
-  claim not @last.out.has(id) and not @running.out.has(id)
-
-  _ = @last.out.swap_remove(id)
-  _ = @running.out.swap_remove(id)
+fn note_needed(disks: Storage, ids: [DiskId]) {
+  if Retirement.note_needed(ids, disks.is_for_patrol()) { Rounds.ask() }
 }

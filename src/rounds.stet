@@ -1,11 +1,17 @@
 // Keeps track of the patrol's rounds: whether one is due or running, and what the last one found.
 import tasks
+import ./refusal { Refusal }
 import ./scan { Name }
 
 pub locked port Rounds = RoundState { ask, is_due, is_repairing, begin, finish, short_scans }
 
-// A scan that a round couldn't put on a full set of disks, and the word for why.
-pub data ShortScan { name: Name, reason: Text }
+// A scan that a round couldn't put on a full set of disks.
+pub data ShortScan { name: Name, refusal: Refusal, is_forgotten: Bool }
+
+// The word that SHORT gives for why.
+pub fn ShortScan.reason(self) -> Text {
+  if @is_forgotten { "left_alone" } else { @refusal.name }
+}
 
 pub type RoundState {
   has_been_asked: Bool,

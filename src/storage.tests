@@ -2,8 +2,8 @@ import system { FakeDisk }
 import unix { FileControl, FileInfo }
 import ./health { DiskHealth, Health }
 import ./record
-import ./retirement { Retirement, Verdicts }
 import ./rounds { RoundState, Rounds }
+import ./verdicts { Retirement, Verdicts }
 
 with Fs, Disk, FileInfo, FileControl = FakeDisk.new(),
   Health = DiskHealth(3),

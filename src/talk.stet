@@ -9,12 +9,12 @@ import ./part_reader { PartReader }
 import ./protocol { PartSize, Request }
 import ./record { Record }
 import ./refusal { Refusal }
-import ./retirement { Retirement }
 import ./rounds { Rounds }
 import ./scan { Contents, DiskId, Name }
 import ./service
 import ./storage { Storage }
 import ./uploads { Upload }
+import ./verdicts { Retirement }
 
 // A connection may be using every disk at once, with a file and a chunk for each.
 pub fn options(disks: Storage) -> listener.Options {
@@ -236,7 +236,7 @@ fn send_short_scans(edit connection: listener.Connection) {
   short = Rounds.short_scans() else fail Refusal.unchecked
   reply(edit connection, "OK {short.size}")
   for batch in short.chunks(lines_per_send) {
-    reply(edit connection, batch.map(scan => "{scan.name} {scan.reason}").join("\n"))
+    reply(edit connection, batch.map(scan => "{scan.name} {scan.reason()}").join("\n"))
   }
 }
 

@@ -10,8 +10,8 @@ import ./reconcile
 import ./record { Record }
 import ./recovery
 import ./refusal { Refusal }
+import ./retirement
 import ./scan { Checksum, Contents, Label, Name }
-import ./service
 import ./storage { Storage }
 
 // A connection's place in a scan. `hash` holds the bytes that were last confirmed to it.
@@ -189,7 +189,7 @@ fn look_up(disks: Storage, name: Name) -> (Record?, List<Finding>) {
   known = record else Record.new()
   inspections = storage.inspect_all(disks.all_disks(), name, known.confirmed)
   findings = inspections.map(inspection => inspection.finding)
-  service.heed_survey(disks, known.confirmed, known.disks, findings)
+  retirement.heed_findings(disks, known.confirmed, known.disks, findings)
   (record, findings)
 }
 
