@@ -30,7 +30,7 @@
 - A recovery that gets too few copies made gives those the label of the version that they hold, so its generation's number isn't left on them. It can't if the server stops first, or if those disks fail too.
 
 ### Rounds of the patrol
-- A round is due at once when a disk fails, stalls or answers again, at a start with a disk failed, stalled or out of service, and at `REPAIR`, `RETIRE` and `RETURN`. Whatever asks for one during a round gets one more afterward.
+- A round is also due at a start with a disk failed, stalled or out of service. Whatever asks for one during a round gets one more afterward.
 - Otherwise the first round begins 10 minutes after a start, or after `--patrol-every` if that's sooner. The pause starts again after every round, whatever caused it.
 - A disk that's wiped or moved away without `RETIRE` stays `working` and starts no round, so send `REPAIR`.
 - `SHORT` stays as the last complete round left it, even if a request has repaired a scan since. It gives `busy` for a scan whose repair broke down for a reason that has no word of its own.
@@ -55,8 +55,11 @@
 - A scan that's lost for good keeps any dead disk from being `retired`, since no request can remove it from `SHORT`.
 
 ### A catalog that has gone back
-- `GET` doesn't catch up if the catalog has only forgotten a `FINISH` or an empty scan. `OPEN` or a round does.
+The limits here also apply after a rebuild that didn't have the up-to-date labels.
+
+- `GET` brings a record up to date if a good copy has more bytes. It doesn't catch up if the catalog has only forgotten a `FINISH` or an empty scan. `OPEN` or a round does.
 - If the up-to-date disks are away, the server goes by what it can see. So it sends a shorter scan, and lets a station add other bytes to it or finish it, which then wins. If the station has only added some of what a finished scan goes on with, that scan wins when it returns, and the station's next `PUT` or `FINISH` gets `ERR moved`. With too few disks for a recovery, an unfinished scan may also be read short.
+- An unfinished scan can go back for good, if an `OPEN` or a round found a full set of disks without the up-to-date ones, since the newer generation wins when they return. One that found too few costs nothing, unless the server or the other disks went down as it was writing.
 - A finished scan can become unfinished again, with all of its bytes, if a newer generation has them all too. If it won that tie, a `FINISH` that was refused but reached one disk could end a scan that a station has since resumed.
 - Each round ends by taking up the *forgotten* scans, which were on a disk when it began but not in the catalog. For a disk that doesn't answer, it goes by the last list since the start. Such a scan gets its newest, longest label's version on a full set of disks, and stays finished if it was. That needs fewer than `--copies` disks to be failed or stalled, and a copy with all that the label says. Otherwise the patrol logs the scan's name, leaves its files alone, and tries again next round.
 - For that, the patrol also reads the labels of disks that `--disks` leaves out, and counts those that don't answer, but it doesn't copy from them. And it leaves an unfinished scan alone if a copy without a label would stop a rebuild.

@@ -1,5 +1,4 @@
-// Remembers which disks are `retired`, going by what retirement.stet tells it. A restart forgets
-// it.
+// Remembers which disks are `retired`, until a restart. retirement.stet says what counts for that.
 import ./scan { DiskCount, DiskId }
 
 pub locked port Retirement = Verdicts {
